@@ -1,0 +1,100 @@
+// Convex polygons. Lanes and the ground that a blade sweeps are both made of them, so that the area
+// they share can be found exactly, by cutting one along the edges of the other.
+import ./plane { Bounds, EastNorth, Segment }
+
+// Rounding leaves slivers along shared edges. One with fewer square meters than this is discarded.
+const sliver_area = 1e-9
+
+// Corners closer than this are one corner, since an edge between them could point any way at all.
+const shortest_edge = 1e-7
+
+// The corners run counterclockwise.
+pub type Convex {
+  pub readonly corners: List<EastNorth>,
+  pub readonly bounds: Bounds,
+  pub readonly area: F64,
+}
+
+// Takes the corners of a convex shape, in either direction. Returns none if it has no area.
+pub fn Convex.of(points: [EastNorth]) -> Convex? {
+  var corners = List<EastNorth>()
+  corners.reserve(points.size)
+  for each in points {
+    if corners.last() is some(last) and (is_same(each, last) or is_same(each, corners[0])) {
+      continue
+    }
+
+    corners.push(each)
+  }
+
+  var doubled = 0.0
+  for i in 2..corners.size {
+    doubled += (corners[i - 1] - corners[0]).cross(corners[i] - corners[0])
+  }
+
+  area = doubled.abs() / 2
+  if area < sliver_area { return none }
+  if doubled < 0 { corners.reverse() }
+  bounds = Bounds.around(corners)
+  Convex { corners, bounds, area }
+}
+
+fn is_same(a: EastNorth, b: EastNorth) -> Bool {
+  (a - b).dot(a - b) < shortest_edge * shortest_edge
+}
+
+pub fn Convex.edge(self, index: Int) -> Segment {
+  next = if index + 1 == @corners.size { 0 } else { index + 1 }
+  Segment { from: @corners[index], to: @corners[next] }
+}
+
+// Whether the two share more than an edge or a corner.
+pub fn Convex.overlaps(self, other: Convex) -> Bool {
+  @bounds.distance_to(other.bounds) == 0 and not @shuts_out(other) and not other.shuts_out(self)
+}
+
+// Whether one of this polygon's edges has all of the other on its outer side.
+fn Convex.shuts_out(self, other: Convex) -> Bool {
+  for index in 0..@corners.size {
+    edge = @edge(index)
+    if other.corners.all(corner => edge.side_of(corner) <= 0) { return true }
+  }
+
+  false
+}
+
+// What's left and right of a line. Each is none if nothing is on that side.
+data Halves { left: Convex?, right: Convex? }
+
+fn Convex.split(take self, line: Segment) -> Halves {
+  if @corners.all(corner => line.side_of(corner) >= 0) { return Halves { left: self, right: none } }
+
+  var left = List<EastNorth>(), right = List<EastNorth>()
+  for index in 0..@corners.size {
+    edge = @edge(index)
+    (here, next) = (line.side_of(edge.from), line.side_of(edge.to))
+    if here >= 0 { left.push(edge.from) }
+    if here <= 0 { right.push(edge.from) }
+    if (here > 0 and next < 0) or (here < 0 and next > 0) {
+      crossing = edge.from + edge.offset() * (here / (here - next))
+      left.push(crossing)
+      right.push(crossing)
+    }
+  }
+
+  Halves { left: Convex.of(left), right: Convex.of(right) }
+}
+
+// The parts of a polygon that are inside and outside another. No two of them overlap.
+pub data Cut { inside: Convex?, outside: List<Convex> }
+
+pub fn Convex.cut_by(take self, cutter: Convex) -> Cut {
+  var rest = self, outside = List<Convex>()
+  for index in 0..cutter.corners.size {
+    Halves { left, right } = rest.split(cutter.edge(index))
+    if take right is some(part) { outside.push(part) }
+    rest = left else return Cut { inside: none, outside }
+  }
+
+  Cut { inside: rest, outside }
+}

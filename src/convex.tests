@@ -1,0 +1,48 @@
+import ./plane { point }
+
+fn rectangle(west: F64, south: F64, east: F64, north: F64) -> Convex {
+  Convex.of([point(west, south), point(west, north), point(east, north), point(east, south)])
+    else panic("the rectangle has an area")
+}
+
+// Few values, so that corners and edges often coincide.
+type Step = Int where 0 <= it <= 5
+type Triangle = [(Step, Step); 3]
+
+fn triangle(corners: Triangle) -> Convex? {
+  Convex.of(corners.map(((east, north)) => point(F64(east), F64(north))))
+}
+
+fn Cut.inside_area(self) -> F64 { @inside?.area else 0.0 }
+
+test "a shape with no area is no polygon" {
+  expect Convex.of([]) is none
+  expect Convex.of([point(0, 0), point(1, 1), point(3, 3)]) is none
+}
+
+test "a cut separates the shared ground from the rest" {
+  cut = rectangle(0, 0, 10, 4).cut_by(rectangle(2, 1, 5, 9))
+  expect cut.inside_area() == 9
+  expect cut.outside.sum(part => part.area) == 31
+}
+
+test "neighbors that share an edge don't overlap" {
+  expect not rectangle(0, 0, 2, 2).overlaps(rectangle(2, 0, 4, 2))
+  expect rectangle(0, 0, 2, 2).overlaps(rectangle(1, 1, 4, 4))
+}
+
+test "a cut loses no area, and is the same from either side" (first: Triangle, second: Triangle) {
+  a = triangle(first) else return
+  b = triangle(second) else return
+  cut = a.cut_by(b)
+  expect (cut.inside_area() + cut.outside.sum(part => part.area)).is_near(a.area, 1e-8)
+  expect cut.inside_area().is_near(b.cut_by(a).inside_area(), 1e-8)
+  expect a.overlaps(b) == (cut.inside is not none)
+  for part in cut.outside { expect part.cut_by(b).inside is none }
+}
+
+test "a corner that rounding has doubled doesn't hide an overlap" {
+  blurred = Convex.of([point(0, 0), point(4, 0), point(4 - 1e-13, -1e-13), point(4, 4)])
+    else panic("the triangle has an area")
+  expect blurred.overlaps(rectangle(2, 1, 3, 2))
+}

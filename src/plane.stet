@@ -1,0 +1,67 @@
+// Points, boxes and segments on the flat ground of one city. All lengths are in meters.
+
+// A position, an offset or a velocity.
+pub data EastNorth { east: F64, north: F64 }
+pub EastNorth is vector
+
+pub const zero = EastNorth { east: 0, north: 0 }
+
+pub fn point(east: F64, north: F64) -> EastNorth { EastNorth { east, north } }
+
+pub fn EastNorth.dot(self, other: EastNorth) -> F64 { @east * other.east + @north * other.north }
+
+// Positive if `other` points to the left of this vector, and negative if to the right.
+pub fn EastNorth.cross(self, other: EastNorth) -> F64 { @east * other.north - @north * other.east }
+
+pub fn EastNorth.length(self) -> F64 { @dot(self).sqrt() }
+
+pub fn EastNorth.turned_left(self) -> EastNorth { point(-@north, @east) }
+
+// Returns the vector of length 1 that points the same way, or none if this one has no length.
+pub fn EastNorth.direction(self) -> EastNorth? {
+  length = @length()
+  if length > 0 { self / length } else { none }
+}
+
+// A rectangle whose sides run east and north.
+pub data Bounds { low: EastNorth, high: EastNorth }
+
+pub fn Bounds.around(points: [EastNorth]) -> Bounds {
+  require points.size > 0
+
+  var bounds = Bounds { low: points[0], high: points[0] }
+  for each in points { bounds = bounds.union(Bounds { low: each, high: each }) }
+  bounds
+}
+
+pub fn Bounds.union(self, other: Bounds) -> Bounds {
+  Bounds {
+    low: point(min(@low.east, other.low.east), min(@low.north, other.low.north)),
+    high: point(max(@high.east, other.high.east), max(@high.north, other.high.north)),
+  }
+}
+
+// The shortest distance between the two rectangles, which is 0 if they touch.
+pub fn Bounds.distance_to(self, other: Bounds) -> F64 {
+  east = max(max(@low.east - other.high.east, other.low.east - @high.east), 0.0)
+  north = max(max(@low.north - other.high.north, other.low.north - @high.north), 0.0)
+  point(east, north).length()
+}
+
+// A straight line between two points, which may be the same.
+pub data Segment { from: EastNorth, to: EastNorth }
+
+pub fn Segment.offset(self) -> EastNorth { @to - @from }
+
+pub fn Segment.bounds(self) -> Bounds { Bounds.around([@from, @to]) }
+
+// Positive if the point is to the left of the line, and in proportion to its distance from it.
+pub fn Segment.side_of(self, position: EastNorth) -> F64 { @offset().cross(position - @from) }
+
+pub fn Segment.distance_to(self, position: EastNorth) -> F64 {
+  offset = @offset()
+  along = (position - @from).dot(offset)
+  if along <= 0 { return (position - @from).length() }
+  if along >= offset.dot(offset) { return (position - @to).length() }
+  @side_of(position).abs() / offset.length()
+}

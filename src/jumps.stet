@@ -1,0 +1,91 @@
+// Drops the fixes that a truck couldn't have driven to.
+//
+// Comparing each fix with the last one kept would trust the first fix, which is the likeliest to be
+// wrong. So this finds the longest chain of fixes in which each can be reached from the one before.
+import ./fix { Fix }
+
+// The speed is in meters per second.
+pub fn can_reach(from: Fix, to: Fix, max_speed: F64) -> Bool {
+  (to.position - from.position).length() <= max_speed * from.seconds_until(to)
+}
+
+// The best chain that ends at some fix: the fix before it, and the meters that it covers.
+data Chain { previous: Size?, length: F64 }
+
+// Takes one truck's fixes in order of time, and returns the indexes of those to keep. Of the ways
+// to keep the most, it takes the shortest drive, so a spike loses to the good fix beside it.
+pub fn plausible(fixes: [Fix], max_speed: F64) -> List<Size> {
+  claim every index in result { index < fixes.size }
+  claim every k in 1..result.size {
+    result[k - 1] < result[k] and can_reach(fixes[result[k - 1]], fixes[result[k]], max_speed)
+  }
+
+  var chains = List<Chain>()
+
+  // ranks[n] has the fixes whose best chain has n fixes before them.
+  var ranks = List<List<Size>>()
+  for index, fix in fixes {
+    invariant chains.size == index and are_drivable(chains, fixes, max_speed)
+
+    rank = rank_of(fix, ranks, fixes, max_speed)
+    rivals: [Size] = if rank > 0 { ranks[rank - 1] } else { [] }
+    chains.push(shortest_chain(fix, rivals, chains, fixes, max_speed))
+    if rank == ranks.size { ranks.push([]) }
+    ranks[rank].push(index)
+  }
+
+  longest = ranks.last() else return []
+  last = longest.min_by(index => chains[index].length) else panic("no rank is empty")
+  follow(last, chains)
+}
+
+spec fn are_drivable(chains: [Chain], fixes: [Fix], max_speed: F64) -> Bool {
+  chains.size <= fixes.size and every index, chain in chains {
+    if chain.previous is some(previous) {
+      previous < index and can_reach(fixes[previous], fixes[index], max_speed)
+    }
+  }
+}
+
+// A fix that can be reached from one rank can be reached from every lower one, by leaving out
+// stops. So a binary search finds the first that it can't. Most fixes just extend the longest
+// chain.
+fn rank_of(fix: Fix, ranks: [List<Size>], fixes: [Fix], max_speed: F64) -> Size {
+  if ranks.last() is some(top) and top.any(index => can_reach(fixes[index], fix, max_speed)) {
+    return ranks.size
+  }
+
+  ranks.partition_point(rank => rank.any(index => can_reach(fixes[index], fix, max_speed)))
+}
+
+fn shortest_chain(
+  fix: Fix,
+  rivals: [Size],
+  chains: [Chain],
+  fixes: [Fix],
+  max_speed: F64,
+) -> Chain {
+  claim if result.previous is some(previous) {
+    previous < chains.size and previous < fixes.size and can_reach(fixes[previous], fix, max_speed)
+  }
+
+  var best = Chain { previous: none, length: 0 }
+  for rival in rivals {
+    if not can_reach(fixes[rival], fix, max_speed) { continue }
+    length = chains[rival].length + (fix.position - fixes[rival].position).length()
+    if best.previous is none or length < best.length { best = Chain { previous: rival, length } }
+  }
+
+  best
+}
+
+// Lists the chain that ends at `last`, from its start.
+fn follow(last: Size, chains: [Chain]) -> List<Size> {
+  claim every index in result { index < chains.size }
+  claim every k in 1..result.size { chains[result[k]].previous == result[k - 1] }
+
+  var kept: List<Size> = [last]
+  while chains[kept[kept.size - 1]].previous is some(previous) { kept.push(previous) }
+  kept.reverse()
+  kept
+}

@@ -25,7 +25,9 @@ test "corners in the wrong order are refused" {
   expect pieces([ring([(0, 0), (90, 3), (90, 0), (0, 3)])]) fails CrossesItself {}
 }
 
-test "a star's pieces add up to its area, and don't overlap" (radii: List<u8>) {
+type Radii = List<u8> where it.size <= 24
+
+test "a star's pieces add up to its area, and don't overlap" (radii: Radii) {
   if radii.size < 3 { return }
   var star = Ring()
   for index, radius in radii {

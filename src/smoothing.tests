@@ -1,0 +1,62 @@
+import random
+import ./plane { point }
+import ./samples { fix_at }
+
+const usual_gps_error = 1.5
+
+test "a steady, straight drive is left as it is" {
+  fixes = [0, 1, 2, 2, 7, 8, 40].map(second => fix_at(second, F64(second) * 6, F64(second) * 8))
+  for index, position in smooth(fixes, 2) {
+    // The filter starts from a faint guess that the truck is at rest, which is worth a few microns.
+    expect (position - fixes[index].position).length() < 1e-5
+  }
+}
+
+test "noise across the road is cut by over a third" {
+  var rng = random.new(1), fixes = List<Fix>()
+  for second in 0..1000 {
+    fixes.push(fix_at(second, F64(second) * 8, rng.float() * 6 - 3))
+  }
+
+  before = fixes.sum(fix => fix.position.north.abs())
+  expect smooth(fixes, usual_gps_error).sum(position => position.north.abs()) < before * 0.65
+  expect smooth(fixes, 0) == fixes.map(fix => fix.position)
+}
+
+test "a turn of 15 m radius at 18 km/h is cut by less than half a meter" {
+  fixes = List.filled_by(30, second => {
+    angle = F64(second) / 3
+    fix_at(second, 15 * angle.cos(), 15 * angle.sin())
+  })
+
+  for position in smooth(fixes, usual_gps_error)[3..27] { expect 14.5 < position.length() < 15.5 }
+}
+
+test "fixes half a minute apart keep their corner" {
+  fixes = [fix_at(0, 0, 0), fix_at(30, 200, 0), fix_at(60, 200, 200)]
+  expect (smooth(fixes, 2)[1] - point(200, 0)).length() < 0.1
+}
+
+// The smoother's answer is the curve that best trades bending against distance from the fixes. With
+// three fixes a second apart, that's a formula: the middle one moves by 2r / (6r + 2q/3) of the
+// bend.
+test "three fixes match the smoothing spline" {
+  positions = smooth([fix_at(0, 0, 0), fix_at(1, 1000, 1), fix_at(2, 2000, 0)], 2)
+  expect positions[1].north.is_near(1 - 2 * 8 / (24 + 4.0 / 3), 1e-4)
+}
+
+test "however a truck stops and starts, it stays between the ends of its drive" (
+  steps: List<(u8, u8)>,
+) {
+  var fixes: List<Fix> = [fix_at(0, 0, 0)], second = 0, meters = 0.0
+  for (seconds, speed) in steps {
+    second += seconds
+    meters += F64(seconds) * F64(speed % 30)
+    fixes.push(fix_at(second, meters * 0.6, meters * 0.8))
+  }
+
+  for position in smooth(fixes, 2) {
+    expect -1e-3 <= position.dot(point(0.6, 0.8)) <= meters + 1e-3
+    expect position.cross(point(0.6, 0.8)).abs() < 1e-3
+  }
+}

@@ -9,16 +9,20 @@ pub fn can_reach(from: Fix, to: Fix, max_speed: F64) -> Bool {
   (to.position - from.position).length() <= max_speed * from.seconds_until(to)
 }
 
+// The indexes rise, and each one's fix can be reached from the one before.
+pub spec fn is_chain(kept: [Size], fixes: [Fix], max_speed: F64) -> Bool {
+  (every index in kept { index < fixes.size }) and every k in 1..kept.size {
+    kept[k - 1] < kept[k] and can_reach(fixes[kept[k - 1]], fixes[kept[k]], max_speed)
+  }
+}
+
 // The best chain that ends at some fix: the fix before it, and the meters that it covers.
 data Chain { previous: Size?, length: F64 }
 
 // Takes one truck's fixes in order of time, and returns the indexes of those to keep. Of the ways
 // to keep the most, it takes the shortest drive, so a spike loses to the good fix beside it.
 pub fn plausible(fixes: [Fix], max_speed: F64) -> List<Size> {
-  claim every index in result { index < fixes.size }
-  claim every k in 1..result.size {
-    result[k - 1] < result[k] and can_reach(fixes[result[k - 1]], fixes[result[k]], max_speed)
-  }
+  claim is_chain(result, fixes, max_speed)
 
   var chains = List<Chain>()
 

@@ -1,0 +1,68 @@
+// Finds the stretches of a track that are near a place, without looking at them all.
+import ./plane { Bounds }
+import ./track { Stretch }
+
+const stretches_per_leaf = 8
+
+// Stretches that follow each other are close together, so a box around each run of them is a good
+// index with no sorting. levels[0] has the leaves' boxes, and each box above is around two below.
+pub type Route { pub readonly stretches: List<Stretch>, levels: List<List<Bounds>> }
+
+pub fn Route.of(take stretches: List<Stretch>) -> Route {
+  claim identical(result.stretches, old stretches)
+
+  var level =
+    stretches.chunks(stretches_per_leaf).map(leaf => union(leaf.map(each => each.path.bounds())))
+  var levels = List<List<Bounds>>()
+  while level.size > 1 {
+    above = level.chunks(2).map(union)
+    levels.push(level)
+    level = above
+  }
+
+  if level.size == 1 { levels.push(level) }
+  Route { stretches, levels }
+}
+
+fn union(boxes: [Bounds]) -> Bounds {
+  var all = boxes[0]
+  for each in boxes { all = all.union(each) }
+  all
+}
+
+// Visits each stretch whose box is within `reach` meters of the area, trying the nearer boxes
+// first. `visit` returns the reach to go on with, so a search for the nearest can close in.
+pub fn Route.search(self, area: Bounds, reach: F64, visit: fn(Stretch) -> F64) {
+  root = @levels.last() else return
+  var limit = reach
+  if root[0].distance_to(area) > limit { return }
+
+  var waiting: List<(Int, Int)> = [(@levels.size - 1, 0)]
+  while waiting.pop() is some((depth, index)) {
+    if @levels[depth][index].distance_to(area) > limit { continue }
+
+    if depth == 0 {
+      for stretch in @stretches[index * stretches_per_leaf..].first_items(stretches_per_leaf) {
+        if stretch.path.bounds().distance_to(area) <= limit { limit = visit(stretch) }
+      }
+    } else {
+      below = @levels[depth - 1]
+      (first, second) = (2 * index, 2 * index + 1)
+      waiting.push((depth - 1, first))
+      if second < below.size {
+        waiting.push((depth - 1, second))
+        if below[first].distance_to(area) < below[second].distance_to(area) {
+          waiting.swap(waiting.size - 2, waiting.size - 1)
+        }
+      }
+    }
+  }
+}
+
+// Visits each stretch whose box is within `reach` meters of the area.
+pub fn Route.each_near(self, area: Bounds, reach: F64, visit: fn(Stretch)) {
+  @search(area, reach, stretch => {
+    visit(stretch)
+    reach
+  })
+}

@@ -1,7 +1,21 @@
 // Helpers that several modules' tests share.
+import ./city { Lane, Truck }
 import ./fix { Blade, Fix }
 import ./plane { point }
+import ./route { Route }
+import ./track { Settings, Track }
 
 pub fn fix_at(second: Int, east: F64, north: F64, blade: Blade = :down) -> Fix {
   Fix { time: Moment.epoch() + 1s * second, position: point(east, north), blade }
+}
+
+pub fn lane_of(corners: [(F64, F64)]) -> Lane {
+  Lane.of("lane", [[corners.map(((east, north)) => point(east, north))]])
+}
+
+// A truck that reports every ten seconds, and whose track isn't smoothed.
+pub fn truck_of(name: Str, blade_width: F64, stops: [(F64, F64, Blade)]) -> Truck {
+  fixes = List.filled_by(stops.size, at => fix_at(at * 10, stops[at].0, stops[at].1, stops[at].2))
+  track = Track.of(fixes, Settings { max_speed: 100, max_gap: 60s, gps_error: 0 })
+  Truck { name, blade_width, route: Route.of(track.stretches) }
 }

@@ -1,0 +1,22 @@
+// The lanes to clear, and the trucks that were out.
+import ./convex { Convex }
+import ./outline { Ring }
+import ./route { Route }
+
+// `rings` are the outline as it was given, and `pieces` fill it without overlapping.
+pub data Lane { name: Text, rings: List<Ring>, pieces: List<Convex> } where pieces.size > 0
+
+pub data NoArea {}
+
+// Each polygon is an outer ring followed by its holes.
+pub fn Lane.of(take name: Text, polygons: [List<Ring>]) -> Lane {
+  pieces = polygons.flat_map(rings => outline.pieces(rings))
+  if pieces.sum(piece => piece.area) < smallest_area { fail NoArea {} }
+  Lane { name, rings: polygons.flat_map(rings => rings), pieces }
+}
+
+// Corners that lie along one line enclose a little through rounding, but less than this many m².
+const smallest_area = 1e-4
+
+// The width is in meters.
+pub data Truck { name: Text, blade_width: F64, route: Route }

@@ -1,0 +1,59 @@
+// Works out how much of a lane the blades passed over. It cuts polygons and doesn't count pixels,
+// so the answer doesn't depend on the size of the map.
+import ./city { Lane, Truck }
+import ./convex { Convex }
+import ./sweep
+
+pub type Fraction = Decimal(4)
+pub type Share = Fraction where 0 <= it <= 1
+
+// Square meters.
+data Tally { cleared: F64 = 0, missed: F64 = 0 }
+
+pub fn share(lane: Lane, trucks: [Truck]) -> Share {
+  var tally = Tally {}
+  for piece in lane.pieces { tally.add(piece, swaths_over(piece, trucks)) }
+  tally.share()
+}
+
+fn swaths_over(piece: Convex, trucks: [Truck]) -> List<Convex> {
+  var found = List<Convex>()
+  for truck in trucks {
+    truck.route.each_near(piece.bounds, truck.blade_width / 2, stretch => {
+      for swath in take sweep.swaths(stretch, truck.blade_width) {
+        if swath.overlaps(piece) { found.push(swath) }
+      }
+    })
+  }
+
+  found
+}
+
+// Cuts a swath out of the piece, and goes on with each part that's left and the swaths that overlap
+// it. Ground that's been cut out is gone, so it can't be counted twice.
+fn Tally.add(edit self, piece: Convex, swaths: [Convex]) {
+  var waiting: List<(Convex, List<Size>)> = [(piece, List.filled_by(swaths.size, index => index))]
+  while waiting.pop() is some((part, overlapping)) {
+    if overlapping.is_empty() {
+      @missed += part.area
+      continue
+    }
+
+    // Swaths are in the order they were driven, so the middle one tends to halve the rest.
+    chosen = overlapping[overlapping.size / 2]
+    cut = part.cut_by(swaths[chosen])
+    if cut.inside is some(inside) { @cleared += inside.area }
+    for rest in take cut.outside {
+      others = overlapping.filter(index => index != chosen and swaths[index].overlaps(rest))
+      waiting.push((rest, others))
+    }
+  }
+}
+
+// Rounds down, so that a lane with a patch left never shows as 1. The millionth that's added first
+// only makes up for rounding in the areas.
+fn Tally.share(self) -> Share {
+  fraction = @cleared / (@cleared + @missed)
+  units = ((fraction + 1e-6) * 10_000).floor().to_int(0, 10_000) else panic("a lane has an area")
+  Fraction.units(units)
+}

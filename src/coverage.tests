@@ -1,0 +1,101 @@
+import random
+import ./fix { Blade }
+import ./samples { lane_of, truck_of }
+
+// 100 m long and 4 m wide.
+fn street() -> Lane { lane_of([(0, 0), (100, 0), (100, 4), (0, 4)]) }
+
+fn pass(blade_width: F64, north: F64) -> Truck {
+  truck_of("a", blade_width, [(-10, north, :down), (40, north, :down), (110, north, :down)])
+}
+
+test "the share is the part of the lane under the blade" {
+  expect share(street(), []) == 0
+  expect share(street(), [pass(3, 2)]) == 0.75
+  expect share(street(), [pass(3, -1)]) == 0.125
+  expect share(street(), [pass(4, 2)]) == 1
+  expect share(street(), [pass(9, 2)]) == 1
+}
+
+test "ground that's plowed twice counts once" {
+  expect share(street(), [pass(3, 2), pass(3, 2)]) == 0.75
+  expect share(street(), [pass(2, 1), pass(2, 2)]) == 0.75
+  expect share(street(), [pass(2, 1), pass(2, 3)]) == 1
+}
+
+test "a raised blade leaves its stretch, from the last lowered fix to the next" {
+  stops: List<(F64, F64, Blade)> = [
+    (0, 2, :down),
+    (30, 2, :down),
+    (50, 2, :up),
+    (80, 2, :down),
+    (100, 2, :down),
+  ]
+  expect share(street(), [truck_of("a", 4, stops)]) == 0.5
+}
+
+test "a lane with a hand's breadth left isn't fully cleared" {
+  expect share(street(), [truck_of("a", 4, [(0, 2, :down), (99.999, 2, :down)])]) == 0.9999
+}
+
+test "a pass along a slanting lane leaves no seams" {
+  lane = lane_of([(0, 0), (300, 400), (296.8, 402.4), (-3.2, 2.4)])
+  stops =
+    List.filled_by(73, at => (F64(at - 1) * 4.3 - 1.6, F64(at - 1) * 4.3 / 0.75 + 1.2, Blade.down))
+  expect share(lane, [truck_of("a", 4, stops)]) == 1
+}
+
+// The model says whether a blade passed over one point, in plain coordinates.
+type Point = (F64, F64)
+type Stop = (F64, F64, Blade)
+
+// The distances of a point ahead of `from` and to its left, on the way to `to`.
+fn ahead_and_left(at: Point, from: Stop, to: Stop) -> Point {
+  angle = (to.1 - from.1).atan2(to.0 - from.0)
+  (east, north) = (at.0 - from.0, at.1 - from.1)
+  (east * angle.cos() + north * angle.sin(), north * angle.cos() - east * angle.sin())
+}
+
+fn is_cleared(at: Point, stops: [Stop], blade_width: F64) -> Bool {
+  for k in 1..stops.size {
+    (a, b) = (stops[k - 1], stops[k])
+    if a.2 == :up or b.2 == :up { continue }
+    length = (b.0 - a.0).hypot(b.1 - a.1)
+    (ahead, left) = ahead_and_left(at, a, b)
+    if 0 <= ahead <= length and left.abs() <= blade_width / 2 { return true }
+
+    // The wedge is past this stretch, short of the next, and within the line between the blade's
+    // tips.
+    c = stops.get(k + 1) else continue
+    (next_ahead, next_left) = ahead_and_left(at, b, c)
+    (c_ahead, c_left) = ahead_and_left((c.0, c.1), a, b)
+    turn = c_left.atan2(c_ahead - length)
+    is_within = (left + next_left).abs() <= blade_width / 2 * (1 + turn.cos())
+    if c.2 == :down and ahead >= length and next_ahead <= 0 and is_within { return true }
+  }
+
+  false
+}
+
+test "the share agrees with a count of points" {
+  var rng = random.new(each(1, 2, 3, 4, 5, 6, 7, 8, 9, 10, 11, 12)), stops = List<Stop>()
+  for _ in 0..12 {
+    blade: Blade = if rng.below(5) == 0 { :up } else { :down }
+    stops.push((rng.float() * 30 - 5, rng.float() * 30 - 5, blade))
+  }
+
+  blade_width = 1 + rng.float() * 5
+  var inside = 0, cleared = 0
+  for column in 0..200 {
+    for row in 0..200 {
+      at = ((F64(column) + 0.5) / 10, (F64(row) + 0.5) / 10)
+      if at.0 > 8 and at.1 > 8 { continue }
+      inside += 1
+      if is_cleared(at, stops, blade_width) { cleared += 1 }
+    }
+  }
+
+  corner = lane_of([(0, 0), (20, 0), (20, 8), (8, 8), (8, 20), (0, 20)])
+  found = share(corner, [truck_of("a", blade_width, stops)])
+  expect F64(found.units).is_near(F64(cleared) / F64(inside) * 10_000, 10)
+}

@@ -98,3 +98,31 @@ pub fn Convex.cut_by(take self, cutter: Convex) -> Cut {
 
   Cut { inside: rest, outside }
 }
+
+// Returns how many meters of the segment are inside, or none if it doesn't even touch.
+pub fn Convex.length_inside(self, segment: Segment) -> F64? {
+  var enters = 0.0, leaves = 1.0  // As fractions of the way along the segment.
+  for index in 0..@corners.size {
+    edge = @edge(index)
+    (start, end) = (edge.side_of(segment.from), edge.side_of(segment.to))
+    if start < 0 and end < 0 { return none }
+    if start < 0 { enters = max(enters, start / (start - end)) }
+    if end < 0 { leaves = min(leaves, start / (start - end)) }
+  }
+
+  if enters > leaves { none } else { segment.offset().length() * (leaves - enters) }
+}
+
+// Returns 0 if the segment touches the polygon or is inside it.
+pub fn Convex.distance_to(self, segment: Segment) -> F64 {
+  if @length_inside(segment) is not none { return 0 }
+
+  var least = F64.infinity()
+  for index in 0..@corners.size {
+    edge = @edge(index)
+    least = min(least, min(edge.distance_to(segment.from), edge.distance_to(segment.to)))
+    least = min(least, segment.distance_to(edge.from))
+  }
+
+  least
+}

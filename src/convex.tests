@@ -46,3 +46,14 @@ test "a corner that rounding has doubled doesn't hide an overlap" {
     else panic("the triangle has an area")
   expect blurred.overlaps(rectangle(2, 1, 3, 2))
 }
+
+test "a segment is measured inside a polygon, or else to it" {
+  square = rectangle(0, 0, 4, 4)
+  across = Segment { from: point(-2, 1), to: point(6, 1) }
+  expect square.length_inside(across) == 4.0 and square.distance_to(across) == 0
+  expect square.length_inside(Segment { from: point(1, 1), to: point(1, 1) }) == 0.0
+
+  past_corner = Segment { from: point(1, 12.5), to: point(13, 3.5) }
+  expect square.length_inside(past_corner) is none and square.distance_to(past_corner) == 5
+  expect square.distance_to(Segment { from: point(2, 9), to: point(2, 6) }) == 2
+}

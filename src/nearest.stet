@@ -1,0 +1,48 @@
+// Finds the truck that came nearest to a lane, with its blade up or down.
+import ./city { Lane, Truck }
+
+// `distance` is from the lane's edge to the middle of the track. It's 0 for a truck that was in the
+// lane, and then `length_inside` is how far it drove there. Both are in meters, to the millimeter.
+pub data Approach { truck: Text, distance: F64, length_inside: F64 }
+
+const millimeter = 0.001
+
+// Of the trucks that were in the lane, this picks the one that drove farthest in it, and not one
+// that only crossed it. Any other tie goes to the first name. Returns none if no truck has a fix.
+pub fn nearest_truck(lane: Lane, trucks: [Truck]) -> Approach? {
+  var approaches = List<Approach>(), reach = F64.infinity()
+  for truck in trucks {
+    exact = distance_within(reach, lane, truck) else continue
+    reach = min(reach, exact + millimeter)
+    distance = exact.round_to(3)
+    length_inside = if distance == 0 { length_driven(lane, truck).round_to(3) } else { 0.0 }
+    approaches.push(Approach { truck: truck.name, distance, length_inside })
+  }
+
+  approaches.min_by(each => (each.distance, -each.length_inside, each.truck[..]))
+}
+
+// Returns none if the truck never came within `reach`.
+fn distance_within(reach: F64, lane: Lane, truck: Truck) -> F64? {
+  var least: F64? = none
+  for piece in lane.pieces {
+    truck.route.search(piece.bounds, least else reach, stretch => {
+      distance = piece.distance_to(stretch.path)
+      if distance <= (least else reach) { least = distance }
+      least else reach
+    })
+  }
+
+  least
+}
+
+fn length_driven(lane: Lane, truck: Truck) -> F64 {
+  var total = 0.0
+  for piece in lane.pieces {
+    truck.route.each_near(piece.bounds, 0, stretch => {
+      if piece.length_inside(stretch.path) is some(length) { total += length }
+    })
+  }
+
+  total
+}

@@ -1,0 +1,94 @@
+// Reads the lanes from a GeoJSON FeatureCollection of Polygons and MultiPolygons (RFC 7946).
+import json { Node }
+import ./city { Lane, NoArea }
+import ./globe { Latitude, Longitude, Place, Projection }
+import ./outline { CrossesItself }
+
+// The projection is the one that the lanes were flattened by, so the fixes need it too.
+pub data LaneFile { lanes: List<Lane>, projection: Projection }
+
+pub data BadLane { name: Text, problem: LaneProblem }
+
+pub table LaneProblem | message: Str {
+  crosses_itself      | "its outline crosses itself"
+  no_area             | "its outline has no area"
+}
+
+type Polygon = List<List<Place>>
+data Feature { name: Text?, polygons: List<Polygon> }
+
+pub fn parse(source: [u8]) -> LaneFile {
+  document = json.parse(source.strip_prefix("\u{feff}") else source)
+  features = document.at("features").list(min_items: 1, f: feature_of)
+  projection = Projection.around(
+    features.flat_map(feature => feature.polygons.flat_map(polygon => polygon[0]))
+  )
+
+  var lanes = List<Lane>()
+  for index, name in names_of(features) {
+    polygons = features[index].polygons.map(polygon => {
+      polygon.map(ring => ring.map(place => projection.flatten(place)))
+    })
+
+    lane = Lane.of(name, polygons) catch e {
+      problem: LaneProblem = match e {
+        CrossesItself(_) => :crosses_itself
+        NoArea(_) => :no_area
+      }
+
+      fail BadLane { name, problem }
+    }
+
+    lanes.push(lane)
+  }
+
+  LaneFile { lanes, projection }
+}
+
+// A lane with no name, or the same one as another, is told apart by its position in the file.
+fn names_of(features: [Feature]) -> List<Text> {
+  var counts = Map<Text, Int>()
+  for feature in features {
+    if feature.name is some(name) { counts.increment(name) }
+  }
+
+  List.filled_by(features.size, index => match features[index].name {
+    some(name) if counts.get(name) == 1 => name
+    some(name) => "{name} #{index + 1}"
+    none => "#{index + 1}"
+  })
+}
+
+fn feature_of(feature: Node) -> Feature {
+  geometry = feature.at("geometry")
+  coordinates = geometry.at("coordinates")
+  polygons: List<Polygon> = match geometry.at("type").text() {
+    "Polygon" => [polygon_of(coordinates)]
+    "MultiPolygon" => coordinates.list(min_items: 1, f: polygon_of)
+    else => fail geometry.at("type").error("must be Polygon or MultiPolygon")
+  }
+
+  properties = feature.at("properties")
+  name = label_of(properties.at("name"))
+    else label_of(properties.at("id"))
+    else label_of(feature.at("id"))
+  Feature { name, polygons }
+}
+
+fn label_of(node: Node) -> Text? {
+  if node.as_int() is some(number) { return "{number}" }
+  text = try node.as_text()
+  if text.is_blank() { none } else { text }
+}
+
+fn polygon_of(rings: Node) -> Polygon {
+  rings.list(min_items: 1, f: ring => ring.list(min_items: 3, f: place_of))
+}
+
+fn place_of(position: Node) -> Place {
+  longitude = Longitude.of(position.item(0).float())
+    else fail position.item(0).error("must be a longitude, from -180 to 180")
+  latitude = Latitude.of(position.item(1).float())
+    else fail position.item(1).error("must be a latitude, from -90 to 90")
+  Place { latitude, longitude }
+}

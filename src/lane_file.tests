@@ -1,0 +1,59 @@
+// About 111 m on a side.
+const square = `[[0,0],[0.001,0],[0.001,0.001],[0,0.001],[0,0]]`
+
+fn feature(members: Str, kind: Str = "Polygon", coordinates: Str = "") -> Text {
+  given = if coordinates.is_empty() { "[{square}]" } else { coordinates }
+  `{` + members + `"geometry":{"type":"` + kind + `","coordinates":` + given + `}}`
+}
+
+fn lanes_of(features: [Text]) -> List<Lane> {
+  parse(`{"type":"FeatureCollection","features":[` + features.join(",") + `]}`).lanes
+}
+
+fn problem_with(kind: Str, coordinates: Str) -> Text {
+  _ = lanes_of([feature("", kind, coordinates)]) catch e {
+    return match e {
+      json.Error(error) => "{error}"
+      BadLane(lane) => "{lane.name}: {lane.problem.message}"
+    }
+  }
+
+  "none"
+}
+
+test "a lane is named by its name, its id or its position" {
+  lanes = lanes_of([
+    feature(`"id":1,"properties":{"name":"Elm St","id":2},`),
+    feature(`"id":1,"properties":{"name":null,"id":2},`),
+    feature(`"id":"a7","properties":null,`),
+    feature(""),
+    feature(`"properties":{"name":"Oak St"},`),
+    feature(`"properties":{"name":"Oak St"},`),
+  ])
+
+  expect lanes.map(lane => lane.name) == ["Elm St", "2", "a7", "#4", "Oak St #5", "Oak St #6"]
+}
+
+test "holes are taken out of a lane, and its parts are added up" {
+  hole = `[[0,0,12.5],[0.0005,0.0002,12.5],[0.0005,0.0006,12.5]]`
+  lanes = lanes_of([
+    feature(""),
+    feature("", "Polygon", "[{square},{hole}]"),
+    feature("", "MultiPolygon", "[[{square}],[{square.replace("0.001", "-0.001")}]]"),
+  ])
+
+  areas = lanes.map(lane => lane.pieces.sum(piece => piece.area))
+  expect areas[0].is_near(111.319 * 110.574, 1)
+  expect areas[1].is_near(areas[0] * 0.9, 1e-6) and areas[2].is_near(areas[0] * 2, 1e-6)
+}
+
+test "what isn't a lane is refused, with where and why" {
+  expect lanes_of([]) fails json.Error { path: "features", .. }
+  expect problem_with("LineString", square)
+    == `"features[0].geometry.type": must be Polygon or MultiPolygon`
+  expect problem_with("Polygon", "[[[0,0],[1,0],[1,91]]]")
+    == `"features[0].geometry.coordinates[0][2][1]": must be a latitude, from -90 to 90`
+  expect problem_with("Polygon", "[[[0,0],[1,0],[0,1],[1,1]]]") == "#1: its outline crosses itself"
+  expect problem_with("Polygon", "[[[5,45],[5.001,45.001],[5.003,45.003]]]")
+    == "#1: its outline has no area"
+}

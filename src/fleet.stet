@@ -1,0 +1,58 @@
+// Reads the trucks and their fixes from CSV. Columns are found by name, and others are ignored.
+import csv
+import ./fix { Blade, Fix }
+import ./globe { Latitude, Longitude, Place, Projection }
+
+type Name = Text where not it.is_empty(), "can't be blank"
+type BladeWidth = F64 where 0 < it <= 100, "must be in meters, over 0 and at most 100"
+
+data TruckRow { truck: Name, blade_width: BladeWidth }
+TruckRow is csv.Csv
+
+data FixRow { truck: Name, time: Moment, lat: Latitude, lon: Longitude, blade: Text }
+FixRow is csv.Csv
+
+const trimmed = csv.RecordOptions { trim_cells: true }
+
+// What the files say of one truck. The fixes are in the order that they were read.
+pub data Logbook { blade_width: F64, fixes: List<Fix> = [] }
+
+pub type Fleet { pub readonly logbooks: Map<Text, Logbook> }
+
+pub data BadRow { line: Size, problem: RowProblem }
+
+pub table RowProblem | message: Str {
+  listed_twice       | "this truck is already listed"
+  unknown_truck      | "this truck isn't in the trucks file"
+  bad_flag           | "the blade must be down or up, 1 or 0, or true or false"
+}
+
+pub fn Fleet.parse(text: Str) -> Fleet {
+  var logbooks = Map<Text, Logbook>(), rows = csv.named_reader(text, ',')
+  while rows.next() {
+    row = rows.decode<TruckRow>(trimmed)
+    if logbooks.has(row.truck) { fail BadRow { line: rows.line, problem: :listed_twice } }
+    logbooks[row.truck] = Logbook { blade_width: row.blade_width }
+  }
+
+  Fleet { logbooks }
+}
+
+pub fn Fleet.add_fixes(edit self, text: Str, projection: Projection) {
+  var rows = csv.named_reader(text, ',')
+  while rows.next() {
+    row = rows.decode<FixRow>(trimmed)
+    blade = blade_of(row.blade.lower_ascii())
+      else fail BadRow { line: rows.line, problem: :bad_flag }
+    edit logbook = @logbooks.get(row.truck)
+      else fail BadRow { line: rows.line, problem: :unknown_truck }
+    position = projection.flatten(Place { latitude: row.lat, longitude: row.lon })
+    logbook.fixes.push(Fix { time: row.time, position, blade })
+  }
+}
+
+table blade_of(flag: Str) -> Blade? {
+  "down" or "1" or "true" => :down
+  "up" or "0" or "false"  => :up
+  else                    => none
+}

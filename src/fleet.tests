@@ -1,0 +1,53 @@
+import ./samples { fix_at }
+
+const header = "truck,time,lat,lon,blade\n"
+
+fn fleet_of(fixes: Str, trucks: Str = "truck,blade_width\nA,3.5\nB,3\n") -> Fleet {
+  var fleet = Fleet.parse(trucks)
+  fleet.add_fixes(fixes, Projection.around([Place { latitude: 45, longitude: -73 }]))
+  fleet
+}
+
+test "each fix goes to its truck, whatever the columns' order" {
+  fleet = fleet_of(
+    "blade,lon,lat,heading,time,truck\r\nDown, -73, 45,90,1970-01-01T01:00:05+01:00, B\r\n"
+  )
+  expect fleet.logbooks.get("A") == Logbook { blade_width: 3.5 }
+  expect fleet.logbooks.get("B") == Logbook { blade_width: 3, fixes: [fix_at(5, 0, 0, :down)] }
+}
+
+test "the blade's flag has three spellings" {
+  expect ["down", "1", "true"].all(flag => blade_of(flag) == :down)
+  expect ["up", "0", "false"].all(flag => blade_of(flag) == :up)
+  expect fleet_of("{header}A,2027-01-07T04:00:00Z,45,-73,2\n") fails BadRow {
+    line: 2,
+    problem: :bad_flag,
+  }
+}
+
+test "a truck needs exactly one blade width" {
+  expect fleet_of("{header}C,2027-01-07T04:00:00Z,45,-73,up\n") fails BadRow {
+    line: 2,
+    problem: :unknown_truck,
+  }
+
+  expect Fleet.parse("truck,blade_width\nA,3\nA,4\n") fails BadRow {
+    line: 3,
+    problem: :listed_twice,
+  }
+
+  expect Fleet.parse(
+    "truck,blade_width\nA,{each("0", "-3", "350", "NaN", "inf", "wide")}\n"
+  ) fails csv.RecordError { column: "blade_width", line: 2, .. }
+}
+
+test "a fix that isn't a time and a place is refused" {
+  expect fleet_of("{header}A,04:00,45,-73,up\n") fails csv.RecordError { column: "time", .. }
+  expect fleet_of(
+    "{header}A,2027-01-07T04:00:00Z,{each("91", "NaN")},-73,up\n"
+  ) fails csv.RecordError { column: "lat", .. }
+  expect fleet_of("{header}A,2027-01-07T04:00:00Z,45,181,up\n") fails csv.RecordError {
+    column: "lon",
+    ..,
+  }
+}

@@ -4,17 +4,22 @@ import csv
 import io
 import json
 import system
+import ./canvas { Side }
 import ./coverage { Share }
 import ./fleet { BadRow, Fleet }
 import ./lane_file { BadLane }
+import ./picture
 import ./survey { Survey }
 import ./track { Settings }
 
-// Lists the lanes that the snow plows didn't clear, worst first.
+// Maps what the snow plows cleared, and lists the lanes that they didn't, worst first.
 data Options {
   fixes: Files,               // CSV with the columns truck, time, lat, lon and blade
   lanes: cli.File,            // GeoJSON with a polygon for each lane
   trucks: cli.File,           // CSV with the columns truck and blade_width, in meters
+  out: cli.File,              // where to save the map, as a PPM picture
+  width: Side = 1200,         // the map's width in pixels
+  height: Side = 900,         // the map's height in pixels
   threshold: Share = 1,       // list the lanes whose cleared share is under this
   max_speed: Speed = 100,     // drop fixes that imply more than this many km/h
   max_gap: Gap = 2m,          // don't sweep between fixes that are further apart in time
@@ -23,6 +28,7 @@ data Options {
 
 Options is cli.Cli {
   fixes as "FIXES"
+  out as "-o --out"
   threshold as "--threshold SHARE"
   max_speed as "--max-speed KMH"
   gps_error as "--gps-error METERS"
@@ -38,7 +44,7 @@ fn Options.settings(self) -> Settings {
 }
 
 // The ways that a run can fail. Each one holds the message for the user.
-type Failure = bad_input(Text) | read_failed(Text) | write_failed(Text)
+type Failure = bad_input(Text) | read_failed(Text) | out_is_input | write_failed(Text)
 
 fn read_text(file: cli.File) -> Text {
   bytes = io.reader(file.path()).read_all() catch e { fail Failure.read_failed(e.unquoted()) }
@@ -80,8 +86,32 @@ fn read_survey(options: Options) -> Survey {
   Survey.of(lanes, trucks, options.settings())
 }
 
+fn refuse_to_overwrite(out: cli.File, input: cli.File) {
+  is_input = io.is_same_file(out.path(), input.path()) catch e {
+    fail Failure.read_failed(e.unquoted())
+  }
+
+  if is_input { fail Failure.out_is_input }
+}
+
+fn save_map(out: Path, file: [u8]) {
+  io.save_or_print(out, add => add(file)) catch e {
+    fail Failure.write_failed("the map wasn't saved: {e.unquoted()}")
+  }
+}
+
 fn run(options: Options) {
+  claim before save_map(_, file) { canvas.is_ppm(file, options.width, options.height) }
+
+  refuse_to_overwrite(options.out, options.lanes)
+  refuse_to_overwrite(options.out, options.trucks)
+  for file in options.fixes { refuse_to_overwrite(options.out, file) }
+
   found = read_survey(options)
+  save_map(
+    options.out.path(),
+    picture.ppm(found.lanes, found.shares, options.width, options.height),
+  )
   io.with_stdout(add => add(found.listing(options.threshold))) catch e {
     fail Failure.write_failed("the list is incomplete: {e.unquoted()}")
   }
@@ -100,6 +130,7 @@ fn main() -> u8 {
     return match failure {
       :bad_input(message) => report_error(1, message)
       :read_failed(message) => report_error(2, message)
+      :out_is_input => report_error(2, "--out is one of the inputs")
       :write_failed(message) => report_error(3, message)
     }
   }

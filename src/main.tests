@@ -1,5 +1,5 @@
 // These tests run the real main on a simulated machine.
-import server/scenarios { CommandResult, run_command, start_command, write_file }
+import server/scenarios { read_file, read_file_bytes, run_command, start_command, write_file }
 
 // On the equator, 0.0001° is 11.13 m east or 11.06 m north. So each lane is 111 m by 4.42 m.
 fn lane(name: Str, south: Str, north: Str) -> Text {
@@ -38,7 +38,7 @@ const fixes_of_b = """
   B,2027-01-07T04:00:25Z,0.00102,0.001,up
   """
 
-const storm = "--lanes lanes --trucks trucks a b"
+const storm = "--lanes lanes --trucks trucks --out map --width 60 --height 40 a b"
 
 fn with_tool(scene: fn()) {
   scenarios.run(
@@ -68,6 +68,16 @@ test "the morning's report" with scenarios {
   })
 }
 
+test "the map has the size that was asked for, whatever the tracks" with scenarios {
+  rows = each("", "A,2027-01-07T04:00:00Z,-90,180,down\nA,2027-01-07T04:00:09Z,-90,179.9999,down\n")
+  with_tool(() => {
+    write_file("a", "truck,time,lat,lon,blade\n{rows}")
+    expect run_command(storm).exit_code == 0
+    map = read_file_bytes("map") else panic("the map was saved")
+    expect map.starts_with("P6\n60 40\n255\n") and map.size == 13 + 3 * 60 * 40
+  })
+}
+
 fn listed(options: Str) -> List<Text> {
   result = run_command("{storm} {options}")
   expect result.exit_code == 0
@@ -94,8 +104,15 @@ fn refusal(arguments: Str) -> (Int, Text) {
 }
 
 test "a setting that makes no sense is refused" with scenarios {
-  option =
-    each("--threshold 90", "--max-speed 0", "--max-speed NaN", "--max-gap 0s", "--gps-error -1")
+  option = each(
+    "--width 0",
+    "--height 20001",
+    "--threshold 90",
+    "--max-speed 0",
+    "--max-speed NaN",
+    "--max-gap 0s",
+    "--gps-error -1",
+  )
   with_tool(() => {
     (exit_code, message) = refusal("{storm} {option}")
     expect exit_code == 2 and message.contains(option.cut(' ').0)
@@ -111,6 +128,29 @@ test "a bad file is named, with where and why" with scenarios {
     expect refusal("{storm} c") == (1, "plowmap: c: lat: must be from -90 to 90, on line 2")
     write_file("lanes", `{"features":[` + lane("Flat St", "0", "0") + `]}`)
     expect refusal(storm) == (1, "plowmap: lanes: lane Flat St: its outline has no area")
+  })
+}
+
+test "the map never replaces an input" with scenarios {
+  input = each("lanes", "trucks", "./b")
+  with_tool(() => {
+    before = read_file(input.trim_prefix("./"))
+    expect refusal("{storm} --out {input}") == (2, "plowmap: --out is one of the inputs")
+    expect before is not none and read_file(input.trim_prefix("./")) == before
+  })
+}
+
+test "a map that can't be saved is a failure" with scenarios {
+  with_tool(() => {
+    expect refusal("{storm} --out none/map")
+      == (3, "plowmap: the map wasn't saved: none/map: no such file or folder")
+  })
+}
+
+test "whatever fails, the map is the old one or the new one" with scenarios {
+  with_tool(() => {
+    write_file("map", "yesterday's")
+    scenarios.check_all_or_nothing(storm)
   })
 }
 

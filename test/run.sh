@@ -30,11 +30,12 @@ A,2027-01-07T04:00:05Z,0.00002,0.00025,down
 A,2027-01-07T04:00:20Z,0.00002,0.001,up
 END
 
-plowmap() { "$PROGRAM" --lanes lanes.geojson --trucks trucks.csv "$@"; }
+plowmap() { "$PROGRAM" --lanes lanes.geojson --trucks trucks.csv --out map.ppm "$@"; }
 
 expect_exit 0 plowmap fixes.csv
 expect_text out '0.2500  Elm St  A'
 expect_text err 'lanes under 1.0000: 1 of 1'
+[ "$(head -n 2 map.ppm | tr '\n' ' ')" = 'P6 1200 900 ' ]
 
 expect_exit 1 plowmap trucks.csv
 

@@ -110,7 +110,7 @@ fn run(options: Options) {
   found = read_survey(options)
   save_map(
     options.out.path(),
-    picture.ppm(found.lanes, found.shares, options.width, options.height),
+    picture.ppm(found.lanes, found.shares, options.threshold, options.width, options.height),
   )
   io.with_stdout(add => add(found.listing(options.threshold))) catch e {
     fail Failure.write_failed("the list is incomplete: {e.unquoted()}")

@@ -3,6 +3,7 @@
 import shading { Rgb, srgb }
 
 pub const ground = srgb(0x12161f)
+pub const label = srgb(0xc8d0dc)
 
 // Evenly spaced, from nothing cleared to everything.
 const ramp = [srgb(0xff2d46), srgb(0xff7a2f), srgb(0xffd84d), srgb(0x8fd6c0), srgb(0x2f6fc0)]

@@ -4,6 +4,7 @@ import ./canvas { Canvas, Side, pixel_of }
 import ./city { Lane }
 import ./convex { Convex }
 import ./coverage { Share }
+import ./legend
 import ./palette
 import ./plane { Bounds, EastNorth, Segment, point }
 
@@ -33,19 +34,26 @@ fn View.place(self, position: EastNorth) -> EastNorth {
 }
 
 // Takes a share for each lane, and returns a PPM file.
-pub fn ppm(lanes: [Lane], shares: [Share], width: Side, height: Side) -> List<u8> {
+pub fn ppm(
+  lanes: [Lane],
+  shares: [Share],
+  threshold: Share,
+  width: Side,
+  height: Side,
+) -> List<u8> {
   require lanes.size > 0, shares.size == lanes.size
 
   claim canvas.is_ppm(result, width, height)
 
   var map = Canvas.new(width, height, pixel_of(palette.ground))
-  view = View.fitting(lanes, point(F64(width), F64(height)))
+  view = View.fitting(lanes, point(F64(width), F64(height - legend.height_in(map))))
 
   // Where lanes share a pixel, the worst is painted last, so that it's never hidden.
   for index in List.filled_by(lanes.size, at => at).sorted_by(at => -shares[at].units) {
     paint_lane(edit map, view, lanes[index], shares[index])
   }
 
+  legend.paint(edit map, threshold)
   map.ppm()
 }
 

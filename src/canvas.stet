@@ -4,7 +4,7 @@ import shading { Rgb }
 import ./convex { Convex }
 import ./plane { Segment }
 
-// The largest picture takes 1.2 GB.
+// The largest picture takes 1.2 GB, and as much again for its file.
 pub type Side = Int where 1 <= it <= 20_000
 
 // Red, green and blue in sRGB.

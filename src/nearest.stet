@@ -10,10 +10,15 @@ const millimeter = 0.001
 // Of the trucks that were in the lane, this picks the one that drove farthest in it, and not one
 // that only crossed it. Any other tie goes to the first name. Returns none if no truck has a fix.
 pub fn nearest_truck(lane: Lane, trucks: [Truck]) -> Approach? {
+  // Measuring a far truck is slow. If the likeliest go first, the rest are ruled out at once.
+  least_distances = trucks.map(truck => truck.route.least_distance_to(lane.pieces[0].bounds))
+  order = List.filled_by(trucks.size, at => at).sorted_by(at => least_distances[at])
+
   var approaches = List<Approach>(), reach = F64.infinity()
-  for truck in trucks {
+  for index in order {
+    truck = trucks[index]
     exact = distance_within(reach, lane, truck) else continue
-    reach = min(reach, exact + millimeter)
+    reach = min(reach, exact + millimeter)  // A later truck may still tie with this one.
     distance = exact.round_to(3)
     length_inside = if distance == 0 { length_driven(lane, truck).round_to(3) } else { 0.0 }
     approaches.push(Approach { truck: truck.name, distance, length_inside })

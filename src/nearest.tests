@@ -69,3 +69,10 @@ test "no truck came nearer than the one that's named" {
   )
   expect sampled.all((_, distance) => distance > found.distance - 0.02)
 }
+
+test "a truck is found however far off it stayed" {
+  north = each(5.0, 14.0, 500.0, 9_000.0, 5_000_000.0)
+  trucks = [drives("a", (0, north * 2), (9, north * 2)), drives("b", (0, north), (9, north))]
+  expect nearest_truck(street(), trucks)
+    == Approach { truck: "b", distance: north - 4, length_inside: 0 }
+}

@@ -30,13 +30,17 @@ fn union(boxes: [Bounds]) -> Bounds {
   all
 }
 
+// No stretch is nearer to the area than this.
+pub fn Route.least_distance_to(self, area: Bounds) -> F64 {
+  if @levels.last() is some(root) { root[0].distance_to(area) } else { F64.infinity() }
+}
+
 // Visits each stretch whose box is within `reach` meters of the area, trying the nearer boxes
 // first. `visit` returns the reach to go on with, so a search for the nearest can close in.
 pub fn Route.search(self, area: Bounds, reach: F64, visit: fn(Stretch) -> F64) {
-  root = @levels.last() else return
-  var limit = reach
-  if root[0].distance_to(area) > limit { return }
+  if @levels.is_empty() or @least_distance_to(area) > reach { return }
 
+  var limit = reach
   var waiting: List<(Int, Int)> = [(@levels.size - 1, 0)]
   while waiting.pop() is some((depth, index)) {
     if @levels[depth][index].distance_to(area) > limit { continue }

@@ -99,3 +99,22 @@ test "the share agrees with a count of points" {
   found = share(corner, [truck_of("a", blade_width, stops)])
   expect F64(found.units).is_near(F64(cleared) / F64(inside) * 10_000, 10)
 }
+
+// Whole meters, so that tracks often run along edges, through corners and back over themselves.
+type Meter = Int where -1 <= it <= 5
+type Drive = List<(Meter, Meter, Blade)> where it.size <= 12
+
+fn driving(drive: Drive) -> Truck {
+  truck_of("a", 2, drive.map(((east, north, blade)) => (F64(east), F64(north), blade)))
+}
+
+test "a share only grows by new ground under a lowered blade" (first: Drive, second: Drive) {
+  yard = lane_of([(0, 0), (4, 0), (4, 2), (2, 2), (0, 4)])
+  (a, b) = (driving(first), driving(second))
+  (alone, other, both) = (share(yard, [a]), share(yard, [b]), share(yard, [a, b]))
+  expect max(alone, other) <= both <= alone + other + 0.0001
+  expect share(yard, [a, a]) == alone
+
+  raised = driving(second.map(((east, north, _)) => (east, north, Blade.up)))
+  expect share(yard, [raised]) == 0 and share(yard, [a, raised]) == alone
+}

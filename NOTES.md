@@ -17,3 +17,27 @@
 4. The list holds exactly the lanes under the threshold, worst first.
 5. The truck named beside a lane is the one that came nearest to it.
 6. The map has the width and height that I asked for, whatever the tracks.
+
+## Other rules
+- A stretch is plowed only if the blade is down at both of its fixes, and at any dropped between them.
+- Each run with the blade down is smoothed by itself, and isn't carried on past its first or last fix.
+- Among equally few fixes to drop, the choice that leaves the shortest drive wins.
+- Two fixes of one truck at the same time are a jump, unless they're at the same place.
+- The blade is centered on the track and square to it. A move of under half a meter is merged into
+  the next, but a parked truck whose fixes wander further does sweep that patch if its blade is down.
+- A share is rounded down to four decimals, and that's the number compared with the threshold. It
+  doesn't depend on the map's size. Where lanes overlap, the ground counts for each.
+- Lanes with the same share are listed in the order of their file.
+- Distance is from the lane's edge to the middle of the smoothed track, and a gap isn't part of the
+  track. Of trucks that entered the lane, the one that drove farthest in it is named, and any other
+  tie goes to the first name. With no fixes at all, the list shows `-`.
+- If no lane is under the threshold, nothing goes to standard output, not even the headings.
+- A lane with no name, or the same one as another, gets its position in the file, as in `Oak St #6`.
+- One bad row or lane stops the run before anything is written. That includes a truck with no blade
+  width or with two, a width over 100 m, an outline whose edges cross or that has no area, and a
+  file with no lanes.
+- The map is framed by the lanes alone. A lane is always about a pixel wide or more, and where two
+  share a pixel the worse is on top. A map under 240 by 200 has no key.
+- The map never replaces one of the inputs, and a failed save leaves the old map whole.
+- The ground is taken to be flat, at the scale of the lanes' middle latitude. That suits a city: 20 km
+  north or south of the middle at 45°, lengths from east to west are 0.3% off.

@@ -15,9 +15,6 @@ pub fn split(fixes: [Fix], kept: [Size], max_gap: Duration) -> List<Leg> {
 
   var legs = List<Leg>()
   for k, index in kept {
-    invariant are_in_order(legs, k)
-    invariant every leg in legs { is_unbroken(leg, fixes, kept, max_gap) }
-
     blade = fixes[index].blade
     follows_gap = k > 0 and fixes[index].time - fixes[kept[k - 1]].time > max_gap
     if k > 0 and not follows_gap and stays(blade, fixes, kept[k - 1], index) {

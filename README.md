@@ -46,11 +46,12 @@ rules.
 
 ## What's proved, and what's only tested
 Proved, for every input:
-- Among the fixes that are smoothed together, no step from one to the next is above the maximum
-  speed, and all have the same blade flag. That no more fixes are dropped than need be, and their
-  count, are only tested.
+- Among the fixes that are smoothed together, each passes the speed test from the one before, and
+  all have the same blade flag. The speed's formula, that no more fixes are dropped than need be,
+  and their count are only tested.
 - A run of fixes that's marked as plowed has no raised-blade fix in it, not even a dropped one, and
-  a stretch that's marked as raised sweeps no ground. Where the swept ground lies is only tested.
+  a stretch that's marked as raised sweeps no ground. That the stretch between two runs is marked as
+  raised, and where the swept ground lies, are only tested.
 - Given the lanes' shares, the list has each lane under the threshold once, no other lane, and the
   lowest share first. Printing it is only tested.
 - The map that's passed on to be saved is a PPM file of the width and height that were asked for.

@@ -6,6 +6,9 @@
   than `--max-gap` (two minutes unless it's set) isn't swept, and is counted.
 - **Which fix is the impossible one?** A speed takes two fixes. Blaming the later one would let one
   bad first fix throw away the day, so the fewest fixes are dropped that leave no jump.
+- **Is the blade up or down, if two fixes at one time disagree?** Rows may come in any order, so
+  there's no telling which was first. It counts as up, and the stretch on each side isn't plowed. A
+  logger that repeats a fix to mark a move of the blade loses one stretch by this.
 - **Does a truck with its blade up count as having come near?** It does here, since the office
   will want to ask the driver who went by without plowing.
 

@@ -6,3 +6,27 @@ pub type Blade = up | down
 pub data Fix { time: Moment, position: EastNorth, blade: Blade }
 
 pub fn Fix.seconds_until(self, later: Fix) -> F64 { (later.time - @time).float_seconds() }
+
+// Sorts one truck's fixes. Rows come in any order, so of two fixes at one time, nobody knows which
+// was first. If either has the blade up, both count as raised, or the wrong side could be swept.
+pub fn in_order(unsorted: [Fix]) -> List<Fix> {
+  claim is_permutation(result.map(time_and_place), unsorted.map(time_and_place))
+  claim every later in 0..result.size {
+    every earlier in 0..later { result[earlier].time <= result[later].time }
+  }
+
+  claim every fix in result { (fix.blade == :up) == is_raised_at(fix.time, unsorted) }
+
+  var fixes = unsorted.sorted_by(fix => (fix.time, fix.blade == :down))
+  for index in 1..fixes.size {
+    if fixes[index].time == fixes[index - 1].time { fixes[index].blade = fixes[index - 1].blade }
+  }
+
+  fixes
+}
+
+pub spec fn time_and_place(fix: Fix) -> (Moment, EastNorth) { (fix.time, fix.position) }
+
+pub spec fn is_raised_at(time: Moment, fixes: [Fix]) -> Bool {
+  any fix in fixes { fix.time == time and fix.blade == :up }
+}

@@ -1,5 +1,5 @@
 // Turns a truck's fixes into the stretches that it drove.
-import ./fix { Blade, Fix }
+import ./fix { Blade, Fix, in_order }
 import ./jumps
 import ./legs
 import ./plane { EastNorth, Segment }
@@ -24,7 +24,7 @@ pub fn Track.of(unsorted: [Fix], settings: Settings) -> Track {
     every stretch in result.stretches { stretch.blade == :up }
   }
 
-  fixes = unsorted.sorted_by(fix => fix.time)
+  fixes = in_order(unsorted)
   kept = jumps.plausible(fixes, settings.max_speed)
   day = legs.split(fixes, kept, settings.max_gap)
 

@@ -18,6 +18,13 @@ test "only the stretch between two lowered fixes is plowed, whatever their order
   expect eastings(fixes.reversed()) == eastings(fixes)
 }
 
+test "if the blade is both up and down at one time, neither side is plowed, in any order" {
+  (first, second) = each((Blade.up, Blade.down), (Blade.down, Blade.up))
+  fixes = [fix_at(0, 0, 0), fix_at(1, 10, 0, first), fix_at(1, 10, 0, second), fix_at(2, 20, 0)]
+  expect eastings(fixes + [fix_at(3, 30, 0)]).filter(((from, to, _)) => from != to)
+    == [(0.0, 10.0, :up), (10.0, 20.0, :up), (20.0, 30.0, :down)]
+}
+
 test "nothing is known of where a silent truck went" {
   fixes = [fix_at(0, 0, 0), fix_at(1, 10, 0), fix_at(100, 500, 0)]
   expect eastings(fixes) == [(0.0, 10.0, :down), (500.0, 500.0, :down)]

@@ -29,7 +29,8 @@
 - The blade is centered on the track and square to it. A move of under half a meter is merged into
   the next, but a parked truck whose fixes wander further does sweep that patch if its blade is down.
 - A share is rounded down to four decimals, and that's the number compared with the threshold. It
-  doesn't depend on the map's size. Where lanes overlap, the ground counts for each.
+  doesn't depend on the map's size. Where lanes overlap, the ground counts for each. Where the
+  parts of one lane overlap, it counts once.
 - Lanes with the same share are listed in the order of their file.
 - Distance is from the lane's edge to the middle of the smoothed track, and a gap isn't part of the
   track. Of trucks that entered the lane, the one that drove farthest in it is named, and any other

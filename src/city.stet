@@ -8,9 +8,14 @@ pub data Lane { name: Text, rings: List<Ring>, pieces: List<Convex> } where piec
 
 pub data NoArea {}
 
-// Each polygon is an outer ring followed by its holes.
+// Each polygon is an outer ring followed by its holes. Ground that two of them share counts once.
 pub fn Lane.of(take name: Text, polygons: [List<Ring>]) -> Lane {
-  pieces = polygons.flat_map(rings => outline.pieces(rings))
+  var pieces = List<Convex>()
+  for rings in polygons {
+    added = outline.pieces(rings).flat_map(piece => piece.without(pieces))
+    pieces.append(added)
+  }
+
   if pieces.sum(piece => piece.area) < smallest_area { fail NoArea {} }
   Lane { name, rings: polygons.flat_map(rings => rings), pieces }
 }

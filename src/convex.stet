@@ -99,6 +99,18 @@ pub fn Convex.cut_by(take self, cutter: Convex) -> Cut {
   Cut { inside: rest, outside }
 }
 
+// Returns the parts of this polygon that are outside all of the others.
+pub fn Convex.without(self, others: [Convex]) -> List<Convex> {
+  var parts: List<Convex> = [self]
+  for other in others {
+    if not @overlaps(other) { continue }
+    parts =
+      parts.flat_map(part => if part.overlaps(other) { part.cut_by(other).outside } else { [part] })
+  }
+
+  parts
+}
+
 // Returns how many meters of the segment are inside, or none if it doesn't even touch.
 pub fn Convex.length_inside(self, segment: Segment) -> F64? {
   var enters = 0.0, leaves = 1.0  // As fractions of the way along the segment.

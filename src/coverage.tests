@@ -1,5 +1,6 @@
 import random
 import ./fix { Blade }
+import ./plane { point }
 import ./samples { lane_of, truck_of }
 
 // 100 m long and 4 m wide.
@@ -21,6 +22,12 @@ test "ground that's plowed twice counts once" {
   expect share(street(), [pass(3, 2), pass(3, 2)]) == 0.75
   expect share(street(), [pass(2, 1), pass(2, 2)]) == 0.75
   expect share(street(), [pass(2, 1), pass(2, 3)]) == 1
+}
+
+test "where two parts of a lane overlap, the ground counts once" {
+  west_end = [point(0, 0), point(20, 0), point(20, 4), point(0, 4)]
+  lane = Lane.of("lane", [[west_end], street().rings])
+  expect share(lane, [truck_of("a", 4, [(0, 2, :down), (80, 2, :down)])]) == 0.8
 }
 
 test "a raised blade leaves its stretch, from the last lowered fix to the next" {

@@ -6,13 +6,45 @@ import ./fix { Fix }
 
 // The speed is in meters per second.
 pub fn can_reach(from: Fix, to: Fix, max_speed: F64) -> Bool {
+  claim result == is_within_speed(from, to, max_speed)
+
   (to.position - from.position).length() <= max_speed * from.seconds_until(to)
+}
+
+// The speed limit as the claims have it. It calls none of this program's code, so that a slip in
+// `can_reach` or its helpers can't change both.
+pub spec fn is_within_speed(from: Fix, to: Fix, max_speed: F64) -> Bool {
+  (east, north) = (to.position.east - from.position.east, to.position.north - from.position.north)
+  (east * east + north * north).sqrt() <= max_speed * (to.time - from.time).float_seconds()
+}
+
+// Whatever the formula, a step that's too long even along one axis is refused, and one that's short
+// enough even by way of both axes isn't. The margins are for rounding.
+pub proof fn speed_is_judged_fairly(from: Fix, to: Fix, max_speed: F64) {
+  spec east = to.position.east - from.position.east
+  spec north = to.position.north - from.position.north
+  spec allowed = max_speed * (F64(to.time.micros() - from.time.micros()) / 1e6)
+
+  require east.abs() <= 1e8, north.abs() <= 1e8  // That's more than the way round the earth.
+
+  claim if can_reach(from, to, max_speed) {
+    max(east.abs(), north.abs()) * 0.999999 - 1e-6 <= allowed
+  }
+
+  claim if (east.abs() + north.abs()) * 1.000001 + 1e-6 <= allowed {
+    can_reach(from, to, max_speed)
+  }
+
+  spec length = (east * east + north * north).sqrt()
+  prove max(east.abs(), north.abs()) * 0.999999 - 1e-6 <= length
+  prove length <= (east.abs() + north.abs()) * 1.000001 + 1e-6
+  prove can_reach(from, to, max_speed) == (length <= allowed)
 }
 
 // The indexes rise, and each one's fix can be reached from the one before.
 pub spec fn is_chain(kept: [Size], fixes: [Fix], max_speed: F64) -> Bool {
   (every index in kept { index < fixes.size }) and every k in 1..kept.size {
-    kept[k - 1] < kept[k] and can_reach(fixes[kept[k - 1]], fixes[kept[k]], max_speed)
+    kept[k - 1] < kept[k] and is_within_speed(fixes[kept[k - 1]], fixes[kept[k]], max_speed)
   }
 }
 
@@ -46,7 +78,7 @@ pub fn plausible(fixes: [Fix], max_speed: F64) -> List<Size> {
 spec fn are_drivable(chains: [Chain], fixes: [Fix], max_speed: F64) -> Bool {
   chains.size <= fixes.size and every index, chain in chains {
     if chain.previous is some(previous) {
-      previous < index and can_reach(fixes[previous], fixes[index], max_speed)
+      previous < index and is_within_speed(fixes[previous], fixes[index], max_speed)
     }
   }
 }

@@ -59,8 +59,9 @@ fn fixes_of(leg: legs.Leg, fixes: [Fix], kept: [Size], settings: Settings) -> Li
 }
 
 spec fn are_fit_to_smooth(fixes: [Fix], blade: Blade, settings: Settings) -> Bool {
-  (every fix in fixes { fix.blade == blade })
-    and every k in 1..fixes.size { jumps.can_reach(fixes[k - 1], fixes[k], settings.max_speed) }
+  (every fix in fixes { fix.blade == blade }) and every k in 1..fixes.size {
+    jumps.is_within_speed(fixes[k - 1], fixes[k], settings.max_speed)
+  }
 }
 
 // Returns one leg's stretches. If the truck didn't move, there's one with no length.

@@ -4,6 +4,8 @@
 // wrong. So this finds the longest chain of fixes in which each can be reached from the one before.
 import ./fix { Fix }
 
+part proofs/jumps
+
 // The speed is in meters per second.
 pub fn can_reach(from: Fix, to: Fix, max_speed: F64) -> Bool {
   claim result == is_within_speed(from, to, max_speed)
@@ -14,6 +16,7 @@ pub fn can_reach(from: Fix, to: Fix, max_speed: F64) -> Bool {
 // The speed limit as the claims have it. It calls none of this program's code, so that a slip in
 // `can_reach` or its helpers can't change both.
 pub spec fn is_within_speed(from: Fix, to: Fix, max_speed: F64) -> Bool {
+  opaque
   (east, north) = (to.position.east - from.position.east, to.position.north - from.position.north)
   (east * east + north * north).sqrt() <= max_speed * (to.time - from.time).float_seconds()
 }
@@ -48,13 +51,43 @@ pub spec fn is_chain(kept: [Size], fixes: [Fix], max_speed: F64) -> Bool {
   }
 }
 
-// The best chain that ends at some fix: the fix before it, and the meters that it covers.
-data Chain { previous: Size?, length: F64 }
+// Each fix can be reached from the one before it.
+pub spec fn has_no_jump(fixes: [Fix], max_speed: F64) -> Bool {
+  every k in 1..fixes.size { is_within_speed(fixes[k - 1], fixes[k], max_speed) }
+}
+
+// What can be reached by way of another fix can be reached directly. That's so of exact distances,
+// so only rounding could break it, on a straight drive at the very limit.
+pub spec fn has_no_shortcut(fixes: [Fix], max_speed: F64) -> Bool {
+  every c in 0..fixes.size {
+    every b in 0..c {
+      every a in 0..b {
+        if is_within_speed(fixes[a], fixes[b], max_speed)
+            and is_within_speed(fixes[b], fixes[c], max_speed) {
+          is_within_speed(fixes[a], fixes[c], max_speed)
+        }
+      }
+    }
+  }
+}
+
+// The best chain that ends at some fix: the fix before it, the number of fixes before it, and the
+// meters that it covers.
+data Chain { previous: Size?, rank: Size, length: F64 }
 
 // Takes one truck's fixes in order of time, and returns the indexes of those to keep. Of the ways
 // to keep the most, it takes the shortest drive, so a spike loses to the good fix beside it.
 pub fn plausible(fixes: [Fix], max_speed: F64) -> List<Size> {
   claim is_chain(result, fixes, max_speed)
+
+  // No more are dropped than have to be.
+  claim if fixes.size > 0 { result.size > 0 }
+  claim if has_no_jump(fixes, max_speed) { result.size == fixes.size }
+  claim if has_no_shortcut(fixes, max_speed) {
+    every other: List<Size> {
+      if is_chain(other, fixes, max_speed) { other.size <= result.size }
+    }
+  }
 
   var chains = List<Chain>()
 
@@ -62,31 +95,38 @@ pub fn plausible(fixes: [Fix], max_speed: F64) -> List<Size> {
   var ranks = List<List<Size>>()
   for index, fix in fixes {
     invariant chains.size == index and are_drivable(chains, fixes, max_speed)
+    invariant are_ranked(chains) and are_grouped(ranks, chains)
+    invariant if has_no_jump(fixes, max_speed) {
+      ranks.size == index and (index == 0 or chains[index - 1].rank == index - 1)
+    }
+
+    invariant if has_no_shortcut(fixes, max_speed) { are_longest(chains, fixes, max_speed) }
 
     rank = rank_of(fix, ranks, fixes, max_speed)
+    proof rank_is_highest(rank, ranks, chains, fixes, max_speed)
     rivals: [Size] = if rank > 0 { ranks[rank - 1] } else { [] }
     chains.push(shortest_chain(fix, rivals, chains, fixes, max_speed))
     if rank == ranks.size { ranks.push([]) }
     ranks[rank].push(index)
   }
 
+  proof no_chain_is_longer(ranks, chains, fixes, max_speed)
   longest = ranks.last() else return []
   last = longest.min_by(index => chains[index].length) else panic("no rank is empty")
   follow(last, chains)
-}
-
-spec fn are_drivable(chains: [Chain], fixes: [Fix], max_speed: F64) -> Bool {
-  chains.size <= fixes.size and every index, chain in chains {
-    if chain.previous is some(previous) {
-      previous < index and is_within_speed(fixes[previous], fixes[index], max_speed)
-    }
-  }
 }
 
 // A fix that can be reached from one rank can be reached from every lower one, by leaving out
 // stops. So a binary search finds the first that it can't. Most fixes just extend the longest
 // chain.
 fn rank_of(fix: Fix, ranks: [List<Size>], fixes: [Fix], max_speed: F64) -> Size {
+  claim result <= ranks.size
+  claim if result > 0 { is_reached_from(ranks[result - 1], fix, fixes, max_speed) }
+  claim if result < ranks.size {
+    not is_reached_from(ranks[result], fix, fixes, max_speed)
+      and not is_reached_from(ranks[ranks.size - 1], fix, fixes, max_speed)
+  }
+
   if ranks.last() is some(top) and top.any(index => can_reach(fixes[index], fix, max_speed)) {
     return ranks.size
   }
@@ -102,14 +142,22 @@ fn shortest_chain(
   max_speed: F64,
 ) -> Chain {
   claim if result.previous is some(previous) {
-    previous < chains.size and previous < fixes.size and can_reach(fixes[previous], fix, max_speed)
+    previous < chains.size
+      and previous < fixes.size
+      and is_within_speed(fixes[previous], fix, max_speed)
+      and rivals.has(previous)
+      and result.rank == chains[previous].rank + 1
+  } else {
+    result.rank == 0 and not is_reached_from(rivals, fix, fixes, max_speed)
   }
 
-  var best = Chain { previous: none, length: 0 }
+  var best = Chain { previous: none, rank: 0, length: 0 }
   for rival in rivals {
     if not can_reach(fixes[rival], fix, max_speed) { continue }
     length = chains[rival].length + (fix.position - fixes[rival].position).length()
-    if best.previous is none or length < best.length { best = Chain { previous: rival, length } }
+    if best.previous is none or length < best.length {
+      best = Chain { previous: rival, rank: chains[rival].rank + 1, length }
+    }
   }
 
   best
@@ -117,11 +165,21 @@ fn shortest_chain(
 
 // Lists the chain that ends at `last`, from its start.
 fn follow(last: Size, chains: [Chain]) -> List<Size> {
+  require last < chains.size
+
   claim every index in result { index < chains.size }
   claim every k in 1..result.size { chains[result[k]].previous == result[k - 1] }
+  claim if are_ranked(chains) { result.size == chains[last].rank + 1 }
 
   var kept: List<Size> = [last]
-  while chains[kept[kept.size - 1]].previous is some(previous) { kept.push(previous) }
+  while chains[kept[kept.size - 1]].previous is some(previous) {
+    invariant if are_ranked(chains) {
+      chains[kept[kept.size - 1]].rank + kept.size == chains[last].rank + 1
+    }
+
+    kept.push(previous)
+  }
+
   kept.reverse()
   kept
 }

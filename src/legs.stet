@@ -12,6 +12,7 @@ pub fn split(fixes: [Fix], kept: [Size], max_gap: Duration) -> List<Leg> {
 
   claim are_in_order(result, kept.size)
   claim every leg in result { is_unbroken(leg, fixes, kept, max_gap) }
+  claim every leg in result { starts_for_a_reason(leg, fixes, kept, max_gap) }
 
   var legs = List<Leg>()
   for k, index in kept {
@@ -55,4 +56,15 @@ pub spec fn is_unbroken(leg: Leg, fixes: [Fix], kept: [Size], max_gap: Duration)
     and every k in leg.start + 1..leg.end {
       fixes[kept[k]].time - fixes[kept[k - 1]].time <= max_gap
     }
+}
+
+// A leg is the day's first, or follows a silence, or follows a fix whose blade isn't the same.
+pub spec fn starts_for_a_reason(leg: Leg, fixes: [Fix], kept: [Size], max_gap: Duration) -> Bool {
+  if leg.start == 0 { return not leg.follows_gap }
+  if leg.start >= kept.size { return false }
+
+  (before, first) = (kept[leg.start - 1], kept[leg.start])
+  before < first < fixes.size
+    and leg.follows_gap == (fixes[first].time - fixes[before].time > max_gap)
+    and (leg.follows_gap or any index in before..first { fixes[index].blade != fixes[first].blade })
 }

@@ -1,8 +1,7 @@
 // Turns a truck's fixes into the stretches that it drove.
-import ./fix { Blade, Fix, in_order }
-import ./jumps
-import ./legs
+import ./fix { Blade, Fix }
 import ./plane { EastNorth, Segment }
+import ./runs { Run }
 import ./smoothing
 
 // The speed is in meters per second, and the error in meters.
@@ -11,7 +10,7 @@ pub data Settings { max_speed: F64, max_gap: Duration, gps_error: F64 }
 // A move of fewer meters than this is mostly noise. Its direction would spin the blade on the spot.
 const shortest_move = 0.5
 
-// `came_from` is where the stretch before it began, if that's in the same leg.
+// `came_from` is where the stretch before it began, if that's in the same run.
 pub data Stretch { path: Segment, blade: Blade, came_from: EastNorth? = none }
 
 pub data Counts { fixes: Size, dropped: Size, gaps: Size }
@@ -24,17 +23,22 @@ pub fn Track.of(unsorted: [Fix], settings: Settings) -> Track {
     every stretch in result.stretches { stretch.blade == :up }
   }
 
-  fixes = in_order(unsorted)
-  kept = jumps.plausible(fixes, settings.max_speed)
-  day = legs.split(fixes, kept, settings.max_gap)
+  day = runs.of(unsorted, settings.max_speed, settings.max_gap)
+  prove if every fix in unsorted { fix.blade == :up } {
+    every run in day { run.blade == :up }
+  }
 
   var stretches = List<Stretch>()
-  for leg in day {
-    // Each leg is smoothed by itself, so where the truck went with its blade up can't bend a pass.
-    driven = drive(fixes_of(leg, fixes, kept, settings), leg.blade, settings)
+  for run in day {
+    invariant if every fix in unsorted { fix.blade == :up } {
+      every stretch in stretches { stretch.blade == :up }
+    }
 
-    // The blade moved at some unknown point between two legs, so none of that counts as plowed.
-    if stretches.last() is some(last) and not leg.follows_gap {
+    // Each run is smoothed by itself, so where the truck went with its blade up can't bend a pass.
+    driven = drive(run, settings)
+
+    // The blade moved at some unknown point between two runs, so none of that counts as plowed.
+    if stretches.last() is some(last) and not run.follows_gap {
       stretches.push(Stretch {
         path: Segment { from: last.path.to, to: driven[0].path.from },
         blade: :up,
@@ -44,47 +48,32 @@ pub fn Track.of(unsorted: [Fix], settings: Settings) -> Track {
     stretches.append(driven)
   }
 
-  gaps = day.count(leg => leg.follows_gap)
-  Track { stretches, counts: Counts { fixes: fixes.size, dropped: fixes.size - kept.size, gaps } }
+  dropped = unsorted.size - day.sum(run => run.fixes.size)
+  gaps = day.count(run => run.follows_gap)
+  Track { stretches, counts: Counts { fixes: unsorted.size, dropped, gaps } }
 }
 
-fn fixes_of(leg: legs.Leg, fixes: [Fix], kept: [Size], settings: Settings) -> List<Fix> {
-  proved require legs.is_unbroken(leg, fixes, kept, settings.max_gap)
-  proved require jumps.is_chain(kept, fixes, settings.max_speed)
+// Returns one run's stretches. If the truck didn't move, there's one with no length.
+fn drive(run: Run, settings: Settings) -> List<Stretch> {
+  proved require run.is_fit_to_smooth(settings.max_speed, settings.max_gap)
 
-  claim are_fit_to_smooth(result, leg.blade, settings)
+  claim every stretch in result { stretch.blade == run.blade }
 
-  prove every k in leg.start..leg.end { kept[leg.start] <= kept[k] <= kept[leg.end - 1] }
-  List.filled_by(leg.end - leg.start, k => fixes[kept[leg.start + k]])
-}
-
-spec fn are_fit_to_smooth(fixes: [Fix], blade: Blade, settings: Settings) -> Bool {
-  (every fix in fixes { fix.blade == blade }) and every k in 1..fixes.size {
-    jumps.is_within_speed(fixes[k - 1], fixes[k], settings.max_speed)
-  }
-}
-
-// Returns one leg's stretches. If the truck didn't move, there's one with no length.
-fn drive(fixes: [Fix], blade: Blade, settings: Settings) -> List<Stretch> {
-  proved require are_fit_to_smooth(fixes, blade, settings)
-
-  claim every stretch in result { stretch.blade == blade }
-
-  points = without_creeping(smoothing.smooth(fixes, settings.gps_error))
+  points = without_creeping(smoothing.smooth(run.fixes, settings.gps_error))
   if points.size == 1 {
-    return [Stretch { path: Segment { from: points[0], to: points[0] }, blade }]
+    return [Stretch { path: Segment { from: points[0], to: points[0] }, blade: run.blade }]
   }
 
   List.filled_by(points.size - 1, index => Stretch {
     path: Segment { from: points[index], to: points[index + 1] },
-    blade,
+    blade: run.blade,
     came_from: points.get(index - 1),
   })
 }
 
 // Keeps the last point, and those before it that are far enough from their neighbors.
 fn without_creeping(points: [EastNorth]) -> List<EastNorth> {
-  end = points.last() else panic("a leg has a fix")
+  end = points.last() else panic("a run has a fix")
   var spaced = List<EastNorth>()
   for each in points {
     if not ends_near(spaced, each) { spaced.push(each) }

@@ -1,0 +1,21 @@
+import ./samples { fix_at }
+
+fn seconds(fixes: [Fix]) -> List<(List<Int>, Blade, Bool)> {
+  of(fixes, 30, 60s)
+    .map(run => (run.fixes.map(fix => fix.time.seconds()), run.blade, run.follows_gap))
+}
+
+test "a day is divided at each move of the blade and each silence, and a jump is in no run" {
+  fixes = [
+    fix_at(100, 50, 0),
+    fix_at(0, 0, 0, :up),
+    fix_at(1, 10, 0),
+    fix_at(2, 900, 0),
+    fix_at(3, 30, 0),
+    fix_at(4, 900, 0, :up),
+    fix_at(5, 50, 0),
+  ]
+
+  expect seconds(fixes)
+    == [([0], :up, false), ([1, 3], :down, false), ([5], :down, false), ([100], :down, true)]
+}

@@ -22,6 +22,11 @@ pub fn of(unsorted: [Fix], max_speed: F64, max_gap: Duration) -> List<Run> {
 
   // A run is lowered unless a raised fix, dropped or not, is timed during it or at either end.
   claim every run in result { (run.blade == :down) == run.is_lowered_throughout(unsorted) }
+  claim every run in result {
+    if run.blade == :down {
+      any fix in unsorted { fix.blade == :down }
+    }
+  }
 
   // A run only ends for a reason: a gap, or a raised fix at or between the two ends.
   claim every k in 1..result.size { are_apart(result[k - 1], result[k], unsorted, max_gap) }

@@ -7,7 +7,7 @@ import ./nearest { Approach }
 // `lane` is an index into the lanes.
 pub data Shortfall { lane: Size, share: Share }
 
-// Takes each lane's share. Lanes with the same share stay in their order.
+// Takes each lane's share.
 pub fn shortfalls(shares: [Share], threshold: Share) -> List<Shortfall> {
   // Each entry is a lane under the threshold, with its own share.
   claim every entry in result {
@@ -19,10 +19,20 @@ pub fn shortfalls(shares: [Share], threshold: Share) -> List<Shortfall> {
     if share < threshold { result.count(entry => entry.lane == lane) == 1 }
   }
 
+  claim result.size == shares.count(share => share < threshold)
+
+  // The worst is first, and lanes with the same share stay in their order.
   claim every k in 1..result.size { result[k - 1].share <= result[k].share }
+  claim every k in 1..result.size {
+    if result[k - 1].share == result[k].share { result[k - 1].lane < result[k].lane }
+  }
 
   var listed = List<Shortfall>()
   for lane, share in shares {
+    invariant every later in 0..listed.size {
+      every earlier in 0..later { listed[earlier].lane < listed[later].lane }
+    }
+
     if share < threshold { listed.push(Shortfall { lane, share }) }
   }
 
@@ -35,10 +45,26 @@ pub fn shortfalls(shares: [Share], threshold: Share) -> List<Shortfall> {
 pub fn table_of(listed: [Shortfall], approaches: [Approach?], lanes: [Lane]) -> Text {
   require approaches.size == listed.size
 
+  claim if listed.size == 0 {
+    result == ""
+  } else {
+    any unicode.format_table(rows, _) returned text {
+      result == text and rows.size == listed.size + 1 and every k, entry in listed {
+        entry.lane < lanes.size
+          and is_row_for(rows[k + 1], entry.share, lanes[entry.lane], approaches[k])
+      }
+    }
+  }
+
   if listed.is_empty() { return "" }
 
   var rows: List<List<Text>> = [["share", "lane", "nearest truck", "distance"]]
   for index, entry in listed {
+    invariant rows.size == index + 1 and every k, done in listed[..index] {
+      done.lane < lanes.size
+        and is_row_for(rows[k + 1], done.share, lanes[done.lane], approaches[k])
+    }
+
     var row: List<Text> = ["{entry.share}", lanes[entry.lane].name]
     if approaches[index] is some(approach) {
       row.append([approach.truck, "{approach.distance.to_fixed(1)} m"])
@@ -50,4 +76,17 @@ pub fn table_of(listed: [Shortfall], approaches: [Approach?], lanes: [Lane]) -> 
   }
 
   unicode.format_table(rows, [:left, :left, :left, :right])
+}
+
+// The cells are the share, the lane's name, and the truck with its distance.
+pub spec fn is_row_for(row: [Text], share: Share, lane: Lane, approach: Approach?) -> Bool {
+  opaque
+  row.size == 4
+    and row[0] == "{share}"
+    and row[1] == lane.name
+    and if approach is some(found) {
+      row[2] == found.truck and row[3] == "{found.distance.to_fixed(1)} m"
+    } else {
+      row[2] == "-" and row[3] == "-"
+    }
 }

@@ -16,8 +16,23 @@ pub type Survey {
   trucks: List<Truck>,
   counts: List<Counts>,
 }
+  claim @shares.size == @lanes.size and @counts.size == @trucks.size
 
 pub fn Survey.of(take lanes: List<Lane>, fleet: Fleet, settings: Settings) -> Survey {
+  claim identical(result.lanes, old lanes)
+  claim every index, lane in result.lanes {
+    result.shares[index] == coverage.share(lane, result.trucks)
+  }
+
+  // Each truck is there once, with its own blade, and the track and the counts of its own fixes.
+  claim result.trucks.map(truck => truck.name) == fleet.logbooks.keys()
+  claim every index, truck in result.trucks {
+    fleet.logbooks.get(truck.name) is some(logbook)
+      and identical(truck.blade_width, logbook.blade_width)
+      and identical(truck.route.stretches, Track.of(logbook.fixes, settings).stretches)
+      and result.counts[index] == Track.of(logbook.fixes, settings).counts
+  }
+
   driven = parallel.map(fleet.logbooks.keys(), name => {
     logbook = fleet.logbooks.get(name) else panic("the name is one of the keys")
     Track { stretches, counts } = Track.of(logbook.fixes, settings)
@@ -33,6 +48,23 @@ pub fn Survey.of(take lanes: List<Lane>, fleet: Fleet, settings: Settings) -> Su
 }
 
 pub fn Survey.listing(self, threshold: Share) -> Text {
+  // Under the headings, each shortfall has a row with its own lane's share, name and nearest truck.
+  spec short = report.shortfalls(@shares, threshold)
+  claim if short.size == 0 {
+    result == ""
+  } else {
+    any unicode.format_table(rows, _) returned text {
+      result == text and rows.size == short.size + 1 and every k, entry in short {
+        report.is_row_for(
+          rows[k + 1],
+          @shares[entry.lane],
+          @lanes[entry.lane],
+          nearest.nearest_truck(@lanes[entry.lane], @trucks),
+        )
+      }
+    }
+  }
+
   listed = report.shortfalls(@shares, threshold)
   approaches = parallel.map(listed, entry => nearest.nearest_truck(@lanes[entry.lane], @trucks))
   report.table_of(listed, approaches, @lanes)
@@ -40,6 +72,17 @@ pub fn Survey.listing(self, threshold: Share) -> Text {
 
 // What was left out of each truck's track, and then how many lanes fell short.
 pub fn Survey.summary(self, threshold: Share) -> Text {
+  // Each truck has a row with its own counts, and the last line counts the lanes that are listed.
+  claim any unicode.format_table(rows, _) returned text {
+    result
+        == text
+          + "lanes under {threshold}: {report.shortfalls(@shares, threshold).size} of {@lanes.size}"
+      and rows.size == @trucks.size + 1
+      and every k, each in @counts {
+        rows[k + 1] == [@trucks[k].name, "{each.fixes}", "{each.dropped}", "{each.gaps}"]
+      }
+  }
+
   var rows: List<List<Text>> = [["truck", "fixes", "dropped", "gaps"]]
   for index, each in @counts {
     rows.push([@trucks[index].name, "{each.fixes}", "{each.dropped}", "{each.gaps}"])

@@ -100,8 +100,37 @@ fn save_map(out: Path, file: [u8]) {
   }
 }
 
+fn print_list(text: Str) {
+  claim if succeeds { io.printed() == text.bytes }
+
+  io.with_stdout(add => add(text)) catch e {
+    fail Failure.write_failed("the list is incomplete: {e.unquoted()}")
+  }
+}
+
 fn run(options: Options) {
   claim before save_map(_, file) { canvas.is_ppm(file, options.width, options.height) }
+
+  // The list and the summary are of the survey that was read, at the threshold that was asked for.
+  claim before print_list(text) {
+    last read_survey returned found and text == found.listing(options.threshold)
+  }
+
+  claim before io.print_error(text) {
+    last read_survey returned found and text == found.summary(options.threshold)
+  }
+
+  // A run that succeeds has put out each of the three once, and nothing else writes.
+  claim if succeeds {
+    save_map returned _
+      and print_list returned _
+      and save_map.calls.size == 1
+      and print_list.calls.size == 1
+      and io.print_error.calls.size == 1
+  }
+
+  claim never uses Stdout except [save_map, print_list]
+  claim never uses files except [files.read, save_map]
 
   refuse_to_overwrite(options.out, options.lanes)
   refuse_to_overwrite(options.out, options.trucks)
@@ -112,10 +141,7 @@ fn run(options: Options) {
     options.out.path(),
     picture.ppm(found.lanes, found.shares, options.threshold, options.width, options.height),
   )
-  io.with_stdout(add => add(found.listing(options.threshold))) catch e {
-    fail Failure.write_failed("the list is incomplete: {e.unquoted()}")
-  }
-
+  print_list(found.listing(options.threshold))
   io.print_error(found.summary(options.threshold))
 }
 

@@ -11,12 +11,23 @@ pub type Share = Fraction where 0 <= it <= 1
 data Tally { cleared: F64 = 0, missed: F64 = 0 }
 
 pub fn share(lane: Lane, trucks: [Truck]) -> Share {
+  claim if never_lowered(trucks) { result == 0 }
+
   var tally = Tally {}
-  for piece in lane.pieces { tally.add(piece, swaths_over(piece, trucks)) }
+  for piece in lane.pieces {
+    invariant if never_lowered(trucks) { tally.cleared == 0 }
+
+    tally.add(piece, swaths_over(piece, trucks))
+  }
+
   tally.share()
 }
 
 fn swaths_over(piece: Convex, trucks: [Truck]) -> List<Convex> {
+  claim every swath in result {
+    any truck in trucks { is_swept_by(swath, truck) }
+  }
+
   var found = List<Convex>()
   for truck in trucks {
     truck.route.each_near(piece.bounds, truck.blade_width / 2, stretch => {
@@ -29,9 +40,25 @@ fn swaths_over(piece: Convex, trucks: [Truck]) -> List<Convex> {
   found
 }
 
+spec fn never_lowered(trucks: [Truck]) -> Bool {
+  every truck in trucks {
+    every stretch in truck.route.stretches { stretch.blade == :up }
+  }
+}
+
+// The swath is under this truck's blade, at its own width, along a stretch where it was down.
+spec fn is_swept_by(swath: Convex, truck: Truck) -> Bool {
+  any stretch in truck.route.stretches {
+    stretch.blade == :down
+      and any each in sweep.swaths(stretch, truck.blade_width) { identical(each, swath) }
+  }
+}
+
 // Cuts a swath out of the piece, and goes on with each part that's left and the swaths that overlap
 // it. Ground that's been cut out is gone, so it can't be counted twice.
 fn Tally.add(edit self, piece: Convex, swaths: [Convex]) {
+  claim if swaths.size == 0 { identical(@cleared, old @cleared) }
+
   var waiting: List<(Convex, List<Size>)> = [(piece, List.filled_by(swaths.size, index => index))]
   while waiting.pop() is some((part, overlapping)) {
     if overlapping.is_empty() {
@@ -53,7 +80,11 @@ fn Tally.add(edit self, piece: Convex, swaths: [Convex]) {
 // Rounds down, so that a lane with a patch left never shows as 1. The millionth that's added first
 // only makes up for rounding in the areas.
 fn Tally.share(self) -> Share {
+  claim if @cleared == 0 { result == 0 }
+
   fraction = @cleared / (@cleared + @missed)
+  prove if @cleared == 0 { fraction == 0 or fraction.is_nan() }
+  prove if fraction == 0 { ((fraction + 1e-6) * 10_000).floor() == 0 }
   units = ((fraction + 1e-6) * 10_000).floor().to_int(0, 10_000) else panic("a lane has an area")
   Fraction.units(units)
 }

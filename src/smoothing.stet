@@ -11,6 +11,9 @@ const velocity_drift = 2.0
 // Nothing is known of the velocity at the first fix, so its variance is large.
 const unknown_velocity = 1e6
 
+// Under this many m/s, a velocity may be nothing but rounding, and point any way at all.
+const resting_speed = 1e-6
+
 // What's believed about a truck. East and north are equally uncertain, so they share the variances.
 data Estimate {
   position: EastNorth,
@@ -102,7 +105,11 @@ fn Estimate.with_hindsight(self, next: Estimate, seconds: F64) -> Estimate {
 // A smoother runs on past a sudden stop, which would plow ground where the blade was already up. So
 // in the direction of travel, a position stays among the fixes next to it, and an end stays put.
 fn without_overshoot(estimate: Estimate, fixes: [Fix], index: Int) -> EastNorth {
-  heading = estimate.velocity.direction() else return estimate.position
+  // A truck at rest has no direction of travel, so any move from its fix could be the wrong way.
+  speed = estimate.velocity.length()
+  if speed < resting_speed { return fixes[index].position }
+
+  heading = estimate.velocity / speed
   nearby = if 0 < index < fixes.size - 1 {
     fixes[index - 1..index + 2]
   } else {

@@ -45,6 +45,11 @@ test "three fixes match the smoothing spline" {
   expect positions[1].north.is_near(1 - 2 * 8 / (24 + 4.0 / 3), 1e-4)
 }
 
+test "a truck that starts from rest isn't moved back behind its first fix" {
+  waiting = [0, 0, 0, 4].map(second => fix_at(second, 0, 0))
+  expect smooth(waiting + [fix_at(5, 0.6, 0.8)], 2)[0] == zero
+}
+
 test "however a truck stops and starts, it stays between the ends of its drive" (
   steps: List<(u8, u8)>,
 ) {

@@ -19,6 +19,10 @@ test "a spike that's only impossible on the way back is the fix to go" {
   expect kept([100, 110, 85, 130, 140]) == [0, 1, 3, 4]
 }
 
+test "a last fix that's only impossible from the one before it is the fix to go" {
+  expect kept([0, 10, 20, 55]) == [0, 1, 2]
+}
+
 test "the maximum speed itself is allowed" {
   expect kept([0, 30, 60]) == [0, 1, 2]
   expect kept([0, 30, 60.01]).size == 2
@@ -45,20 +49,34 @@ fn is_possible(reports: [Report]) -> Bool {
   true
 }
 
-test "no other choice of fixes keeps more" (unsorted: Reports) {
+fn meters_driven(reports: [Report]) -> F64 {
+  var meters = 0.0
+  for k in 1..reports.size {
+    (a, b) = (reports[k - 1], reports[k])
+    meters += F64(b.east - a.east).hypot(F64(b.north - a.north))
+  }
+
+  meters
+}
+
+test "no other choice of fixes keeps more, or as many by a shorter drive" (unsorted: Reports) {
   reports = unsorted.sorted_by(report => report.second)
-  var most = 0
+  var most = 0, shortest = 0.0
   for subset in 0..1 << reports.size {
     var chosen = List<Report>()
     for index, report in reports {
       if ((subset >> index) & 1) == 1 { chosen.push(report) }
     }
 
-    if is_possible(chosen) { most = max(most, chosen.size) }
+    if not is_possible(chosen) { continue }
+    if chosen.size > most or (chosen.size == most and meters_driven(chosen) < shortest) {
+      (most, shortest) = (chosen.size, meters_driven(chosen))
+    }
   }
 
   fixes = reports.map(report => fix_at(report.second, F64(report.east), F64(report.north)))
-  indexes = plausible(fixes, 1.3)
-  expect is_possible(indexes.map(index => reports[index]))
-  expect indexes.size == most
+  chosen = plausible(fixes, 1.3).map(index => reports[index])
+  expect is_possible(chosen)
+  expect chosen.size == most
+  expect meters_driven(chosen).is_near(shortest, 1e-9)
 }

@@ -65,3 +65,26 @@ test "however a truck stops and starts, it stays between the ends of its drive" 
     expect position.cross(point(0.6, 0.8)).abs() < 1e-3
   }
 }
+
+// From no time at all to nearly a year, since --max-gap has no limit.
+const pauses = [0s, 1us, 1ms, 1s, 2m, 24h, 8000h]
+
+type Hops = List<(u8, i8, i8)> where it.size <= 30
+
+test "at any pace and any --gps-error, the track stays near the fixes" (hops: Hops) {
+  var fixes: List<Fix> = [fix_at(0, 20_000, -20_000)]
+  for at, (pause, east, north) in hops {
+    elapsed = pauses[Int(pause) % pauses.size]
+    offset = point(F64(east), F64(north)) * (min(elapsed.float_seconds(), 10.0) / 6)
+    fixes.push(Fix {
+      ..fixes[at],
+      time: fixes[at].time + elapsed,
+      position: fixes[at].position + offset,
+    })
+  }
+
+  gps_error = each(0.001, 1.5, 100.0)
+  for index, position in smooth(fixes, gps_error) {
+    expect (position - fixes[index].position).length() <= 10 * gps_error + 30
+  }
+}

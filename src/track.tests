@@ -1,3 +1,4 @@
+import random
 import ./plane { point }
 import ./samples { fix_at }
 
@@ -36,6 +37,11 @@ test "creeping is merged into the next move" {
   expect eastings(fixes) == [(0.0, 9.2, :down)]
 }
 
+test "a move is creeping if it's under half a meter" {
+  expect eastings([fix_at(0, 0, 0), fix_at(1, 0.49, 0), fix_at(2, 9, 0)]).size == 1
+  expect eastings([fix_at(0, 0, 0), fix_at(1, 0.5, 0), fix_at(2, 9, 0)]).size == 2
+}
+
 test "a truck with no fixes has no stretches" {
   expect Track.of([], smoothed)
     == Track { stretches: [], counts: Counts { fixes: 0, dropped: 0, gaps: 0 } }
@@ -63,4 +69,14 @@ test "where a truck went with its blade up doesn't change what it plowed" (
 ) {
   straightened = steps.map(((side, blade)) => (if blade == :up { i8(0) } else { side }, blade))
   expect plowed(wobbly(steps)) == plowed(wobbly(straightened))
+}
+
+// Few times, so that the fixes often share one. The truck is in one place at each.
+type Second = Int where 0 <= it <= 7
+
+test "the order of the rows doesn't change the track" (log: List<(Second, Blade)>, seed: u64) {
+  fixes = log.map(((second, blade)) => fix_at(second, F64(second * 8), F64(second % 3), blade))
+  var shuffled = copy fixes, rng = random.new(seed)
+  rng.shuffle(edit shuffled)
+  expect Track.of(shuffled, smoothed) == Track.of(fixes, smoothed)
 }

@@ -76,3 +76,81 @@ test "a truck is found however far off it stayed" {
   expect nearest_truck(street(), trucks)
     == Approach { truck: "b", distance: north - 4, length_inside: 0 }
 }
+
+test "trucks that were as near to the millimeter are tied" {
+  (a, b) = (drives("a", (0, 9.0004), (100, 9.0004)), drives("b", (0, 9), (100, 9)))
+  expect nearest_truck(street(), [a, b])?.truck == "a"
+  expect nearest_truck(street(), [drives("a", (0, 9.002), (100, 9.002)), b])?.truck == "b"
+}
+
+test "a track is measured from whichever end is nearer" {
+  expect nearest_truck(street(), [drives("a", (50, 9), (50, 30))])?.distance == 5.0
+  expect nearest_truck(street(), [drives("a", (50, 30), (50, 9))])?.distance == 5.0
+}
+
+// The model's world is a grid of one-meter squares, and its trucks drive from middle to middle
+// along the rows and columns. That makes distances exact, and ties common.
+type Line = Int where -4 <= it <= 12
+type Square = (Int, Int)
+type Turns = List<Line> where it.size <= 12
+type Tours = List<(Line, Line, Turns)> where it.size <= 5
+
+// An L, and a square that's apart from it.
+const paved: List<Square> = [(0, 0), (1, 0), (2, 0), (3, 0), (0, 1), (0, 2), (9, 9)]
+
+fn paved_lane() -> Lane {
+  apart = lane_of([(9, 9), (10, 9), (10, 10), (9, 10)])
+  Lane.of("lane", [lane_of([(0, 0), (4, 0), (4, 1), (1, 1), (1, 3), (0, 3)]).rings, apart.rings])
+}
+
+// The squares where the truck starts, turns and stops.
+fn corners_of(start: Square, turns: Turns) -> List<Square> {
+  var corners: List<Square> = [start]
+  for at, line in turns {
+    corners.push(if at % 2 == 0 { (line, corners[at].1) } else { (corners[at].0, line) })
+  }
+
+  corners
+}
+
+fn walked_approach(name: Str, corners: [Square]) -> Approach {
+  var here = corners[0], visited: List<Square> = [here], length_inside = 0.0
+  for corner in corners {
+    while here != corner {
+      next = (here.0 + (corner.0 - here.0).sign(), here.1 + (corner.1 - here.1).sign())
+      length_inside += F64([here, next].count(square => paved.has(square))) / 2
+      visited.push(next)
+      here = next
+    }
+  }
+
+  var distance = F64.infinity()
+  for (east, north) in visited {
+    for (west, south) in paved {
+      distance =
+        min(distance, distance_to_box(F64(east - west) + 0.5, F64(north - south) + 0.5, 1, 1))
+    }
+  }
+
+  Approach { truck: name, distance: distance.round_to(3), length_inside }
+}
+
+fn comes_before(a: Approach, b: Approach) -> Bool {
+  if a.distance != b.distance { return a.distance < b.distance }
+  if a.length_inside != b.length_inside { return a.length_inside > b.length_inside }
+  a.truck < b.truck
+}
+
+test "the truck that's named agrees with a walk along every track" (tours: Tours) {
+  var trucks = List<Truck>(), expected: Approach? = none
+  for index, (east, north, turns) in tours {
+    (name, corners) = (["c", "a", "e", "b", "d"][index], corners_of((east, north), turns))
+    stops = corners.map(square => (F64(square.0) + 0.5, F64(square.1) + 0.5, Blade.down))
+    trucks.push(truck_of(name, 3, stops))
+
+    walked = walked_approach(name, corners)
+    if expected is not some(best) or comes_before(walked, best) { expected = walked }
+  }
+
+  expect nearest_truck(paved_lane(), trucks) == expected
+}

@@ -18,6 +18,15 @@ test "the share is the part of the lane under the blade" {
   expect share(street(), [pass(9, 2)]) == 1
 }
 
+test "a blade counts when only its tip is over the lane" {
+  expect share(street(), [pass(8, each(-3.9, 7.9))]) == 0.025
+}
+
+test "each of many trucks adds its own strip, at its own width" {
+  trucks = List.filled_by(40, at => pass(if at % 2 == 0 { 0.1 } else { 0.05 }, F64(at) / 10 + 0.05))
+  expect share(street(), trucks) == 0.75
+}
+
 test "ground that's plowed twice counts once" {
   expect share(street(), [pass(3, 2), pass(3, 2)]) == 0.75
   expect share(street(), [pass(2, 1), pass(2, 2)]) == 0.75
@@ -43,6 +52,7 @@ test "a raised blade leaves its stretch, from the last lowered fix to the next" 
 
 test "a lane with a hand's breadth left isn't fully cleared" {
   expect share(street(), [truck_of("a", 4, [(0, 2, :down), (99.999, 2, :down)])]) == 0.9999
+  expect share(street(), [truck_of("a", 4, [(0, 2, :down), (99.9998, 2, :down)])]) == 0.9999
 }
 
 test "a pass along a slanting lane leaves no seams" {

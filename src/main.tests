@@ -78,6 +78,20 @@ test "the map has the size that was asked for, whatever the tracks" with scenari
   })
 }
 
+fn pixel_at(x: Int, y: Int) -> List<u8> {
+  map = read_file_bytes("map") else panic("the map was saved")
+  copy map["P6\n300 300\n255\n".size + 3 * (y * 300 + x)..].first_items(3)
+}
+
+test "the map shows each lane's own share, above a key that marks the threshold" with scenarios {
+  with_tool(() => {
+    expect run_command("{storm} --width 300 --height 300 --threshold 0.25").exit_code == 0
+    expect pixel_at(150, 12) == [0xff, 0x2d, 0x46]   // Cedar St, which was missed.
+    expect pixel_at(150, 243) == [0x2f, 0x6f, 0xc0]  // Ash St, which was cleared.
+    expect pixel_at(100, 266) == [0xff, 0xff, 0xff]  // A quarter of the way along the key.
+  })
+}
+
 fn listed(options: Str) -> List<Text> {
   result = run_command("{storm} {options}")
   expect result.exit_code == 0
@@ -94,6 +108,47 @@ test "each setting takes effect" with scenarios {
     // A drives at 20.04 km/h.
     expect run_command("{storm} --max-speed 20.1").stderr.contains("A          4        1")
     expect run_command("{storm} --max-speed 20").stderr.contains("A          4        3")
+  })
+}
+
+// Gives truck A a lowered fix for each time past 04:00, latitude and longitude.
+fn drive_a(fixes: [(Str, Str, Str)]) {
+  rows = fixes.map(((time, lat, lon)) => "A,2027-01-07T04:{time}Z,{lat},{lon},down\n")
+  write_file("a", "truck,time,lat,lon,blade\n" + rows.join(""))
+}
+
+// The numbers of A's fixes, of those that were dropped, and of its gaps.
+fn counts_of_a() -> Text {
+  run_command(storm).stderr.lines()[1].words().list()[1..].join(" ")
+}
+
+test "unless they're set, the limits are 100 km/h and two minutes" with scenarios {
+  with_tool(() => {
+    drive_a([("00:00", "0", "0"), ("00:04", "0", "0.000998")])  // 99.99 km/h
+    expect counts_of_a() == "2 0 0"
+    drive_a([("00:00", "0", "0"), ("00:04", "0", "0.000999")])  // 100.09 km/h
+    expect counts_of_a() == "2 1 0"
+    drive_a([("00:00", "0", "0"), ("02:00", "0", "0.001"), ("04:01", "0", "0.002")])
+    expect counts_of_a() == "3 0 1"
+  })
+}
+
+fn share_of_ash(options: Str) -> F64 {
+  report = run_command("{storm} {options}").stdout
+  row = report.lines().first_where(line => line.contains("Ash St")) else panic("it's listed")
+  row.cut(' ').0.to_float() else panic("a row begins with its share")
+}
+
+test "a track is smoothed by --gps-error, which is 1.5 unless it's set" with scenarios {
+  with_tool(() => {
+    // The middle fix is 2.2 m off the middle of Ash St.
+    drive_a([
+      ("00:00", "0.00002", "0"),
+      ("00:03", "0.00004", "0.0005"),
+      ("00:06", "0.00002", "0.001"),
+    ])
+    expect share_of_ash("") == share_of_ash("--gps-error 1.5")
+    expect share_of_ash("--gps-error 0") < share_of_ash("") < share_of_ash("--gps-error 15")
   })
 }
 

@@ -16,6 +16,12 @@ test "each fix goes to its truck, whatever the columns' order" {
   expect fleet.logbooks.get("B") == Logbook { blade_width: 3, fixes: [fix_at(5, 0, 0, :down)] }
 }
 
+test "every row is kept, even one that repeats a time, since its blade may be up" {
+  row = "A,1970-01-01T00:00:05Z,45,-73"
+  expect fleet_of("{header}{row},down\n{row},up\n{row},up\n").logbooks.get("A")?.fixes
+    == [fix_at(5, 0, 0, :down), fix_at(5, 0, 0, :up), fix_at(5, 0, 0, :up)]
+}
+
 test "the blade's flag has three spellings" {
   expect ["down", "1", "true"].all(flag => blade_of(flag) == :down)
   expect ["up", "0", "false"].all(flag => blade_of(flag) == :up)
@@ -37,7 +43,7 @@ test "a truck needs exactly one blade width" {
   }
 
   expect Fleet.parse(
-    "truck,blade_width\nA,{each("0", "-3", "350", "NaN", "inf", "wide")}\n"
+    "truck,blade_width\nA,{each("0", "-3", "100.1", "350", "NaN", "inf", "wide")}\n"
   ) fails csv.RecordError { column: "blade_width", line: 2, .. }
 }
 

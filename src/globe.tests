@@ -8,6 +8,13 @@ test "a degree has its published length" {
   expect at_0.east.is_near(111_319, 1) and at_0.north.is_near(-110_574, 1)
 }
 
+test "the scale is that of the middle latitude" {
+  places = [44.0, 46.0, 44.5].map(latitude => Place { latitude, longitude: 0 })
+  expect Projection.around(places)
+    .flatten(Place { latitude: 45, longitude: 1 }).east
+    .is_near(78_847, 1)
+}
+
 test "the 180th meridian isn't an edge" {
   across =
     offset(Place { latitude: 45, longitude: 179.5 }, Place { latitude: 45, longitude: -179.5 })

@@ -29,9 +29,10 @@ test "a lane is named by its name, its id or its position" {
     feature(""),
     feature(`"properties":{"name":"Oak St"},`),
     feature(`"properties":{"name":"Oak St"},`),
+    feature(`"properties":{"name":" "},`),
   ])
 
-  expect lanes.map(lane => lane.name) == ["Elm St", "2", "a7", "#4", "Oak St #5", "Oak St #6"]
+  expect lanes.map(lane => lane.name) == ["Elm St", "2", "a7", "#4", "Oak St #5", "Oak St #6", "#7"]
 }
 
 test "holes are taken out of a lane, and its parts are added up" {
@@ -53,6 +54,8 @@ test "what isn't a lane is refused, with where and why" {
     == `"features[0].geometry.type": must be Polygon or MultiPolygon`
   expect problem_with("Polygon", "[[[0,0],[1,0],[1,91]]]")
     == `"features[0].geometry.coordinates[0][2][1]": must be a latitude, from -90 to 90`
+  expect problem_with("Polygon", "[[[0,0],[181,0],[1,1]]]")
+    == `"features[0].geometry.coordinates[0][1][0]": must be a longitude, from -180 to 180`
   expect problem_with("Polygon", "[[[0,0],[1,0],[0,1],[1,1]]]") == "#1: its outline crosses itself"
   expect problem_with("Polygon", "[[[5,45],[5.001,45.001],[5.003,45.003]]]")
     == "#1: its outline has no area"

@@ -1,6 +1,6 @@
 // Splits a lane's outline, which may bend and have holes, into convex pieces.
 import ./convex { Convex }
-import ./plane { EastNorth, Segment, point }
+import ./plane { Bounds, EastNorth, Segment, point }
 
 // The corners of a closed line, in either direction. The first may be repeated at the end.
 pub type Ring = List<EastNorth>
@@ -16,15 +16,21 @@ const crossing_tolerance = 1e-3
 // west to east, with the inside between each pair. A trapezoid grows for as long as its pair lasts.
 pub fn pieces(rings: [Ring]) -> List<Convex> {
   edges = rising_edges(rings)
+  flats = level_edges(rings)
   var levels = rings.flat_map(ring => ring.map(corner => corner.north))
   levels.sort_by(level => level)
   levels.dedup()
 
   var trapezoids = List<Convex>()
-  var active = List<Size>(), next_edge = 0
+  var active = List<Size>(), next_edge = 0, next_flat = 0
   var growing = Map<(Size, Size), F64>()  // The level at which each pair of edges began.
   for index, level in levels {
     active.retain(edge => edges[edge].to.north > level)
+    while next_flat < flats.size and flats[next_flat].low.north <= level {
+      if active.any(edge => crosses(edges[edge], flats[next_flat])) { fail CrossesItself {} }
+      next_flat += 1
+    }
+
     while next_edge < edges.size and edges[next_edge].from.north <= level {
       active.push(next_edge)
       next_edge += 1
@@ -61,6 +67,28 @@ fn rising_edges(rings: [Ring]) -> List<Segment> {
 
   edges.sort_by(edge => edge.from.north)
   edges
+}
+
+// Returns the other edges, from south to north. They bound no trapezoid, but mustn't be crossed.
+fn level_edges(rings: [Ring]) -> List<Bounds> {
+  var flats = List<Bounds>()
+  for ring in rings {
+    for index, from in ring {
+      to = ring[(index + 1) % ring.size]
+      if from.north == to.north { flats.push(Bounds.around([from, to])) }
+    }
+  }
+
+  flats.sort_by(flat => flat.low.north)
+  flats
+}
+
+// Takes a rising edge that begins south of the level one, and ends north of it.
+fn crosses(rising: Segment, flat: Bounds) -> Bool {
+  level = flat.low.north
+  east = east_at(rising, level)
+  across = min(east - flat.low.east, flat.high.east - east)
+  across * min(level - rising.from.north, rising.to.north - level) > crossing_tolerance
 }
 
 // Fails if the edges are in one order at the southern level and in another at the northern.

@@ -25,6 +25,14 @@ test "corners in the wrong order are refused" {
   expect pieces([ring([(0, 0), (90, 3), (90, 0), (0, 3)])]) fails CrossesItself {}
 }
 
+test "an edge that runs due east can't be crossed either, but can be touched" {
+  expect pieces([ring([(0, 0), (9, 0), (9, 5), (5, 5), (5, -5), (0, -5)])]) fails CrossesItself {}
+
+  square = ring([(0, 0), (9, 0), (9, 9), (0, 9)])
+  expect pieces([square, ring([(3, 6), (6, 6), (6, 12), (3, 12)])]) fails CrossesItself {}
+  expect area([square, ring([(3, 6), (6, 6), (4, 9)])]) == 76.5
+}
+
 type Radii = List<u8> where it.size <= 24
 
 test "a star's pieces add up to its area, and don't overlap" (radii: Radii) {

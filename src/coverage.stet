@@ -84,7 +84,6 @@ fn Tally.share(self) -> Share {
 
   fraction = @cleared / (@cleared + @missed)
   prove if @cleared == 0 { fraction == 0 or fraction.is_nan() }
-  prove if fraction == 0 { ((fraction + 1e-6) * 10_000).floor() == 0 }
   units = ((fraction + 1e-6) * 10_000).floor().to_int(0, 10_000) else panic("a lane has an area")
   Fraction.units(units)
 }

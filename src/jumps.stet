@@ -95,6 +95,8 @@ pub fn plausible(fixes: [Fix], max_speed: F64) -> List<Size> {
   var ranks = List<List<Size>>()
   for index, fix in fixes {
     invariant chains.size == index and are_drivable(chains, fixes, max_speed)
+
+    // The ranks and the chains agree, so the number of ranks is the size of the longest chain.
     invariant are_ranked(chains) and are_grouped(ranks, chains)
     invariant if has_no_jump(fixes, max_speed) {
       ranks.size == index and (index == 0 or chains[index - 1].rank == index - 1)

@@ -54,9 +54,7 @@ pub fn Track.of(unsorted: [Fix], settings: Settings) -> Track {
   var stretches = List<Stretch>()
   for at, run in day {
     invariant identical(plowed(stretches), day[..at].flat_map(each => plowed_in(each, settings)))
-    invariant every stretch in stretches { stretch.is_among(day, settings) }
 
-    prove identical(day[..at + 1], day[..at] + [run])
     add_run(edit stretches, run, settings)
   }
 

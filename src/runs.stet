@@ -30,6 +30,7 @@ pub fn of(unsorted: [Fix], max_speed: F64, max_gap: Duration) -> List<Run> {
 
   // A run only ends for a reason: a gap, or a raised fix at or between the two ends.
   claim every k in 1..result.size { are_apart(result[k - 1], result[k], unsorted, max_gap) }
+  claim if result.size > 0 { not result[0].follows_gap }
 
   fixes = in_order(unsorted)
   kept = jumps.plausible(fixes, max_speed)

@@ -45,20 +45,36 @@ a file that can't be read, and 3 if the map or the list couldn't be written. NOT
 rules.
 
 ## What's proved, and what's only tested
+The proofs start from each truck's fixes, the lanes and the settings, in meters and seconds. Reading
+those from the files and the options, and flattening latitudes and longitudes, are only tested. The
+proofs cover runs that finish, so that none crashes is only tested too.
+
 Proved, for every input:
-- Among the fixes that are smoothed together, each passes the speed test from the one before, and
-  all have the same blade flag. The speed's formula, that no more fixes are dropped than need be,
-  and their count are only tested.
-- A run of fixes that's marked as plowed has no raised-blade fix in it, not even a dropped one, and
-  a stretch that's marked as raised sweeps no ground. That the stretch between two runs is marked as
-  raised, and where the swept ground lies, are only tested.
-- Given the lanes' shares, the list has each lane under the threshold once, no other lane, and the
-  lowest share first. Printing it is only tested.
-- The map that's passed on to be saved is a PPM file of the width and height that were asked for.
+- **A raised blade.** Each plowed stretch is between points that were smoothed from one run of
+  fixes. No raised fix, even a dropped one, is timed during that run or at either end of it. The
+  stretch that joins two runs is raised. A raised stretch sweeps no ground, and if no blade was ever
+  down, every share is 0. Where the smoother puts the points, and where the swept ground lies, are
+  only tested.
+- **Runs.** Every kept fix is in one run, and no run has a silence of over `--max-gap`. A run only
+  ends at such a silence, which is counted, or where the blade was up.
+- **Jumps.** Each fix that's kept is within the maximum speed of the one kept before it, by a
+  formula that's stated apart from the code's. No other fix is smoothed, and the count of dropped
+  fixes is the number left out. A truck with fixes keeps at least one, and keeps them all if none
+  is a jump. No other choice keeps more, as long as a fix that can be reached by way of another can
+  also be reached directly, which only rounding at the very limit could undo. That the shortest
+  drive wins among equal choices is only tested.
+- **The list.** Given the lanes' shares, it has a row for each lane under the threshold and for no
+  other, lowest share first, and equal shares in the lanes' order. Each row has that lane's own
+  name and share, and the truck that was found for it. A run that succeeds prints that list once.
+  The summary has each truck's own counts, and the number of lanes in the list. The headings,
+  lining up the columns, and that the truck which was found is the nearest, are only tested.
+- **The map.** A run that succeeds passes on one map to be saved, which is a PPM file of the width
+  and height that were asked for. Saving it, and what it shows, are only tested.
 
 Checked on every run: each share is between zero and one.
 
-Only tested: reading the files, flattening latitudes and longitudes, smoothing, the shares
-(against a count of points), the nearest truck (against points along each track), and the map's
-colors. test/storm.py runs a whole day of noisy fixes over a city whose answer is known. With 100
-trucks (8.6 million fixes) and 50,000 lanes, the program takes about 10 s and 0.9 GB on four cores.
+Of the jobs that are only tested, these are compared with a plain model: the shares (a count of
+points), a lane's area (a count of squares), the fixes to drop (every possible choice) and the
+nearest truck with its ties (a walk along each track). test/storm.py runs a whole day of noisy fixes
+over a city whose answer is known. With 100 trucks (8.6 million fixes) and 50,000 lanes, the program
+takes about 10 s and 0.9 GB on four cores.

@@ -50,6 +50,12 @@ test "a truck that starts from rest isn't moved back behind its first fix" {
   expect smooth(waiting + [fix_at(5, 0.6, 0.8)], 2)[0] == zero
 }
 
+test "a truck that stops isn't carried past its last fix, if its fixes drift sideways" {
+  driving = List.filled_by(4, second => fix_at(second, F64(second) * 10 - 30, 0))
+  waiting = List.filled_by(4, at => fix_at(at + 4, 0, F64(at + 1) / 10))
+  for position in smooth(driving + waiting, usual_gps_error) { expect position.east <= 1e-6 }
+}
+
 test "however a truck stops and starts, it stays between the ends of its drive" (
   steps: List<(u8, u8)>,
 ) {

@@ -72,6 +72,25 @@ test "however a truck stops and starts, it stays between the ends of its drive" 
   }
 }
 
+type Moves = List<(u8, i8, i8)> where it.size <= 30
+
+// Whatever the line, if all the fixes are on one side of it, the truck has no claim to the other.
+test "in no direction does the track go further than its fixes did" (moves: Moves, bearing: u8) {
+  var fixes: List<Fix> = [fix_at(0, 0, 0)]
+  for at, (seconds, east, north) in moves {
+    fixes.push(Fix {
+      ..fixes[at],
+      time: fixes[at].time + 1s * (Int(seconds) % 3 + 1),
+      position: fixes[at].position + point(F64(east), F64(north)) / 10,
+    })
+  }
+
+  outward = point(F64(bearing).cos(), F64(bearing).sin())
+  for position in smooth(fixes, each(1.5, 10.0)) {
+    expect fixes.any(fix => (position - fix.position).dot(outward) <= 1e-6)
+  }
+}
+
 // From no time at all to nearly a year, since --max-gap has no limit.
 const pauses = [0s, 1us, 1ms, 1s, 2m, 24h, 8000h]
 

@@ -24,6 +24,7 @@
 ## Other rules
 - A stretch is plowed only if the blade is down at both of its fixes, and at any dropped between them.
 - Each run with the blade down is smoothed by itself, and isn't carried on past its first or last fix.
+  A smoothed point stays on the ground that's surrounded by its own fix and three on each side.
 - Among equally few fixes to drop, the choice that leaves the shortest drive wins.
 - Two fixes of one truck at the same time are a jump, unless they're at the same place.
 - The blade is centered on the track and square to it. A move of under half a meter is merged into

@@ -58,10 +58,14 @@ pub fn Segment.bounds(self) -> Bounds { Bounds.around([@from, @to]) }
 // Positive if the point is to the left of the line, and in proportion to its distance from it.
 pub fn Segment.side_of(self, position: EastNorth) -> F64 { @offset().cross(position - @from) }
 
-pub fn Segment.distance_to(self, position: EastNorth) -> F64 {
+pub fn Segment.nearest_to(self, position: EastNorth) -> EastNorth {
   offset = @offset()
   along = (position - @from).dot(offset)
-  if along <= 0 { return (position - @from).length() }
-  if along >= offset.dot(offset) { return (position - @to).length() }
-  @side_of(position).abs() / offset.length()
+  if along <= 0 { return @from }
+  if along >= offset.dot(offset) { return @to }
+  @from + offset * (along / offset.dot(offset))
+}
+
+pub fn Segment.distance_to(self, position: EastNorth) -> F64 {
+  (position - @nearest_to(position)).length()
 }

@@ -2,7 +2,7 @@
 // (a Rauch-Tung-Striebel smoother). Unlike a moving average, it follows a turn closely, and leaves
 // fixes almost alone if they're far apart in time.
 import ./fix { Fix }
-import ./plane { EastNorth, zero }
+import ./plane { EastNorth, Segment, zero }
 
 // How much a truck's velocity varies in one second, in (m/s)². Plows brake and turn at about 1.5
 // m/s².
@@ -13,6 +13,9 @@ const unknown_velocity = 1e6
 
 // Under this many m/s, a velocity may be nothing but rounding, and point any way at all.
 const resting_speed = 1e-6
+
+// A position stays among this many fixes on each side of its own. Fewer would leave more noise in.
+const neighbors = 3
 
 // What's believed about a truck. East and north are equally uncertain, so they share the variances.
 data Estimate {
@@ -36,7 +39,10 @@ pub fn smooth(fixes: [Fix], gps_error: F64) -> List<EastNorth> {
     estimates[index - 1] = estimates[index - 1].with_hindsight(estimates[index], seconds)
   }
 
-  List.filled_by(fixes.size, index => without_overshoot(estimates[index], fixes, index))
+  List.filled_by(fixes.size, index => {
+    nearby = fixes[max(index - neighbors, 0)..min(index + neighbors + 1, fixes.size)]
+    kept_among(without_overshoot(estimates[index], fixes, index), nearby)
+  })
 }
 
 fn filter_forward(fixes: [Fix], fix_variance: F64) -> List<Estimate> {
@@ -123,4 +129,20 @@ fn without_overshoot(estimate: Estimate, fixes: [Fix], index: Int) -> EastNorth 
   }
 
   estimate.position + heading * (max(least, 0.0) + min(most, 0.0))
+}
+
+// A smoother also swings wide of a corner, or of a stop where the fixes drift sideways. So this
+// returns the nearest point that the fixes surround, which may be the position itself.
+fn kept_among(position: EastNorth, fixes: [Fix]) -> EastNorth {
+  var nearest = fixes[0].position
+  for index, fix in fixes {
+    for earlier in fixes[..index] {
+      candidate = Segment { from: earlier.position, to: fix.position }.nearest_to(position)
+      if (position - candidate).length() < (position - nearest).length() { nearest = candidate }
+    }
+  }
+
+  // If the position is outside, that's the nearest point of the rim, and every fix is behind it.
+  outward = position - nearest
+  if fixes.all(fix => (fix.position - position).dot(outward) < 0) { nearest } else { position }
 }

@@ -25,6 +25,12 @@ test "corners in the wrong order are refused" {
   expect pieces([ring([(0, 0), (90, 3), (90, 0), (0, 3)])]) fails CrossesItself {}
 }
 
+test "corners in the wrong order are refused, even if one is level with the crossing" {
+  (west_side, east_side) = (ring([(0, 0), (0, 50), (0, 100)]), ring([(4, 0), (4, 50), (4, 100)]))
+  expect pieces([west_side + east_side]) fails CrossesItself {}
+  expect area([west_side + east_side.reversed()]) == 400
+}
+
 test "an edge that runs due east can't be crossed either, but can be touched" {
   expect pieces([ring([(0, 0), (9, 0), (9, 5), (5, 5), (5, -5), (0, -5)])]) fails CrossesItself {}
 

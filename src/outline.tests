@@ -58,3 +58,74 @@ test "a star's pieces add up to its area, and don't overlap" (radii: Radii) {
     for other in parts[..index] { expect (part.cut_by(other).inside?.area else 0.0) < 1e-4 }
   }
 }
+
+// Few values, so that edges often touch, run along each other and cross at a corner's level.
+type Step = Int where 0 <= it <= 4
+type Peg = (Int, Int)
+type Loop = List<(Step, Step)> where 3 <= it.size <= 6
+type Loops = List<Loop> where 1 <= it.size <= 3
+
+// Positive if `at` is to the left of the way from `from` to `to`.
+fn side(from: Peg, to: Peg, at: Peg) -> Int {
+  ((to.0 - from.0) * (at.1 - from.1) - (to.1 - from.1) * (at.0 - from.0)).sign()
+}
+
+// In thirds of a step.
+fn edges_of(corners: Loop) -> List<(Peg, Peg)> {
+  pegs = corners.map(((east, north)) => (3 * east, 3 * north))
+  List.filled_by(pegs.size, at => (pegs[at], pegs[(at + 1) % pegs.size]))
+}
+
+fn is_on(edge: (Peg, Peg), at: Peg) -> Bool {
+  (from, to) = edge
+  side(from, to, at) == 0 and min(from, to) <= at <= max(from, to)
+}
+
+fn turns_round(edges: [(Peg, Peg)], at: Peg) -> Int {
+  edges.count(((from, to)) => from.1 <= at.1 < to.1 and side(from, to, at) > 0)
+    - edges.count(((from, to)) => to.1 <= at.1 < from.1 and side(from, to, at) < 0)
+}
+
+// Whether a ring goes round some ground twice or both ways, or is partly in another and partly out.
+// Any patch whose corners are on whole steps has one of these points in it.
+fn is_tangled(loops: [List<(Peg, Peg)>]) -> Bool {
+  points = List
+    .filled_by(13 * 13, at => (at / 13, at % 13))
+    .filter(at => not loops.any(edges => edges.any(edge => is_on(edge, at))))
+
+  var insides = List<Set<Peg>>()
+  for edges in loops {
+    turns = points.map(at => turns_round(edges, at))
+    if not (turns.all(n => n is 0 | 1) or turns.all(n => n is 0 | -1)) { return true }
+    inside = Set.of(points.filter(at => turns_round(edges, at) != 0))
+    for other in insides {
+      if other.has_any(inside) and not other.has_all(inside) and not inside.has_all(other) {
+        return true
+      }
+    }
+
+    insides.push(inside)
+  }
+
+  false
+}
+
+fn cross_midway(edges: [(Peg, Peg)]) -> Bool {
+  edges.any(((a, b)) => {
+    edges.any(((c, d)) => side(a, b, c) * side(a, b, d) < 0 and side(c, d, a) * side(c, d, b) < 0)
+  })
+}
+
+test "a tangled outline is refused, and one whose edges only touch isn't" (loops: Loops) {
+  // Turning it a little means that edges which touch do so only to within rounding.
+  angle = each(0.0, 0.3)
+  (east, north) = (point(angle.cos(), angle.sin()) * 10, point(-angle.sin(), angle.cos()) * 10)
+  rings = loops.map(corners => corners.map(((x, y)) => east * F64(x) + north * F64(y)))
+
+  edges = loops.map(edges_of)
+  if is_tangled(edges) {
+    expect pieces(rings) fails CrossesItself {}
+  } else if not cross_midway(edges.flat_map(each => each)) {
+    _ = pieces(rings)
+  }
+}

@@ -1,6 +1,6 @@
 // Splits a lane's outline, which may bend and have holes, into convex pieces.
 import ./convex { Convex }
-import ./plane { Bounds, EastNorth, Segment, point }
+import ./plane { EastNorth, point }
 
 // The corners of a closed line, in either direction. The first may be repeated at the end.
 pub type Ring = List<EastNorth>
@@ -10,33 +10,37 @@ pub data CrossesItself {}
 // Edges that should only touch may cross by about this many square meters, through rounding.
 const crossing_tolerance = 1e-3
 
+// An edge that isn't level. `turn` is 1 if its ring goes north along it, and -1 if south.
+data Edge { bottom: EastNorth, top: EastNorth, ring: Size, turn: Int }
+
+// How a ring goes round some ground, and the next larger ring that does.
+data Nesting { turns: Int, within: Size? }
+
 // Returns trapezoids that fill the first ring, apart from the holes that the other rings mark.
 //
 // It goes north from one corner's level to the next. Between two levels, the edges pair up from
 // west to east, with the inside between each pair. A trapezoid grows for as long as its pair lasts.
 pub fn pieces(rings: [Ring]) -> List<Convex> {
-  edges = rising_edges(rings)
-  flats = level_edges(rings)
+  edges = rising_edges(rings.sorted_by(ring => -area_within(ring)))
   var levels = rings.flat_map(ring => ring.map(corner => corner.north))
   levels.sort_by(level => level)
   levels.dedup()
 
   var trapezoids = List<Convex>()
-  var active = List<Size>(), next_edge = 0, next_flat = 0
+  var active = List<Size>(), next_edge = 0
   var growing = Map<(Size, Size), F64>()  // The level at which each pair of edges began.
+  var nestings = Map<Size, Nesting>()
   for index, level in levels {
-    active.retain(edge => edges[edge].to.north > level)
-    while next_flat < flats.size and flats[next_flat].low.north <= level {
-      if active.any(edge => crosses(edges[edge], flats[next_flat])) { fail CrossesItself {} }
-      next_flat += 1
-    }
-
-    while next_edge < edges.size and edges[next_edge].from.north <= level {
+    active.retain(edge => edges[edge].top.north > level)
+    while next_edge < edges.size and edges[next_edge].bottom.north <= level {
       active.push(next_edge)
       next_edge += 1
     }
 
-    if levels.get(index + 1) is some(above) { sort_west_to_east(edit active, edges, level, above) }
+    if levels.get(index + 1) is some(above) {
+      sort_west_to_east(edit active, edges, level, above)
+      check_nesting(edit nestings, active.map(edge => edges[edge]), level, above)
+    }
 
     var continuing = Map<(Size, Size), F64>()
     for sides in active.chunks(2) {
@@ -54,45 +58,29 @@ pub fn pieces(rings: [Ring]) -> List<Convex> {
   trapezoids
 }
 
-// Returns the edges that aren't level, each pointing north, in the order of their southern ends.
-fn rising_edges(rings: [Ring]) -> List<Segment> {
-  var edges = List<Segment>()
-  for ring in rings {
-    for index, from in ring {
-      to = ring[(index + 1) % ring.size]
-      if from.north < to.north { edges.push(Segment { from, to }) }
-      if from.north > to.north { edges.push(Segment { from: to, to: from }) }
+fn area_within(ring: Ring) -> F64 {
+  var doubled = 0.0
+  for i in 2..ring.size { doubled += (ring[i - 1] - ring[0]).cross(ring[i] - ring[0]) }
+  doubled.abs() / 2
+}
+
+// Returns the edges in the order of their southern ends.
+fn rising_edges(rings: [Ring]) -> List<Edge> {
+  var edges = List<Edge>()
+  for ring, corners in rings {
+    for index, from in corners {
+      to = corners[(index + 1) % corners.size]
+      if from.north < to.north { edges.push(Edge { bottom: from, top: to, ring, turn: 1 }) }
+      if from.north > to.north { edges.push(Edge { bottom: to, top: from, ring, turn: -1 }) }
     }
   }
 
-  edges.sort_by(edge => edge.from.north)
+  edges.sort_by(edge => edge.bottom.north)
   edges
 }
 
-// Returns the other edges, from south to north. They bound no trapezoid, but mustn't be crossed.
-fn level_edges(rings: [Ring]) -> List<Bounds> {
-  var flats = List<Bounds>()
-  for ring in rings {
-    for index, from in ring {
-      to = ring[(index + 1) % ring.size]
-      if from.north == to.north { flats.push(Bounds.around([from, to])) }
-    }
-  }
-
-  flats.sort_by(flat => flat.low.north)
-  flats
-}
-
-// Takes a rising edge that begins south of the level one, and ends north of it.
-fn crosses(rising: Segment, flat: Bounds) -> Bool {
-  level = flat.low.north
-  east = east_at(rising, level)
-  across = min(east - flat.low.east, flat.high.east - east)
-  across * min(level - rising.from.north, rising.to.north - level) > crossing_tolerance
-}
-
 // Fails if the edges are in one order at the southern level and in another at the northern.
-fn sort_west_to_east(edit active: List<Size>, edges: [Segment], south: F64, north: F64) {
+fn sort_west_to_east(edit active: List<Size>, edges: [Edge], south: F64, north: F64) {
   active.sort_by(edge => east_at(edges[edge], south) + east_at(edges[edge], north))
   for index in 1..active.size {
     (west, east) = (edges[active[index - 1]], edges[active[index]])
@@ -103,12 +91,38 @@ fn sort_west_to_east(edit active: List<Size>, edges: [Segment], south: F64, nort
   }
 }
 
-fn east_at(edge: Segment, level: F64) -> F64 {
-  offset = edge.offset()
-  edge.from.east + offset.east * ((level - edge.from.north) / offset.north)
+// Edges that cross right on a level are in order on both sides of it. It shows in the ground
+// between them, since a ring that crosses nothing has the same nesting all over, and goes round
+// just once. The edges are from west to east, and their rings are numbered from the largest down.
+fn check_nesting(edit seen: Map<Size, Nesting>, edges: [Edge], south: F64, north: F64) {
+  middle = (south + north) / 2
+  var turns = Map<Size, Int>()  // For each ring that goes round the ground east of an edge.
+  for index in 1..edges.size {
+    (west, east) = (edges[index - 1], edges[index])
+    turns.get_or_insert(west.ring, 0) += west.turn
+    turns.retain((_, count) => count != 0)
+
+    area = (east_at(east, middle) - east_at(west, middle)) * (north - south)
+    if area <= crossing_tolerance { continue }
+
+    var within: Size? = none
+    for entry in turns.entry_list().sorted_by(entry => entry.key) {
+      nesting = Nesting { turns: entry.value, within }
+      if nesting.turns.abs() > 1 or seen.get_or_insert(entry.key, nesting) != nesting {
+        fail CrossesItself {}
+      }
+
+      within = entry.key
+    }
+  }
 }
 
-fn trapezoid(west: Segment, east: Segment, south: F64, north: F64) -> Convex? {
+fn east_at(edge: Edge, level: F64) -> F64 {
+  offset = edge.top - edge.bottom
+  edge.bottom.east + offset.east * ((level - edge.bottom.north) / offset.north)
+}
+
+fn trapezoid(west: Edge, east: Edge, south: F64, north: F64) -> Convex? {
   (southwest, northwest) = (east_at(west, south), east_at(west, north))
 
   // Edges that cross within the tolerance are taken to meet, which keeps the shape convex.

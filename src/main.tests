@@ -186,6 +186,14 @@ test "a bad file is named, with where and why" with scenarios {
   })
 }
 
+test "a download that failed isn't taken for a truck that stayed in" with scenarios {
+  with_tool(() => {
+    write_file("a", each("503 Service Unavailable\n", ""))
+    (exit_code, message) = refusal(storm)
+    expect exit_code == 1 and message.starts_with("plowmap: a: ")
+  })
+}
+
 test "the map never replaces an input" with scenarios {
   input = each("lanes", "trucks", "./b")
   with_tool(() => {

@@ -57,3 +57,21 @@ test "a fix that isn't a time and a place is refused" {
     ..,
   }
 }
+
+fn is_read(parse: fn() fails csv.ParseError | csv.RecordError | BadRow) -> Bool {
+  parse() catch _ { return false }
+  true
+}
+
+test "a file is read only if it names all of its columns, even with no rows" (is_named: [Bool; 7]) {
+  columns = ["blade", "lon", "truck", "note", "blade_width", "time", "lat"]
+  cells = ["up", "-73", "A", "x", "3", "2027-01-07T04:00:00Z", "45"]
+  chosen = List.filled_by(7, at => at).filter(at => is_named[at])
+  (names, comma) = (chosen.map(at => columns[at]), each(",", " ,\t"))
+  text = names.join(comma) + each("", "\n", "\n{chosen.map(at => cells[at]).join(comma)}\n")
+
+  expect is_read(() => { _ = Fleet.parse(text) })
+    == ["truck", "blade_width"].all(name => names.has(name))
+  expect is_read(() => { _ = fleet_of(text) })
+    == ["truck", "time", "lat", "lon", "blade"].all(name => names.has(name))
+}

@@ -42,6 +42,7 @@
 - One bad row or lane stops the run before anything is written. That includes a truck with no blade
   width or with two, a width over 100 m, an outline whose edges cross or that has no area, and a
   file with no lanes.
+- A CSV file needs its headings even if it has no rows, so an empty file stops the run too.
 - The map is framed by the lanes alone. A lane is always about a pixel wide or more, and where two
   share a pixel the worse is on top. A map under 240 by 200 has no key.
 - The map never replaces one of the inputs, and a failed save leaves the old map whole.

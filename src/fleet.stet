@@ -28,7 +28,7 @@ pub table RowProblem | message: Str {
 }
 
 pub fn Fleet.parse(text: Str) -> Fleet {
-  var logbooks = Map<Text, Logbook>(), rows = csv.named_reader(text, ',')
+  var logbooks = Map<Text, Logbook>(), rows = rows_of<TruckRow>(text)
   while rows.next() {
     row = rows.decode<TruckRow>(trimmed)
     if logbooks.has(row.truck) { fail BadRow { line: rows.line, problem: :listed_twice } }
@@ -39,7 +39,7 @@ pub fn Fleet.parse(text: Str) -> Fleet {
 }
 
 pub fn Fleet.add_fixes(edit self, text: Str, projection: Projection) {
-  var rows = csv.named_reader(text, ',')
+  var rows = rows_of<FixRow>(text)
   while rows.next() {
     row = rows.decode<FixRow>(trimmed)
     blade = blade_of(row.blade.lower_ascii())
@@ -49,6 +49,18 @@ pub fn Fleet.add_fixes(edit self, text: Str, projection: Projection) {
     position = projection.flatten(Place { latitude: row.lat, longitude: row.lon })
     logbook.fixes.push(Fix { time: row.time, position, blade })
   }
+}
+
+// Decoding a row finds a missing column too, but the wrong file may have only one line, or none.
+fn rows_of<Row: csv.Csv>(text: Str) -> csv.Reader {
+  rows = csv.named_reader(text, ',')
+  for column in csv.column_names<Row>() {
+    if not rows.names.any(name => name.trim() == column) {
+      fail csv.RecordError { column, line: rows.line, message: "there's no column with this name" }
+    }
+  }
+
+  rows
 }
 
 table blade_of(flag: Str) -> Blade? {

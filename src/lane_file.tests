@@ -35,6 +35,16 @@ test "a lane is named by its name, its id or its position" {
   expect lanes.map(lane => lane.name) == ["Elm St", "2", "a7", "#4", "Oak St #5", "Oak St #6", "#7"]
 }
 
+fn names_for(given: [Text]) -> List<Text> {
+  lanes_of(given.map(name => feature(`"properties":{"name":"` + name + `"},`)))
+    .map(lane => lane.name)
+}
+
+test "a name that only looks like another, or like one that's made, gets its position too" {
+  expect names_for(["Oak St", "Oak St", "Oak St #2"]) == ["Oak St #1", "Oak St #2", "Oak St #2 #3"]
+  expect names_for(["Oak St", "Oak St ", "Route #9"]) == ["Oak St #1", "Oak St #2", "Route #9"]
+}
+
 test "holes are taken out of a lane, and its parts are added up" {
   hole = `[[0,0,12.5],[0.0005,0.0002,12.5],[0.0005,0.0006,12.5]]`
   lanes = lanes_of([

@@ -45,6 +45,29 @@ test "a name that only looks like another, or like one that's made, gets its pos
   expect names_for(["Oak St", "Oak St ", "Route #9"]) == ["Oak St #1", "Oak St #2", "Route #9"]
 }
 
+const apt_to_clash: List<Text> = ["", "#1", "#1 #2", "é", " É\u{a0}", "e\u{301}", "é #2", "é #2 #1"]
+
+fn as_read(name: Text) -> Text {
+  plain = name.replace("É", "é").replace("e\u{301}", "é").replace("\u{a0}", " ")
+  plain.words().list().join(" ")
+}
+
+type Pick = Int where 0 <= it <= 7
+type Picks = List<Pick> where 1 <= it.size <= 6
+
+test "no two names read the same, and a lane is only numbered if it has to be" (picks: Picks) {
+  given = picks.map(pick => apt_to_clash[pick])
+  read_as = names_for(given).map(as_read)
+  expect Set.of(read_as).size == given.size
+
+  for index, reading in given.map(as_read) {
+    is_ambiguous = reading == ""
+      or given.count(each => as_read(each) == reading) > 1
+      or read_as.find(reading) is some(other) and other != index
+    expect read_as[index] == if is_ambiguous { "{reading} #{index + 1}".trim() } else { reading }
+  }
+}
+
 test "holes are taken out of a lane, and its parts are added up" {
   hole = `[[0,0,12.5],[0.0005,0.0002,12.5],[0.0005,0.0006,12.5]]`
   lanes = lanes_of([

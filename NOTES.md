@@ -38,6 +38,8 @@
   tie goes to the first name. With no fixes at all, the list shows `-`.
 - If no lane is under the threshold, nothing goes to standard output, not even the headings.
 - A lane with no name, or the same one as another, gets its position in the file, as in `Oak St #6`.
+  So does one whose own name is then taken. Names are the same if they differ only in case, in
+  spaces at either end, or in how an accent is encoded.
 - A polygon's ring that's wholly outside its first ring is more of the lane, and not a hole.
 - One bad row or lane stops the run before anything is written. That includes a truck with no blade
   width or with two, a width over 100 m, an outline whose edges cross or that has no area, and a

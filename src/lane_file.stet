@@ -1,5 +1,6 @@
 // Reads the lanes from a GeoJSON FeatureCollection of Polygons and MultiPolygons (RFC 7946).
 import json { Node }
+import unicode
 import ./city { Lane, NoArea }
 import ./globe { Latitude, Longitude, Place, Projection }
 import ./outline { CrossesItself }
@@ -47,16 +48,26 @@ pub fn parse(source: [u8]) -> LaneFile {
 
 // A lane with no name, or the same one as another, is told apart by its position in the file.
 fn names_of(features: [Feature]) -> List<Text> {
-  var counts = Map<Text, Int>()
-  for feature in features {
-    if feature.name is some(name) { counts.increment(name) }
+  var names = features.map(feature => copy (feature.name else ""))
+  var unnumbered = Map<Text, List<Size>>()
+  for index, name in names {
+    unnumbered.get_or_insert(unicode.name_key(name), []).push(index)
   }
 
-  List.filled_by(features.size, index => match features[index].name {
-    some(name) if counts.get(name) == 1 => name
-    some(name) => "{name} #{index + 1}"
-    none => "#{index + 1}"
-  })
+  var clashes = List<Text>()
+  for key, lanes in unnumbered {
+    if key == "" or lanes.size > 1 { clashes.push(key) }
+  }
+
+  // A name that's made by adding a position may be another lane's own, which then needs one too.
+  while clashes.pop() is some(key) {
+    for index in unnumbered.swap_remove(key) else [] {
+      names[index] = if key == "" { "#{index + 1}" } else { "{names[index]} #{index + 1}" }
+      clashes.push(unicode.name_key(names[index]))
+    }
+  }
+
+  names
 }
 
 fn feature_of(feature: Node) -> Feature {
@@ -77,8 +88,8 @@ fn feature_of(feature: Node) -> Feature {
 
 fn label_of(node: Node) -> Text? {
   if node.as_int() is some(number) { return "{number}" }
-  text = try node.as_text()
-  if text.is_blank() { none } else { text }
+  text = unicode.trim(try node.as_text())
+  if text.is_empty() { none } else { text }
 }
 
 fn polygon_of(rings: Node) -> Polygon {

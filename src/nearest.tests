@@ -20,6 +20,13 @@ test "a truck that drove the lane comes before one that crossed it" {
     == Approach { truck: "along", distance: 0, length_inside: 60 }
 }
 
+test "a drive that's level with one of the lane's corners isn't counted twice" {
+  flared = lane_of([(0, -2), (100, -2), (100, 0), (110, 0), (110, 2), (0, 2)])
+  trucks = [drives("part", (0, 0), (60, 0)), drives("whole", (0, 1), (100, 1))]
+  expect nearest_truck(flared, trucks)
+    == Approach { truck: "whole", distance: 0, length_inside: 100 }
+}
+
 test "another tie goes to the first name, whatever the order" {
   (north, south) = (drives("b", (0, 9), (100, 9)), drives("a", (0, -5), (100, -5)))
   expect nearest_truck(street(), [north, south])?.truck == "a"

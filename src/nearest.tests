@@ -1,5 +1,6 @@
 import random
 import ./fix { Blade }
+import ./plane { EastNorth, point }
 import ./samples { lane_of, truck_of }
 
 fn street() -> Lane { lane_of([(0, 0), (100, 0), (100, 4), (0, 4)]) }
@@ -160,4 +161,31 @@ test "the truck that's named agrees with a walk along every track" (tours: Tours
   }
 
   expect nearest_truck(paved_lane(), trucks) == expected
+}
+
+// Few values, so that trucks often drive along the seams between a lane's pieces.
+type Step = Int where 0 <= it <= 3
+type Drive = List<(Step, Step)> where 1 <= it.size <= 8
+
+// A slanting grid, far from the origin, on which a track follows a seam only to within rounding.
+fn on_grid(spot: (Step, Step), angle: F64) -> EastNorth {
+  east = point(angle.cos(), angle.sin()) * 7
+  point(20_000, 0) + east * F64(spot.0) + east.turned_left() * F64(spot.1)
+}
+
+test "however a lane is divided, a truck that stays in it drove there as far as it drove" (
+  patch: [(Step, Step); 3],
+  path: Drive,
+) {
+  angle = each(0.0, 0.3)
+  yard = [(0, 0), (3, 0), (3, 3), (0, 3)].map(spot => on_grid(spot, angle))
+  lane = Lane.of("lane", [[patch.map(spot => on_grid(spot, angle))], [yard]])
+
+  stops = path.map(spot => on_grid(spot, angle))
+  var driven = 0.0
+  for k in 1..stops.size { driven += (stops[k] - stops[k - 1]).length() }
+
+  truck = truck_of("a", 3, stops.map(stop => (stop.east, stop.north, Blade.down)))
+  found = nearest_truck(lane, [truck]) else panic("the truck has a fix")
+  expect found.distance == 0 and found.length_inside.is_near(driven, 0.001)
 }

@@ -111,23 +111,36 @@ pub fn Convex.without(self, others: [Convex]) -> List<Convex> {
   parts
 }
 
-// Returns how many meters of the segment are inside, or none if it doesn't even touch.
-pub fn Convex.length_inside(self, segment: Segment) -> F64? {
-  var enters = 0.0, leaves = 1.0  // As fractions of the way along the segment.
+// Part of a segment, in meters from its start.
+pub data Span { enters: F64, leaves: F64 }
+
+// Returns the part of the segment that's inside or on an edge, or none if it doesn't even touch.
+pub fn Convex.span_of(self, segment: Segment) -> Span? {
+  length = segment.offset().length()
+  var enters = 0.0, leaves = length
   for index in 0..@corners.size {
     edge = @edge(index)
     (start, end) = (edge.side_of(segment.from), edge.side_of(segment.to))
+
+    // Along an edge, rounding would pick the side. So it's inside for as far as the corners reach.
+    if length > 0 and max(start.abs(), end.abs()) < shortest_edge * edge.offset().length() {
+      var ahead = @corners.map(corner => (corner - segment.from).dot(segment.offset()) / length)
+      ahead.sort_by(meters => meters)
+      (enters, leaves) = (max(enters, ahead[0]), min(leaves, ahead[ahead.size - 1]))
+      continue
+    }
+
     if start < 0 and end < 0 { return none }
-    if start < 0 { enters = max(enters, start / (start - end)) }
-    if end < 0 { leaves = min(leaves, start / (start - end)) }
+    if start < 0 { enters = max(enters, length * start / (start - end)) }
+    if end < 0 { leaves = min(leaves, length * start / (start - end)) }
   }
 
-  if enters > leaves { none } else { segment.offset().length() * (leaves - enters) }
+  if enters > leaves { none } else { Span { enters, leaves } }
 }
 
 // Returns 0 if the segment touches the polygon or is inside it.
 pub fn Convex.distance_to(self, segment: Segment) -> F64 {
-  if @length_inside(segment) is not none { return 0 }
+  if @span_of(segment) is not none { return 0 }
 
   var least = F64.infinity()
   for index in 0..@corners.size {

@@ -50,10 +50,18 @@ test "a corner that rounding has doubled doesn't hide an overlap" {
 test "a segment is measured inside a polygon, or else to it" {
   square = rectangle(0, 0, 4, 4)
   across = Segment { from: point(-2, 1), to: point(6, 1) }
-  expect square.length_inside(across) == 4.0 and square.distance_to(across) == 0
-  expect square.length_inside(Segment { from: point(1, 1), to: point(1, 1) }) == 0.0
+  expect square.span_of(across) == Span { enters: 2, leaves: 6 } and square.distance_to(across) == 0
+  expect square.span_of(Segment { from: point(1, 1), to: point(1, 1) })
+    == Span { enters: 0, leaves: 0 }
 
   past_corner = Segment { from: point(1, 12.5), to: point(13, 3.5) }
-  expect square.length_inside(past_corner) is none and square.distance_to(past_corner) == 5
+  expect square.span_of(past_corner) is none and square.distance_to(past_corner) == 5
   expect square.distance_to(Segment { from: point(2, 9), to: point(2, 6) }) == 2
+}
+
+test "a segment that runs along a sliver is only in it from one tip to the other" {
+  sliver = Convex.of([point(2, 0), point(6, 0), point(4, 1e-8)]) else panic("it has an area")
+  expect sliver.span_of(Segment { from: point(0, 0), to: point(8, 0) })
+    == Span { enters: 2, leaves: 6 }
+  expect sliver.distance_to(Segment { from: point(7, 0), to: point(8, 0) }) == 1
 }

@@ -1,5 +1,6 @@
 // Finds the truck that came nearest to a lane, with its blade up or down.
 import ./city { Lane, Truck }
+import ./convex { Span }
 
 // `distance` is from the lane's edge to the middle of the track. It's 0 for a truck that was in the
 // lane, and then `length_inside` is how far it drove there. Both are in meters, to the millimeter.
@@ -31,7 +32,7 @@ pub fn nearest_truck(lane: Lane, trucks: [Truck]) -> Approach? {
 fn distance_within(reach: F64, lane: Lane, truck: Truck) -> F64? {
   var least: F64? = none
   for piece in lane.pieces {
-    truck.route.search(piece.bounds, least else reach, stretch => {
+    truck.route.search(piece.bounds, least else reach, (_, stretch) => {
       distance = piece.distance_to(stretch.path)
       if distance <= (least else reach) { least = distance }
       least else reach
@@ -41,12 +42,24 @@ fn distance_within(reach: F64, lane: Lane, truck: Truck) -> F64? {
   least
 }
 
+// A stretch may run along the seam between two pieces, so its spans can overlap.
 fn length_driven(lane: Lane, truck: Truck) -> F64 {
-  var total = 0.0
+  var by_stretch = Map<Size, List<Span>>()
   for piece in lane.pieces {
-    truck.route.each_near(piece.bounds, 0, stretch => {
-      if piece.length_inside(stretch.path) is some(length) { total += length }
+    truck.route.each_near(piece.bounds, millimeter, (index, stretch) => {
+      if piece.span_of(stretch.path) is some(span) {
+        by_stretch.get_or_insert(index, []).push(span)
+      }
     })
+  }
+
+  var total = 0.0
+  for _, spans in by_stretch {
+    var counted_to = 0.0
+    for span in spans.sorted_by(each => each.enters) {
+      total += max(span.leaves - max(span.enters, counted_to), 0.0)
+      counted_to = max(counted_to, span.leaves)
+    }
   }
 
   total

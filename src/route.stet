@@ -36,8 +36,9 @@ pub fn Route.least_distance_to(self, area: Bounds) -> F64 {
 }
 
 // Visits each stretch whose box is within `reach` meters of the area, trying the nearer boxes
-// first. `visit` returns the reach to go on with, so a search for the nearest can close in.
-pub fn Route.search(self, area: Bounds, reach: F64, visit: fn(Stretch) -> F64) {
+// first. `visit` takes its index too, and returns the reach to go on with, so a search for the
+// nearest can close in.
+pub fn Route.search(self, area: Bounds, reach: F64, visit: fn(Size, Stretch) -> F64) {
   if @levels.is_empty() or @least_distance_to(area) > reach { return }
 
   var limit = reach
@@ -46,8 +47,9 @@ pub fn Route.search(self, area: Bounds, reach: F64, visit: fn(Stretch) -> F64) {
     if @levels[depth][index].distance_to(area) > limit { continue }
 
     if depth == 0 {
-      for stretch in @stretches[index * stretches_per_leaf..].first_items(stretches_per_leaf) {
-        if stretch.path.bounds().distance_to(area) <= limit { limit = visit(stretch) }
+      start = index * stretches_per_leaf
+      for at, stretch in @stretches[start..].first_items(stretches_per_leaf) {
+        if stretch.path.bounds().distance_to(area) <= limit { limit = visit(start + at, stretch) }
       }
     } else {
       below = @levels[depth - 1]
@@ -64,9 +66,9 @@ pub fn Route.search(self, area: Bounds, reach: F64, visit: fn(Stretch) -> F64) {
 }
 
 // Visits each stretch whose box is within `reach` meters of the area.
-pub fn Route.each_near(self, area: Bounds, reach: F64, visit: fn(Stretch)) {
-  @search(area, reach, stretch => {
-    visit(stretch)
+pub fn Route.each_near(self, area: Bounds, reach: F64, visit: fn(Size, Stretch)) {
+  @search(area, reach, (index, stretch) => {
+    visit(index, stretch)
     reach
   })
 }

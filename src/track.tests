@@ -26,6 +26,11 @@ test "if the blade is both up and down at one time, neither side is plowed, in a
     == [(0.0, 10.0, :up), (10.0, 20.0, :up), (20.0, 30.0, :down)]
 }
 
+test "of two places at one time that are as likely, the rows' order doesn't pick one" {
+  fixes = [fix_at(0, 0, 0), fix_at(1, 10, 0), fix_at(1, -10, 0)]
+  expect eastings(fixes.reversed()) == eastings(fixes)
+}
+
 test "nothing is known of where a silent truck went" {
   fixes = [fix_at(0, 0, 0), fix_at(1, 10, 0), fix_at(100, 500, 0)]
   expect eastings(fixes) == [(0.0, 10.0, :down), (500.0, 500.0, :down)]

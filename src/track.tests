@@ -76,11 +76,19 @@ test "where a truck went with its blade up doesn't change what it plowed" (
   expect plowed(wobbly(steps)) == plowed(wobbly(straightened))
 }
 
-// Few times, so that the fixes often share one. The truck is in one place at each.
+// Few times and places, so that the fixes often share one, and choices among them are often tied.
 type Second = Int where 0 <= it <= 7
+type Stray = Int where -1 <= it <= 1
 
-test "the order of the rows doesn't change the track" (log: List<(Second, Blade)>, seed: u64) {
-  fixes = log.map(((second, blade)) => fix_at(second, F64(second * 8), F64(second % 3), blade))
+test "the order of the rows doesn't change the track" (
+  log: List<(Second, Stray, Stray, Blade)>,
+  seed: u64,
+) {
+  spread = each(0, 2)
+  fixes = log.map(((second, east, north, blade)) => {
+    fix_at(second, F64(second * 8 + east * spread), F64(second % 3 + north * spread), blade)
+  })
+
   var shuffled = copy fixes, rng = random.new(seed)
   rng.shuffle(edit shuffled)
   expect Track.of(shuffled, smoothed) == Track.of(fixes, smoothed)

@@ -17,7 +17,10 @@ pub fn in_order(unsorted: [Fix]) -> List<Fix> {
 
   claim every fix in result { (fix.blade == :up) == is_raised_at(fix.time, unsorted) }
 
-  var fixes = unsorted.sorted_by(fix => (fix.time, fix.blade == :down))
+  // The place is in the key so that the rows' order can't settle a tie between two fixes.
+  var fixes = unsorted.sorted_by(
+    fix => (fix.time, fix.blade == :down, fix.position.east.bits(), fix.position.north.bits())
+  )
   for index in 1..fixes.size {
     if fixes[index].time == fixes[index - 1].time { fixes[index].blade = fixes[index - 1].blade }
   }

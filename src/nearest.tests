@@ -28,6 +28,11 @@ test "a drive that's level with one of the lane's corners isn't counted twice" {
     == Approach { truck: "whole", distance: 0, length_inside: 100 }
 }
 
+test "a drive along the lane's edge is in the lane, whichever side rounding puts it" {
+  north = each(-1e-12, 0.0, 1e-12)
+  expect nearest_truck(street(), [drives("a", (-10, north), (60, north))])?.length_inside == 60.0
+}
+
 test "another tie goes to the first name, whatever the order" {
   (north, south) = (drives("b", (0, 9), (100, 9)), drives("a", (0, -5), (100, -5)))
   expect nearest_truck(street(), [north, south])?.truck == "a"

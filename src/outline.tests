@@ -39,6 +39,12 @@ test "an edge that runs due east can't be crossed either, but can be touched" {
   expect area([square, ring([(3, 6), (6, 6), (4, 9)])]) == 76.5
 }
 
+test "a hole that's traced twice is refused, and one that's a hair outside the edge isn't" {
+  (square, hole) = (ring([(0, 0), (9, 0), (9, 9), (0, 9)]), ring([(3, 3), (6, 3), (6, 6)]))
+  expect pieces([square, hole + hole]) fails CrossesItself {}
+  expect area([square, ring([(-1e-5, 3), (3, 3), (3, 6), (-1e-5, 6)])]).is_near(72, 1e-3)
+}
+
 type Radii = List<u8> where it.size <= 24
 
 test "a star's pieces add up to its area, and don't overlap" (radii: Radii) {

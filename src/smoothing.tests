@@ -32,6 +32,14 @@ test "a turn of 15 m radius at 18 km/h is cut by less than half a meter" {
   for position in smooth(fixes, usual_gps_error)[3..27] { expect 14.5 < position.length() < 15.5 }
 }
 
+test "a track doesn't swing wide of a corner, even onto ground that it drives round later" {
+  corner = List.filled_by(21, at => fix_at(at, F64(min(at - 10, 0) * 6), F64(max(at - 10, 0) * 6)))
+  fixes = corner + [fix_at(50, 200, 60), fix_at(80, 200, -200)]
+  for position in smooth(fixes, usual_gps_error)[..15] {
+    expect position.east <= 1e-6 and position.north >= -1e-6
+  }
+}
+
 test "fixes half a minute apart keep their corner" {
   fixes = [fix_at(0, 0, 0), fix_at(30, 200, 0), fix_at(60, 200, 200)]
   expect (smooth(fixes, 2)[1] - point(200, 0)).length() < 0.1

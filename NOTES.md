@@ -5,7 +5,21 @@
   that are far apart in time. Calling a snowy lane clear is the worse mistake, so a silence of more
   than `--max-gap` (two minutes unless it's set) isn't swept, and is counted.
 - **Which fix is the impossible one?** A speed takes two fixes. Blaming the later one would let one
-  bad first fix throw away the day, so the fewest fixes are dropped that leave no jump.
+  bad first fix throw away the day, so the fewest fixes are dropped that leave no jump. So
+  wrong fixes win if they outnumber the good ones that they clash with. Twenty seconds of fixes that
+  are 150 m off are kept, and plow the wrong street. A repeated row counts each time, so a small spike
+  that's sent three times is kept too. The alternative is to sweep nothing near any jump, and to
+  count a repeated row once.
+- **Does a parked truck plow?** If its blade is down and its fixes wander by over half a meter, it
+  sweeps that patch, in any direction. An hour's wait can clear 6% to 14% of a 100 m lane, and up to
+  10% of the next. The alternative is a lowest speed for plowing, which would lose real creeping.
+- **Should a lane far from the rest be refused?** It's accepted, and the ground is flattened for the
+  latitude halfway to it. One lane left at 0, 0 makes a cleared lane at 45° read 0.78, and shrinks
+  the map to two dots. The alternative is a limit on the city's size, which the spec doesn't give.
+- **Should a file whose times have lost their clock be refused?** Nearly all of its fixes are dropped
+  and counted, but that takes time in the square of the number that share a time: about 40 s for one
+  truck's 86,400. Times that are cut to the minute cost nothing. The alternative is a limit on the
+  fixes at one time.
 - **Is the blade up or down, if two fixes at one time disagree?** Rows may come in any order, so
   there's no telling which was first. It counts as up, and the stretch on each side isn't plowed. A
   logger that repeats a fix to mark a move of the blade loses one stretch by this.
@@ -25,10 +39,11 @@
 - A stretch is plowed only if the blade is down at both of its fixes, and at any dropped between them.
 - Each run with the blade down is smoothed by itself, and isn't carried on past its first or last fix.
   A smoothed point stays on the ground that's surrounded by its own fix and three on each side.
-- Among equally few fixes to drop, the choice that leaves the shortest drive wins.
+- Among equally few fixes to drop, the choice that leaves the shortest drive wins. The rows' order
+  never settles a tie.
 - Two fixes of one truck at the same time are a jump, unless they're at the same place.
 - The blade is centered on the track and square to it. A move of under half a meter is merged into
-  the next, but a parked truck whose fixes wander further does sweep that patch if its blade is down.
+  the next.
 - A share is rounded down to four decimals, and that's the number compared with the threshold. It
   doesn't depend on the map's size. Where lanes overlap, the ground counts for each. Where the
   parts of one lane overlap, it counts once.

@@ -12,10 +12,10 @@ Build it with `stet build`, and try it on the small town in example/:
 The list goes to standard output:
 
     share   lane                nearest truck  distance
-    0.0315  2nd Ave southbound  Plow 2            0.0 m
+    0.0314  2nd Ave southbound  Plow 2            0.0 m
     0.0497  2nd Ave northbound  Plow 2            0.0 m
-    0.3202  3rd Ave northbound  Plow 2            0.0 m
-    0.4467  Mill St westbound   Plow 2            0.0 m
+    0.3204  3rd Ave northbound  Plow 2            0.0 m
+    0.4456  Mill St westbound   Plow 2            0.0 m
 
 The counts go to standard error:
 
@@ -41,8 +41,8 @@ The map is a binary PPM with north up. Lanes run from red (nothing cleared) thro
 | `--gps-error` | How many meters off a fix usually is, 1.5 by default. More smooths harder, and 0 not at all. |
 
 It exits with 0 whether or not lanes are listed, 1 for a mistake in a file, 2 for a wrong option or
-a file that can't be read, and 3 if the map or the list couldn't be written. NOTES.md has the finer
-rules.
+a file that can't be read, and 3 if the map or the list couldn't be written. If the list's reader
+goes away, as `head` does, it's 141. NOTES.md has the finer rules.
 
 ## What's proved, and what's only tested
 The proofs start from each truck's fixes, the lanes and the settings, in meters and seconds. Reading
@@ -74,7 +74,8 @@ Proved, for every input:
 Checked on every run: each share is between zero and one.
 
 Of the jobs that are only tested, these are compared with a plain model: the shares (a count of
-points), a lane's area (a count of squares), the fixes to drop (every possible choice) and the
-nearest truck with its ties (a walk along each track). test/storm.py runs a whole day of noisy fixes
-over a city whose answer is known. With 100 trucks (8.6 million fixes) and 50,000 lanes, the program
-takes about 10 s and 0.9 GB on four cores.
+points), a lane's area (a count of squares), which outlines are refused (a count of turns round each
+point), the fixes to drop (every possible choice) and the nearest truck with its ties (a walk along
+each track). test/storm.py runs a whole day of noisy fixes over a city whose answer is known. With
+100 trucks (8.6 million fixes) and 50,000 lanes, the program takes 10 to 20 s and 0.9 GB on four
+cores.

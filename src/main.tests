@@ -2,11 +2,11 @@
 import server/scenarios { read_file, read_file_bytes, run_command, start_command, write_file }
 
 // On the equator, 0.0001° is 11.13 m east or 11.06 m north. So each lane is 111 m by 4.42 m.
-fn lane(name: Str, south: Str, north: Str) -> Text {
+fn lane(name: Str, south: Str, north: Str, west: Str = "0", east: Str = "0.001") -> Text {
   `{"properties":{"name":"`
     + name
     + `"},"geometry":{"type":"Polygon","coordinates":`
-    + "[[[0,{south}],[0.001,{south}],[0.001,{north}],[0,{north}]]]"
+    + "[[[{west},{south}],[{east},{south}],[{east},{north}],[{west},{north}]]]"
     + `}}`
 }
 
@@ -241,5 +241,79 @@ test "a reader that goes away ends the tool with 141" with scenarios {
     process = start_command(storm)
     process.close_output()
     expect process.wait_for_exit(1m) == 141
+  })
+}
+
+// Two streets that run 100 m north, at 45°.
+const main_st: Text = lane("Main St", "45.00005", "45.00095", "-93.00002", "-92.99998")
+const side_st: Text = lane("Side St", "45.00005", "45.00095", "-92.99942", "-92.99938")
+
+// Writes the lanes, and the rows of two files of fixes, for one truck with a blade of 3.7 m.
+fn write_town(features: [Text], first: [Text], second: [Text] = []) {
+  write_file("lanes", `{"features":[` + features.join(",") + `]}`)
+  write_file("trucks", "truck,blade_width\nA,3.7\n")
+  write_file("a", "truck,time,lat,lon,blade\n" + first.join("\n"))
+  write_file("b", "truck,time,lat,lon,blade\n" + second.join("\n"))
+}
+
+// A row for each second from 04:00:00 to 04:00:10, as A plows all of Main St.
+fn up_main_st() -> List<Text> {
+  List.filled_by(
+    11,
+    at => "A,2027-01-07T04:00:{at.zero_pad(2)}Z,45.{at.zero_pad(4)},-93.00000,down",
+  )
+}
+
+fn printed_list() -> List<Text> {
+  result = run_command(storm)
+  expect result.exit_code == 0
+  result.stdout.lines().map(line => copy line)
+}
+
+const spike = "A,2027-01-07T04:00:05Z,45.0005,-92.99940,down"
+
+test "a spike that's sent three times is still dropped, and counted once" with scenarios {
+  var rows = up_main_st()
+  rows[5] = spike
+  with_tool(() => {
+    write_town([main_st, side_st], rows + [spike, spike])
+    expect printed_list()
+      == ["share   lane     nearest truck  distance", "0.0000  Side St  A                45.7 m"]
+    expect counts_of_a() == "11 1 0"
+  })
+}
+
+test "a fix may be spelled another way in another file, and is raised if one row is"
+    with scenarios {
+  var rows = up_main_st()
+  rows[5] = spike
+  with_tool(() => {
+    write_town([main_st, side_st], rows, [
+      "A,2027-01-06T22:00:05-06:00,45.000500,-92.9994,1",
+      "A,2027-01-07T05:00:05+01:00,45.00050,-92.999400,true",
+      "A,2027-01-07T04:00:07Z,45.0007,-93.00000,down",
+      "A,2027-01-07T04:00:08Z,45.0008,-93.00000,up",
+    ])
+    expect printed_list() == [
+      "share   lane     nearest truck  distance",
+      "0.0000  Side St  A                45.7 m",
+      "0.7777  Main St  A                 0.0 m",
+    ]
+
+    expect counts_of_a() == "11 1 0"
+  })
+}
+
+test "good rows that are repeated have no more pull on the track" with scenarios {
+  var rows = up_main_st()
+  for at, east in [0, 2, -1, 3, 0, -2, 1, -3, 1, 2, 0] {
+    rows[at] = rows[at].replace("-93.00000", (F64(east) / 1e5 - 93).to_fixed(5))
+  }
+
+  with_tool(() => {
+    write_town([main_st], rows, [3, 3, 3, 3, 0, 1, 2, 3].map(at => rows[at]))
+    expect printed_list()
+      == ["share   lane     nearest truck  distance", "0.9403  Main St  A                 0.0 m"]
+    expect counts_of_a() == "11 0 0"
   })
 }

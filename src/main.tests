@@ -317,3 +317,62 @@ test "good rows that are repeated have no more pull on the track" with scenarios
     expect counts_of_a() == "11 0 0"
   })
 }
+
+// Few times and places, so that rows often share one or both.
+type Second = Int where 0 <= it <= 5
+type Choice = Int where 0 <= it <= 2
+data Sighting { second: Second, lat: Choice, lon: Choice }
+data SentRow { sighting: Sighting, is_up: Bool, is_respelled: Bool = false }
+type SentRows = List<SentRow> where it.size <= 12
+
+// The places are by the equator and the 180th meridian, where a number has the most spellings.
+fn SentRow.line(self) -> Text {
+  Sighting { second, lat, lon } = @sighting
+  cells: List<Str> = if @is_respelled {
+    [
+      "A,2027-01-06T22:00:0{second}.000-06:00",
+      ["-3e-5", "-0.0", "+0.000030"][lat],
+      ["179.99960", "1.799998e2", "-180"][lon],
+      if @is_up { "0" } else { "TRUE" },
+    ]
+  } else {
+    [
+      "A,2027-01-07T04:00:0{second}Z",
+      ["-0.00003", "0", "0.00003"][lat],
+      ["179.9996", "179.9998", "180"][lon],
+      if @is_up { "up" } else { "down" },
+    ]
+  }
+
+  cells.join(",")
+}
+
+// The list, the counts and the map.
+fn all_output() -> (Text, Text, List<u8>?) {
+  result = run_command(storm)
+  expect result.exit_code == 0
+  (result.stdout, result.stderr, read_file_bytes("map"))
+}
+
+test "however its rows are repeated, spelled and filed, each fix counts once" (
+  sent: SentRows,
+  resent: List<u8>,
+) with scenarios {
+  once = Set.of(sent.map(row => row.sighting)).keys().map(sighting => {
+    SentRow { sighting, is_up: sent.any(row => row.sighting == sighting and row.is_up) }
+  })
+
+  repeats = resent.filter_map(pick => {
+    row = try sent.get(Int(pick) % max(sent.size, 1))
+    SentRow { ..row, is_respelled: pick % 3 == 0 }
+  })
+
+  street = lane("Date St", "-0.00002", "0.00002", "179.9997", "179.9999")
+  with_tool(() => {
+    write_town([street], once.map(row => row.line()))
+    expected = all_output()
+    write_town([street], sent.map(row => row.line()), repeats.map(row => row.line()))
+    expect all_output() == expected
+    expect counts_of_a().starts_with("{once.size} ")
+  })
+}

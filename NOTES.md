@@ -7,9 +7,8 @@
 - **Which fix is the impossible one?** A speed takes two fixes. Blaming the later one would let one
   bad first fix throw away the day, so the fewest fixes are dropped that leave no jump. So
   wrong fixes win if they outnumber the good ones that they clash with. Twenty seconds of fixes that
-  are 150 m off are kept, and plow the wrong street. A repeated row counts each time, so a small spike
-  that's sent three times is kept too. The alternative is to sweep nothing near any jump, and to
-  count a repeated row once.
+  are 150 m off are kept, and plow the wrong street. The alternative is to sweep nothing near any
+  jump.
 - **Does a parked truck plow?** If its blade is down and its fixes wander by over half a meter, it
   sweeps that patch, in any direction. An hour's wait can clear 6% to 14% of a 100 m lane, and up to
   10% of the next. The alternative is a lowest speed for plowing, which would lose real creeping.
@@ -34,8 +33,10 @@
 4. The list holds exactly the lanes under the threshold, worst first.
 5. The truck named beside a lane is the one that came nearest to it.
 6. The map has the width and height that I asked for, whatever the tracks.
+7. Repeating rows never changes the list, the counts or the map.
 
 ## Other rules
+- Times are read to the microsecond. In a fix, -0 is a spelling of 0, and longitude -180 of 180.
 - A stretch is plowed only if the blade is down at both of its fixes, and at any dropped between them.
 - Each run with the blade down is smoothed by itself, and isn't carried on past its first or last fix.
   A smoothed point stays on the ground that's surrounded by its own fix and three on each side.

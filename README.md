@@ -40,16 +40,22 @@ The map is a binary PPM with north up. Lanes run from red (nothing cleared) thro
 | `--max-gap` | The longest silence between two fixes that's still swept, `2m` by default. Longer ones are counted as gaps. |
 | `--gps-error` | How many meters off a fix usually is, 1.5 by default. More smooths harder, and 0 not at all. |
 
+Rows of one truck with the same instant, latitude and longitude are one fix, however they're spelled
+and whichever files they're in. It's counted once, and its blade is up if any of its rows says so.
+
 It exits with 0 whether or not lanes are listed, 1 for a mistake in a file, 2 for a wrong option or
 a file that can't be read, and 3 if the map or the list couldn't be written. If the list's reader
 goes away, as `head` does, it's 141. NOTES.md has the finer rules.
 
 ## What's proved, and what's only tested
-The proofs start from each truck's fixes, the lanes and the settings, in meters and seconds. Reading
-those from the files and the options, and flattening latitudes and longitudes, are only tested. The
-proofs cover runs that finish, so that none crashes is only tested too.
+The proofs start from each truck's rows, the lanes and the settings. Reading those from the files
+and the options, and flattening latitudes and longitudes into meters, are only tested. The proofs
+cover runs that finish, so that none crashes is only tested too.
 
 Proved, for every input:
+- **Repeated rows.** A truck's rows are merged into one for each time and place among them, which is
+  raised just if one of its rows is. Its track and its counts are made from those. That different
+  spellings are read alike, and that the rows' order makes no difference, are only tested.
 - **A raised blade.** Each plowed stretch is between points that were smoothed from one run of
   fixes. No raised fix, even a dropped one, is timed during that run or at either end of it. The
   stretch that joins two runs is raised. A raised stretch sweeps no ground, and if no blade was ever

@@ -1,7 +1,8 @@
 // Reads the trucks and their fixes from CSV. Columns are found by name, and others are ignored.
 import csv
-import ./fix { Blade, Fix }
-import ./globe { Latitude, Longitude, Place, Projection }
+import ./fix { Blade }
+import ./globe { Latitude, Longitude, Place }
+import ./logbook { Entry, Logbook }
 
 type Name = Text where not it.is_empty(), "can't be blank"
 type BladeWidth = F64 where 0 < it <= 100, "must be in meters, over 0 and at most 100"
@@ -13,9 +14,6 @@ data FixRow { truck: Name, time: Moment, lat: Latitude, lon: Longitude, blade: T
 FixRow is csv.Csv
 
 const trimmed = csv.RecordOptions { trim_cells: true }
-
-// What the files say of one truck. The fixes are in the order that they were read.
-pub data Logbook { blade_width: F64, fixes: List<Fix> = [] }
 
 pub type Fleet { pub readonly logbooks: Map<Text, Logbook> }
 
@@ -38,7 +36,7 @@ pub fn Fleet.parse(text: Str) -> Fleet {
   Fleet { logbooks }
 }
 
-pub fn Fleet.add_fixes(edit self, text: Str, projection: Projection) {
+pub fn Fleet.add_fixes(edit self, text: Str) {
   var rows = rows_of<FixRow>(text)
   while rows.next() {
     row = rows.decode<FixRow>(trimmed)
@@ -46,8 +44,7 @@ pub fn Fleet.add_fixes(edit self, text: Str, projection: Projection) {
       else fail BadRow { line: rows.line, problem: :bad_flag }
     edit logbook = @logbooks.get(row.truck)
       else fail BadRow { line: rows.line, problem: :unknown_truck }
-    position = projection.flatten(Place { latitude: row.lat, longitude: row.lon })
-    logbook.fixes.push(Fix { time: row.time, position, blade })
+    logbook.entries.push(Entry { time: row.time, place: Place.of(row.lat, row.lon), blade })
   }
 }
 

@@ -1,11 +1,13 @@
-import ./samples { fix_at }
-
 const header = "truck,time,lat,lon,blade\n"
 
 fn fleet_of(fixes: Str, trucks: Str = "truck,blade_width\nA,3.5\nB,3\n") -> Fleet {
   var fleet = Fleet.parse(trucks)
-  fleet.add_fixes(fixes, Projection.around([Place { latitude: 45, longitude: -73 }]))
+  fleet.add_fixes(fixes)
   fleet
+}
+
+fn entry_with(blade: Blade) -> Entry {
+  Entry { time: Moment.epoch() + 5s, place: Place { latitude: 45, longitude: -73 }, blade }
 }
 
 test "each fix goes to its truck, whatever the columns' order" {
@@ -13,13 +15,13 @@ test "each fix goes to its truck, whatever the columns' order" {
     "blade,lon,lat,heading,time,truck\r\nDown, -73, 45,90,1970-01-01T01:00:05+01:00, B\r\n"
   )
   expect fleet.logbooks.get("A") == Logbook { blade_width: 3.5 }
-  expect fleet.logbooks.get("B") == Logbook { blade_width: 3, fixes: [fix_at(5, 0, 0, :down)] }
+  expect fleet.logbooks.get("B") == Logbook { blade_width: 3, entries: [entry_with(:down)] }
 }
 
 test "every row is kept, even one that repeats a time, since its blade may be up" {
   row = "A,1970-01-01T00:00:05Z,45,-73"
-  expect fleet_of("{header}{row},down\n{row},up\n{row},up\n").logbooks.get("A")?.fixes
-    == [fix_at(5, 0, 0, :down), fix_at(5, 0, 0, :up), fix_at(5, 0, 0, :up)]
+  expect fleet_of("{header}{row},down\n{row},up\n{row},up\n").logbooks.get("A")?.entries
+    == [entry_with(:down), entry_with(:up), entry_with(:up)]
 }
 
 test "the blade's flag has three spellings" {

@@ -6,6 +6,14 @@ pub type Longitude = F64 where -180 <= it <= 180, "must be from -180 to 180"
 
 pub data Place { latitude: Latitude, longitude: Longitude }
 
+// Gives a place the same numbers however it was spelled, since -0 is 0, and 180° west is 180° east.
+pub fn Place.of(latitude: Latitude, longitude: Longitude) -> Place {
+  Place {
+    latitude: if latitude == 0 { 0 } else { latitude },
+    longitude: if longitude == 0 { 0 } else if longitude == -180 { 180 } else { longitude },
+  }
+}
+
 const equator_radius = 6_378_137.0
 const eccentricity_squared = 0.00669437999014
 

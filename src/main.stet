@@ -82,8 +82,8 @@ fn read_csv<T: Owned>(
 fn read_survey(options: Options) -> Survey {
   lane_file.LaneFile { lanes, projection } = read_lanes(options.lanes)
   var trucks = read_csv(options.trucks, text => Fleet.parse(text))
-  for file in options.fixes { read_csv(file, text => trucks.add_fixes(text, projection)) }
-  Survey.of(lanes, trucks, options.settings())
+  for file in options.fixes { read_csv(file, text => trucks.add_fixes(text)) }
+  Survey.of(lanes, trucks, projection, options.settings())
 }
 
 fn refuse_to_overwrite(out: cli.File, input: cli.File) {

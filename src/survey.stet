@@ -4,6 +4,7 @@ import unicode
 import ./city { Lane, Truck }
 import ./coverage { Share }
 import ./fleet { Fleet }
+import ./globe { Projection }
 import ./nearest
 import ./report
 import ./route { Route }
@@ -18,7 +19,12 @@ pub type Survey {
 }
   claim @shares.size == @lanes.size and @counts.size == @trucks.size
 
-pub fn Survey.of(take lanes: List<Lane>, fleet: Fleet, settings: Settings) -> Survey {
+pub fn Survey.of(
+  take lanes: List<Lane>,
+  fleet: Fleet,
+  projection: Projection,
+  settings: Settings,
+) -> Survey {
   claim identical(result.lanes, old lanes)
   claim every index, lane in result.lanes {
     result.shares[index] == coverage.share(lane, result.trucks)
@@ -29,13 +35,13 @@ pub fn Survey.of(take lanes: List<Lane>, fleet: Fleet, settings: Settings) -> Su
   claim every index, truck in result.trucks {
     fleet.logbooks.get(truck.name) is some(logbook)
       and identical(truck.blade_width, logbook.blade_width)
-      and identical(truck.route.stretches, Track.of(logbook.fixes, settings).stretches)
-      and result.counts[index] == Track.of(logbook.fixes, settings).counts
+      and identical(truck.route.stretches, Track.of(logbook.fixes(projection), settings).stretches)
+      and result.counts[index] == Track.of(logbook.fixes(projection), settings).counts
   }
 
   driven = parallel.map(fleet.logbooks.keys(), name => {
     logbook = fleet.logbooks.get(name) else panic("the name is one of the keys")
-    Track { stretches, counts } = Track.of(logbook.fixes, settings)
+    Track { stretches, counts } = Track.of(logbook.fixes(projection), settings)
     (Truck { name, blade_width: logbook.blade_width, route: Route.of(stretches) }, counts)
   })
 

@@ -376,3 +376,38 @@ test "however its rows are repeated, spelled and filed, each fix counts once" (
     expect counts_of_a().starts_with("{once.size} ")
   })
 }
+
+// A row for each second from `first` up to 04:00:00, from a receiver that has no position.
+fn indoors(first: Int, cells: Str) -> List<Text> {
+  List.filled_by(60 - first, at => "A,2027-01-07T03:59:{first + at}Z,{cells}")
+}
+
+test "fixes at 0, 0 are dropped, though they outnumber the real ones" with scenarios {
+  with_tool(() => {
+    write_town([main_st, side_st], indoors(40, "0,0,up")[..15] + up_main_st())
+    expect printed_list()
+      == ["share   lane     nearest truck  distance", "0.0000  Side St  A                45.7 m"]
+    expect counts_of_a() == "26 15 0"
+  })
+}
+
+test "a fix at 0, 0 breaks a pass only if its blade is up" with scenarios {
+  var rows = up_main_st()
+  rows[3] = "A,2027-01-07T04:00:03Z,0.000000,-0.000000,down"
+  rows[7] = "A,2027-01-07T04:00:07Z,0.000000,-0.000000,up"
+  with_tool(() => {
+    write_town([main_st], indoors(48, "0.000000,-0.000000,down") + rows)
+    expect printed_list()
+      == ["share   lane     nearest truck  distance", "0.7777  Main St  A                 0.0 m"]
+    expect counts_of_a() == "23 14 0"
+  })
+}
+
+test "a truck that was only ever at 0, 0 is never the nearest" with scenarios {
+  with_tool(() => {
+    write_town([main_st], List.filled_by(3, at => "A,2027-01-07T04:00:0{at}Z,0,0,down"))
+    expect printed_list()
+      == ["share   lane     nearest truck  distance", "0.0000  Main St  -                     -"]
+    expect counts_of_a() == "3 3 0"
+  })
+}

@@ -411,3 +411,31 @@ test "a truck that was only ever at 0, 0 is never the nearest" with scenarios {
     expect counts_of_a() == "3 3 0"
   })
 }
+
+type Blanks = List<(Second, Bool)> where it.size <= 12
+
+fn row_at(second: Int, place: Str, is_up: Bool) -> Text {
+  "A,2027-01-07T04:00:0{second}Z,{place},{if is_up { "up" } else { "down" }}"
+}
+
+test "a fix with no position does just what a jump does, even within reach of the truck" (
+  sent: SentRows,
+  blanks: Blanks,
+) with scenarios {
+  drive = [row_at(0, "0,0.0001", false), row_at(9, "0,0.0005", false)] + sent.map(row => {
+    Sighting { second, lat, lon } = row.sighting
+    row_at(second + 1, "0.0000{lat},0.000{lon + 1}", row.is_up)
+  })
+
+  // Each of these is out of reach of all other fixes, so it loses to the drive's first and last.
+  jumps = blanks.map(((second, is_up)) => row_at(second, "{second + 1},0", is_up))
+  zeros = each("0,0", "-0.0,0e0")
+  lost = blanks.map(((second, is_up)) => row_at(second, zeros, is_up))
+  street = lane("Null St", "0", "0.00004")
+  with_tool(() => {
+    write_town([street], drive, jumps)
+    expected = all_output()
+    write_town([street], drive, lost)
+    expect all_output() == expected
+  })
+}

@@ -34,6 +34,7 @@
 5. The truck named beside a lane is the one that came nearest to it.
 6. The map has the width and height that I asked for, whatever the tracks.
 7. Repeating rows never changes the list, the counts or the map.
+8. A fix at 0, 0 is never part of a track, and never causes another fix to be dropped.
 
 ## Other rules
 - Times are read to the microsecond. In a fix, -0 is a spelling of 0, and longitude -180 of 180.
@@ -42,6 +43,7 @@
   A smoothed point stays on the ground that's surrounded by its own fix and three on each side.
 - Among equally few fixes to drop, the choice that leaves the shortest drive wins. The rows' order
   never settles a tie.
+- Dropped fixes, those at 0, 0 among them, don't shorten a silence, so they can leave a gap.
 - Two fixes of one truck at the same time are a jump, unless they're at the same place.
 - The blade is centered on the track and square to it. A move of under half a meter is merged into
   the next.
@@ -51,7 +53,7 @@
 - Lanes with the same share are listed in the order of their file.
 - Distance is from the lane's edge to the middle of the smoothed track, and a gap isn't part of the
   track. Of trucks that entered the lane, the one that drove farthest in it is named, and any other
-  tie goes to the first name. With no fixes at all, the list shows `-`.
+  tie goes to the first name. If no truck has a track, the list shows `-`.
 - If no lane is under the threshold, nothing goes to standard output, not even the headings.
 - A lane with no name, or the same one as another, gets its position in the file, as in `Oak St #6`.
   So does one whose own name is then taken. Names are the same if they differ only in case, in

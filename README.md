@@ -43,6 +43,10 @@ The map is a binary PPM with north up. Lanes run from red (nothing cleared) thro
 Rows of one truck with the same instant, latitude and longitude are one fix, however they're spelled
 and whichever files they're in. It's counted once, and its blade is up if any of its rows says so.
 
+A fix whose latitude and longitude are both exactly 0 has no position, and is always dropped and
+counted. As with any dropped fix, its raised blade still breaks a pass. A truck with only such fixes
+has no track, and is never the nearest.
+
 It exits with 0 whether or not lanes are listed, 1 for a mistake in a file, 2 for a wrong option or
 a file that can't be read, and 3 if the map or the list couldn't be written. If the list's reader
 goes away, as `head` does, it's 141. NOTES.md has the finer rules.
@@ -56,6 +60,9 @@ Proved, for every input:
 - **Repeated rows.** A truck's rows are merged into one for each time and place among them, which is
   raised just if one of its rows is. Its track and its counts are made from those. That different
   spellings are read alike, and that the rows' order makes no difference, are only tested.
+- **Fixes at 0, 0.** Those, and no others, are marked as having no position. None of them is kept or
+  smoothed, and once a truck's fixes are sorted, the choice among the rest is made without them.
+  That they don't disturb the sorting of the rest is only tested.
 - **A raised blade.** Each plowed stretch is between points that were smoothed from one run of
   fixes. No raised fix, even a dropped one, is timed during that run or at either end of it. The
   stretch that joins two runs is raised. A raised stretch sweeps no ground, and if no blade was ever
@@ -65,10 +72,10 @@ Proved, for every input:
   ends at such a silence, which is counted, or where the blade was up.
 - **Jumps.** Each fix that's kept is within the maximum speed of the one kept before it, by a
   formula that's stated apart from the code's. No other fix is smoothed, and the count of dropped
-  fixes is the number left out. A truck with fixes keeps at least one, and keeps them all if none
-  is a jump. No other choice keeps more, as long as a fix that can be reached by way of another can
-  also be reached directly, which only rounding at the very limit could undo. That the shortest
-  drive wins among equal choices is only tested.
+  fixes is the number left out. Of its fixes that have a position, a truck keeps at least one, and
+  keeps them all if none is a jump. No other choice keeps more, as long as a fix that can be reached
+  by way of another can also be reached directly, which only rounding at the very limit could undo.
+  That the shortest drive wins among equal choices is only tested.
 - **The list.** Given the lanes' shares, it has a row for each lane under the threshold and for no
   other, lowest share first, and equal shares in the lanes' order. Each row has that lane's own
   name and share, and the truck that was found for it. A run that succeeds prints that list once.

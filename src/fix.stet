@@ -3,7 +3,8 @@ import ./plane { EastNorth }
 
 pub type Blade = up | down
 
-pub data Fix { time: Moment, position: EastNorth, blade: Blade }
+// A receiver that's lost still reports the time and the blade, but its position means nothing.
+pub data Fix { time: Moment, position: EastNorth, blade: Blade, is_lost: Bool = false }
 
 pub fn Fix.seconds_until(self, later: Fix) -> F64 { (later.time - @time).float_seconds() }
 
@@ -28,7 +29,9 @@ pub fn in_order(unsorted: [Fix]) -> List<Fix> {
   fixes
 }
 
-pub spec fn time_and_place(fix: Fix) -> (Moment, EastNorth) { (fix.time, fix.position) }
+pub spec fn time_and_place(fix: Fix) -> (Moment, EastNorth, Bool) {
+  (fix.time, fix.position, fix.is_lost)
+}
 
 pub spec fn is_raised_at(time: Moment, fixes: [Fix]) -> Bool {
   any fix in fixes { fix.time == time and fix.blade == :up }

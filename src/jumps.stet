@@ -1,4 +1,4 @@
-// Drops the fixes that a truck couldn't have driven to.
+// Drops the fixes that have no position, and those that a truck couldn't have driven to.
 //
 // Comparing each fix with the last one kept would trust the first fix, which is the likeliest to be
 // wrong. So this finds the longest chain of fixes in which each can be reached from the one before.
@@ -75,9 +75,40 @@ pub spec fn has_no_shortcut(fixes: [Fix], max_speed: F64) -> Bool {
 // meters that it covers.
 data Chain { previous: Size?, rank: Size, length: F64 }
 
-// Takes one truck's fixes in order of time, and returns the indexes of those to keep. Of the ways
-// to keep the most, it takes the shortest drive, so a spike loses to the good fix beside it.
+// Takes one truck's fixes in order of time, and returns the indexes of those to keep.
 pub fn plausible(fixes: [Fix], max_speed: F64) -> List<Size> {
+  claim is_chain(result, fixes, max_speed)
+
+  // No lost fix is kept, and the rest are chosen as if those had never come.
+  spec others = fixes.filter(fix => not fix.is_lost)
+  claim every index in result { not fixes[index].is_lost }
+  claim identical(
+    result.map(index => fixes[index]),
+    longest_chain(others, max_speed).map(k => others[k]),
+  )
+
+  var located = List<Fix>(), indexes = List<Size>()
+  for index, fix in fixes {
+    invariant identical(located, fixes[..index].filter(each => not each.is_lost))
+    invariant located.size == indexes.size and every k, at in indexes {
+      at < index and identical(located[k], fixes[at])
+    }
+
+    invariant every later in 0..indexes.size {
+      every earlier in 0..later { indexes[earlier] < indexes[later] }
+    }
+
+    if fix.is_lost { continue }
+    located.push(fix)
+    indexes.push(index)
+  }
+
+  longest_chain(located, max_speed).map(k => indexes[k])
+}
+
+// Of the ways to keep the most fixes, this takes the shortest drive, so a spike loses to the good
+// fix beside it.
+fn longest_chain(fixes: [Fix], max_speed: F64) -> List<Size> {
   claim is_chain(result, fixes, max_speed)
 
   // No more are dropped than have to be.

@@ -3,6 +3,9 @@
 import ./fix { Blade, Fix }
 import ./globe { Place, Projection }
 
+// What a receiver logs when it has no position, as it does indoors.
+const nowhere = Place { latitude: 0, longitude: 0 }
+
 // One row of a file.
 pub data Entry { time: Moment, place: Place, blade: Blade }
 
@@ -10,8 +13,20 @@ pub data Entry { time: Moment, place: Place, blade: Blade }
 pub data Logbook { blade_width: F64, entries: List<Entry> = [] }
 
 pub fn Logbook.fixes(self, projection: Projection) -> List<Fix> {
-  without_repeats(@entries).map(entry => {
-    Fix { time: entry.time, position: projection.flatten(entry.place), blade: entry.blade }
+  // Each row that's left is one fix, which is lost just if both of its numbers are zero.
+  spec rows = without_repeats(@entries)
+  claim result.size == rows.size and every k, row in rows {
+    result[k].time == row.time
+      and result[k].blade == row.blade
+      and identical(result[k].position, projection.flatten(row.place))
+      and result[k].is_lost == (row.place.latitude == 0 and row.place.longitude == 0)
+  }
+
+  without_repeats(@entries).map(entry => Fix {
+    time: entry.time,
+    position: projection.flatten(entry.place),
+    blade: entry.blade,
+    is_lost: entry.place == nowhere,
   })
 }
 

@@ -124,11 +124,11 @@ fn counts_of_a() -> Text {
 
 test "unless they're set, the limits are 100 km/h and two minutes" with scenarios {
   with_tool(() => {
-    drive_a([("00:00", "0", "0"), ("00:04", "0", "0.000998")])  // 99.99 km/h
+    drive_a([("00:00", "0.001", "0"), ("00:04", "0.001", "0.000998")])  // 99.99 km/h
     expect counts_of_a() == "2 0 0"
-    drive_a([("00:00", "0", "0"), ("00:04", "0", "0.000999")])  // 100.09 km/h
+    drive_a([("00:00", "0.001", "0"), ("00:04", "0.001", "0.000999")])  // 100.09 km/h
     expect counts_of_a() == "2 1 0"
-    drive_a([("00:00", "0", "0"), ("02:00", "0", "0.001"), ("04:01", "0", "0.002")])
+    drive_a([("00:00", "0.001", "0"), ("02:00", "0.001", "0.001"), ("04:01", "0.001", "0.002")])
     expect counts_of_a() == "3 0 1"
   })
 }
@@ -409,6 +409,25 @@ test "a truck that was only ever at 0, 0 is never the nearest" with scenarios {
     expect printed_list()
       == ["share   lane     nearest truck  distance", "0.0000  Main St  -                     -"]
     expect counts_of_a() == "3 3 0"
+  })
+}
+
+test "a fix with just one zero is ordinary, however near it is to 0, 0" with scenarios {
+  with_tool(() => {
+    drive_a([("00:00", "0.0001", "0"), ("00:01", "1e-300", "0"), ("00:02", "0", "0.0001")])
+    expect counts_of_a() == "3 0 0"
+  })
+}
+
+test "fixes at 0, 0 don't bridge a silence, and a repeat of one counts once" with scenarios {
+  with_tool(() => {
+    drive_a([
+      ("00:00", "0", "0.001"),
+      ("01:30", "0", "0"),
+      ("01:30", "0", "-0"),
+      ("03:00", "0", "0.002"),
+    ])
+    expect counts_of_a() == "3 1 1"
   })
 }
 

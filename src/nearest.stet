@@ -9,7 +9,7 @@ pub data Approach { truck: Text, distance: F64, length_inside: F64 }
 const millimeter = 0.001
 
 // Of the trucks that were in the lane, this picks the one that drove farthest in it, and not one
-// that only crossed it. Any other tie goes to the first name. Returns none if no truck has a fix.
+// that only crossed it. Any other tie goes to the first name. Returns none if no truck has a track.
 pub fn nearest_truck(lane: Lane, trucks: [Truck]) -> Approach? {
   // Measuring a far truck is slow. If the likeliest go first, the rest are ruled out at once.
   least_distances = trucks.map(truck => truck.route.least_distance_to(lane.pieces[0].bounds))

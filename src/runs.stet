@@ -59,10 +59,10 @@ pub fn of(unsorted: [Fix], max_speed: F64, max_gap: Duration) -> List<Run> {
   found
 }
 
-// It has a fix, its blade doesn't move, and it has no jump and no gap.
+// It has a fix, its blade doesn't move, and it has no lost fix, no jump and no gap.
 pub spec fn Run.is_fit_to_smooth(self, max_speed: F64, max_gap: Duration) -> Bool {
   @fixes.size > 0
-    and (every fix in @fixes { fix.blade == @blade })
+    and (every fix in @fixes { fix.blade == @blade and not fix.is_lost })
     and jumps.has_no_jump(@fixes, max_speed)
     and every k in 1..@fixes.size { @fixes[k].time - @fixes[k - 1].time <= max_gap }
 }

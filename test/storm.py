@@ -2,7 +2,8 @@
 """Runs $PROGRAM on a whole day of noisy fixes, one a second, over a city whose answer is known.
 
 Each truck drives up and down its own streets. It lifts its blade for every fifth street, so those
-lanes, and no others, have to be listed. Set TRUCKS to try a larger city.
+lanes, and no others, have to be listed. The first truck's file is given twice, and that truck spent
+the day before indoors, logging 0, 0. Set TRUCKS to try a larger city.
 """
 import math
 import json
@@ -55,6 +56,16 @@ def route(truck):
         streets.reverse()
 
 
+def clock(second):
+    return f"{second // 3600:02}:{second // 60 % 60:02}:{second % 60:02}"
+
+
+def write_indoors():
+    with open("indoors.csv", "w") as file:
+        file.write("truck,time,lat,lon,blade\n")
+        file.writelines(f"T0,2027-01-06T{clock(second)}Z,0,0,up\n" for second in range(DAY))
+
+
 def write_fixes(truck):
     with open(f"T{truck}.csv", "w") as file:
         file.write("truck,time,lat,lon,blade\n")
@@ -62,8 +73,7 @@ def write_fixes(truck):
             if second % SPIKE_EVERY == 0:
                 across += 100  # Two streets over, which may be a skipped one.
             lon, lat = place(along + random.gauss(0, 1), across + random.gauss(0, 1))
-            time = f"2027-01-07T{second // 3600:02}:{second // 60 % 60:02}:{second % 60:02}Z"
-            file.write(f"T{truck},{time},{lat},{lon},{blade}\n")
+            file.write(f"T{truck},2027-01-07T{clock(second)}Z,{lat},{lon},{blade}\n")
 
 
 random.seed(1)
@@ -72,10 +82,12 @@ with open("trucks.csv", "w") as file:
     file.write("truck,blade_width\n" + "".join(f"T{truck},3.7\n" for truck in range(TRUCKS)))
 for truck in range(TRUCKS):
     write_fixes(truck)
+write_indoors()
 
 run = subprocess.run(
     [os.environ["PROGRAM"], "--lanes", "lanes.geojson", "--trucks", "trucks.csv", "--threshold", "0.95",
-     "--out", "map.ppm", "--width", "3000", "--height", "2000"] + [f"T{truck}.csv" for truck in range(TRUCKS)],
+     "--out", "map.ppm", "--width", "3000", "--height", "2000", "indoors.csv", "T0.csv"]
+    + [f"T{truck}.csv" for truck in range(TRUCKS)],
     capture_output=True, text=True,
 )
 assert run.returncode == 0, run.stderr
@@ -89,7 +101,8 @@ assert listed == [
 
 counts = [line.split() for line in run.stderr.splitlines()[1:-1]]
 spikes = len(range(0, DAY, SPIKE_EVERY))
-assert counts == [[f"T{truck}", str(DAY), str(spikes), "0"] for truck in range(TRUCKS)], run.stderr
+assert counts[0] == ["T0", str(2 * DAY), str(DAY + spikes), "0"], run.stderr
+assert counts[1:] == [[f"T{truck}", str(DAY), str(spikes), "0"] for truck in range(1, TRUCKS)], run.stderr
 
 header = b"P6\n3000 2000\n255\n"
 with open("map.ppm", "rb") as file:

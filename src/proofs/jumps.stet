@@ -1,4 +1,4 @@
-// Why `plausible` finds a chain that can be driven, and that no other is longer.
+// Why `longest_chain` finds a chain that can be driven, and that no other is longer.
 part of jumps
 
 spec fn are_drivable(chains: [Chain], fixes: [Fix], max_speed: F64) -> Bool {

@@ -22,6 +22,7 @@ proof fn is_sound(
 ) {
   require run.is_made_of(leg, fixes, kept), legs.is_unbroken(leg, fixes, kept, max_gap)
   require jumps.is_chain(kept, fixes, max_speed), identical(fixes, in_order(unsorted))
+  require every index in kept { not fixes[index].is_lost }
 
   claim run.is_fit_to_smooth(max_speed, max_gap) and run.is_from(unsorted)
   claim run.is_lowered_throughout(unsorted) == (run.blade == :down)

@@ -458,3 +458,32 @@ test "a fix with no position does just what a jump does, even within reach of th
     expect all_output() == expected
   })
 }
+
+fn too_far_apart(northern: Str, southern: Str) -> (Int, Text) {
+  (
+    1,
+    "plowmap: lanes: the lanes span more than 2 degrees of latitude, "
+      + "from lane {northern} in the north to lane {southern} in the south",
+  )
+}
+
+test "a lane that was left at 0, 0 is refused, and no map is written" with scenarios {
+  with_tool(() => {
+    write_town([main_st, lane("Stray", "0", "0.0001", "0", "0.0001"), side_st], up_main_st())
+    expect refusal(storm) == too_far_apart("Main St", "Stray")
+    expect read_file_bytes("map") is none
+  })
+}
+
+test "lanes may span exactly 2 degrees" with scenarios {
+  south_rd = lane("South Rd", "44", "44.001", "-93.00002", "-92.99998")
+  north_rd = lane("North Rd", "45.999", "46", "-93.00002", "-92.99998")
+  with_tool(() => {
+    write_town([south_rd, north_rd], [])
+    expect printed_list() == [
+      "share   lane      nearest truck  distance",
+      "0.0000  South Rd  -                     -",
+      "0.0000  North Rd  -                     -",
+    ]
+  })
+}

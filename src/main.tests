@@ -487,3 +487,48 @@ test "lanes may span exactly 2 degrees" with scenarios {
     ]
   })
 }
+
+// Latitudes here are whole ten-thousandths of a degree, so the test's own sums are exact.
+type Base = Int where -900_000 <= it <= 860_000
+
+// A ring is 10 high, and begins this far north of the base. Two of them often span about 2°.
+const ring_starts = [0, 1, 10_000, 19_990, 19_991, 39_000]
+
+type Start = Int where 0 <= it <= 5
+type Starts = List<Start> where 1 <= it.size <= 3
+data Scattered { starts: Starts, is_multi: Bool }
+type Town = List<Scattered> where 1 <= it.size <= 4
+
+// The rings are side by side, as the parts of a MultiPolygon or the rings of one Polygon.
+fn Scattered.feature(self, name: Str, base: Int) -> Text {
+  rings = List.filled_by(@starts.size, at => {
+    south = base + ring_starts[@starts[at]]
+    "[[{at},{south}e-4],[{at}.5,{south + 5}e-4],[{at},{south + 10}e-4]]"
+  })
+
+  geometry = if @is_multi {
+    `"MultiPolygon","coordinates":[[` + rings.join("],[") + "]]"
+  } else {
+    `"Polygon","coordinates":[` + rings.join(",") + "]"
+  }
+
+  `{"properties":{"name":"` + name + `"},"geometry":{"type":` + geometry + `}}`
+}
+
+test "lanes are refused just if any two corners are over 2 degrees apart" (base: Base, town: Town)
+    with scenarios {
+  starts = town.flat_map(each => each.starts).sorted()
+  (lowest, highest) = (starts[0], starts[starts.size - 1])
+  northern = town.find_where(each => each.starts.has(highest)) else panic("a lane has it")
+  southern = town.find_where(each => each.starts.has(lowest)) else panic("a lane has it")
+  with_tool(() => {
+    write_town(List.filled_by(town.size, at => town[at].feature("L{at}", base)), [])
+    write_file("map", "yesterday's")
+    if ring_starts[highest] + 10 - ring_starts[lowest] > 20_000 {
+      expect refusal(storm) == too_far_apart("L{northern}", "L{southern}")
+      expect read_file("map") == "yesterday's"
+    } else {
+      expect printed_list().size == town.size + 1
+    }
+  })
+}

@@ -12,9 +12,6 @@
 - **Does a parked truck plow?** If its blade is down and its fixes wander by over half a meter, it
   sweeps that patch, in any direction. An hour's wait can clear 6% to 14% of a 100 m lane, and up to
   10% of the next. The alternative is a lowest speed for plowing, which would lose real creeping.
-- **Should a lane far from the rest be refused?** It's accepted, and the ground is flattened for the
-  latitude halfway to it. One lane left at 0, 0 makes a cleared lane at 45° read 0.78, and shrinks
-  the map to two dots. The alternative is a limit on the city's size, which the spec doesn't give.
 - **Should a file whose times have lost their clock be refused?** Nearly all of its fixes are dropped
   and counted, but that takes time in the square of the number that share a time: about 40 s for one
   truck's 86,400. Times that are cut to the minute cost nothing. The alternative is a limit on the
@@ -62,6 +59,8 @@
 - One bad row or lane stops the run before anything is written. That includes a truck with no blade
   width or with two, a width over 100 m, an outline whose edges cross or that has no area, and a
   file with no lanes.
+- The corners of every ring count toward the lanes' 2 degrees, holes too. A span that's over by less
+  than 2e-14 of a degree is taken for rounding, and accepted.
 - A CSV file needs its headings even if it has no rows, so an empty file stops the run too.
 - The map is framed by the lanes alone. A lane is always about a pixel wide or more, and where two
   share a pixel the worse is on top. A map under 240 by 200 has no key.

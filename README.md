@@ -51,6 +51,12 @@ It exits with 0 whether or not lanes are listed, 1 for a mistake in a file, 2 fo
 a file that can't be read, and 3 if the map or the list couldn't be written. If the list's reader
 goes away, as `head` does, it's 141. NOTES.md has the finer rules.
 
+## Limits
+- **The lanes may span at most 2 degrees of latitude,** about 220 km, since the ground is taken to
+  be flat. If a file's northernmost and southernmost corners are further apart, it's refused with
+  exit code 1. No list is printed, and any old map is left as it was. The message names the lanes
+  with those two corners, taking the first in the file on a tie.
+
 ## What's proved, and what's only tested
 The proofs start from each truck's rows, the lanes and the settings. Reading those from the files
 and the options, and flattening latitudes and longitudes into meters, are only tested. The proofs
@@ -88,7 +94,7 @@ Checked on every run: each share is between zero and one.
 
 Of the jobs that are only tested, these are compared with a plain model: the shares (a count of
 points), a lane's area (a count of squares), which outlines are refused (a count of turns round each
-point), the fixes to drop (every possible choice) and the nearest truck with its ties (a walk along
-each track). test/storm.py runs a whole day of noisy fixes over a city whose answer is known. With
-100 trucks (8.6 million fixes) and 50,000 lanes, the program takes 10 to 20 s and 0.9 GB on four
-cores.
+point), the limit of 2 degrees (sums in whole numbers), the fixes to drop (every possible choice)
+and the nearest truck with its ties (a walk along each track). test/storm.py runs a whole day of
+noisy fixes over a city whose answer is known. With 100 trucks (8.6 million fixes) and 50,000 lanes,
+the program takes 10 to 20 s and 0.9 GB on four cores.

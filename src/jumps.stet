@@ -90,9 +90,8 @@ pub fn plausible(fixes: [Fix], max_speed: F64) -> List<Size> {
   var located = List<Fix>(), indexes = List<Size>()
   for index, fix in fixes {
     invariant identical(located, fixes[..index].filter(each => not each.is_lost))
-    invariant located.size == indexes.size and every k, at in indexes {
-      at < index and identical(located[k], fixes[at])
-    }
+    invariant located.size == indexes.size
+      and every k, at in indexes { at < index and identical(located[k], fixes[at]) }
 
     invariant every later in 0..indexes.size {
       every earlier in 0..later { indexes[earlier] < indexes[later] }

@@ -15,18 +15,29 @@ pub table LaneProblem | message: Str {
   no_area             | "its outline has no area"
 }
 
+// The ground is flattened at one scale, which only suits this many degrees of latitude.
+pub const max_span = 2.0
+
+// In binary, latitudes such as 31.7 and 33.7 come out over 2 degrees apart, but by less than this.
+const rounding = 2e-14
+
+// The names of the lanes that have the northernmost and the southernmost corner.
+pub data TooFarApart { northern: Text, southern: Text }
+
 type Polygon = List<List<Place>>
 data Feature { name: Text?, polygons: List<Polygon> }
 
 pub fn parse(source: [u8]) -> LaneFile {
   document = json.parse(source.strip_prefix("\u{feff}") else source)
   features = document.at("features").list(min_items: 1, f: feature_of)
+  names = names_of(features)
+  check_span(features, names)
   projection = Projection.around(
     features.flat_map(feature => feature.polygons.flat_map(polygon => polygon[0]))
   )
 
   var lanes = List<Lane>()
-  for index, name in names_of(features) {
+  for index, name in names {
     polygons = features[index].polygons.map(polygon => {
       polygon.map(ring => ring.map(place => projection.flatten(place)))
     })
@@ -44,6 +55,22 @@ pub fn parse(source: [u8]) -> LaneFile {
   }
 
   LaneFile { lanes, projection }
+}
+
+// Every ring counts, since a later one may be more of the lane. The first lane wins a tie.
+fn check_span(features: [Feature], names: [Text]) {
+  var north = -F64.infinity(), northern = 0
+  var south = F64.infinity(), southern = 0
+  for index, feature in features {
+    for corner in feature.polygons.flat_map(polygon => polygon.flat_map(ring => ring)) {
+      if corner.latitude > north { (north, northern) = (corner.latitude, index) }
+      if corner.latitude < south { (south, southern) = (corner.latitude, index) }
+    }
+  }
+
+  if north - south > max_span + rounding {
+    fail TooFarApart { northern: names[northern], southern: names[southern] }
+  }
 }
 
 // A lane with no name, or the same one as another, is told apart by its position in the file.

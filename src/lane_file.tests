@@ -15,6 +15,7 @@ fn problem_with(kind: Str, coordinates: Str) -> Text {
     return match e {
       json.Error(error) => "{error}"
       BadLane(lane) => "{lane.name}: {lane.problem.message}"
+      TooFarApart(ends) => "{ends.northern} is too far from {ends.southern}"
     }
   }
 
@@ -92,4 +93,18 @@ test "what isn't a lane is refused, with where and why" {
   expect problem_with("Polygon", "[[[0,0],[1,0],[0,1],[1,1]]]") == "#1: its outline crosses itself"
   expect problem_with("Polygon", "[[[5,45],[5.001,45.001],[5.003,45.003]]]")
     == "#1: its outline has no area"
+}
+
+fn problem_between(south: Str, north: Str) -> Text {
+  problem_with("Polygon", "[[[0,{south}],[0.001,{south}],[0,{north}]]]")
+}
+
+test "exactly 2 degrees is accepted at any latitude, and a hair more isn't" {
+  for tenths in -900..880 {
+    expect problem_between("{tenths}e-1", "{tenths + 20}e-1") == "none"
+    expect problem_between("{tenths}e-1", "{(tenths + 20) * 10.pow(12) + 1}e-13")
+      == "#1 is too far from #1"
+  }
+
+  expect problem_between("88", "90") == "none"
 }

@@ -7,7 +7,7 @@ import system
 import ./canvas { Side }
 import ./coverage { Share }
 import ./fleet { BadRow, Fleet }
-import ./lane_file { BadLane }
+import ./lane_file { BadLane, TooFarApart }
 import ./picture
 import ./survey { Survey }
 import ./track { Settings }
@@ -57,6 +57,8 @@ fn read_lanes(file: cli.File) -> lane_file.LaneFile {
     problem = match e {
       json.Error(error) => "{error}"
       BadLane(lane) => "lane {lane.name}: {lane.problem.message}"
+      TooFarApart(ends) => "the lanes span more than {lane_file.max_span} degrees of latitude, "
+        + "from lane {ends.northern} in the north to lane {ends.southern} in the south"
     }
 
     fail Failure.bad_input("{file.text()}: {problem}")

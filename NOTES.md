@@ -1,26 +1,9 @@
 # Notes
 
 ## Open questions
-- **Is a long silence plowed?** The spec doesn't say what happened between two blade-down fixes
-  that are far apart in time. Calling a snowy lane clear is the worse mistake, so a silence of more
-  than `--max-gap` (two minutes unless it's set) isn't swept, and is counted.
-- **Which fix is the impossible one?** A speed takes two fixes. Blaming the later one would let one
-  bad first fix throw away the day, so the fewest fixes are dropped that leave no jump. So
-  wrong fixes win if they outnumber the good ones that they clash with. Twenty seconds of fixes that
-  are 150 m off are kept, and plow the wrong street. The alternative is to sweep nothing near any
-  jump.
-- **Does a parked truck plow?** If its blade is down and its fixes wander by over half a meter, it
-  sweeps that patch, in any direction. An hour's wait can clear 6% to 14% of a 100 m lane, and up to
-  10% of the next. The alternative is a lowest speed for plowing, which would lose real creeping.
-- **Should a file whose times have lost their clock be refused?** Nearly all of its fixes are dropped
-  and counted, but that takes time in the square of the number that share a time: about 40 s for one
-  truck's 86,400. Times that are cut to the minute cost nothing. The alternative is a limit on the
-  fixes at one time.
-- **Is the blade up or down, if two fixes at one time disagree?** Rows may come in any order, so
-  there's no telling which was first. It counts as up, and the stretch on each side isn't plowed. A
-  logger that repeats a fix to mark a move of the blade loses one stretch by this.
-- **Does a truck with its blade up count as having come near?** It does here, since the office
-  will want to ask the driver who went by without plowing.
+- **Should a stray lane that's only far to the east or west be refused?** The limit is on latitude
+  alone, so it's accepted, as is a lane at 0, 0 beside a city within 2 degrees of the equator. The
+  map then shrinks to two dots. The alternative is a limit on longitude too.
 
 ## Rules that must always hold
 1. A stretch driven with the blade raised never makes a lane look more cleared.
@@ -36,18 +19,26 @@
 ## Other rules
 - Times are read to the microsecond. In a fix, -0 is a spelling of 0, and longitude -180 of 180.
 - A stretch is plowed only if the blade is down at both of its fixes, and at any dropped between them.
+- Fixes of one truck at one time that disagree about the blade count as raised, so the stretch on
+  each side isn't plowed.
+- A silence longer than `--max-gap` isn't swept, and is counted as a gap. Dropped fixes, those at
+  0, 0 among them, don't shorten it.
+- A truck that's parked with its blade down sweeps the patch that its fixes wander over.
 - Each run with the blade down is smoothed by itself, and isn't carried on past its first or last fix.
   A smoothed point stays on the ground that's surrounded by its own fix and three on each side.
+- The fewest fixes are dropped that leave no jump, so a run of wrong fixes wins if it outnumbers the
+  good ones that it clashes with.
 - Among equally few fixes to drop, the choice that leaves the shortest drive wins. The rows' order
   never settles a tie.
-- Dropped fixes, those at 0, 0 among them, don't shorten a silence, so they can leave a gap.
-- Two fixes of one truck at the same time are a jump, unless they're at the same place.
+- Two fixes of one truck at the same time are a jump, unless they're at the same place. A file
+  whose times have lost their clock is accepted, though it's slow.
 - The blade is centered on the track and square to it. A move of under half a meter is merged into
   the next.
 - A share is rounded down to four decimals, and that's the number compared with the threshold. It
   doesn't depend on the map's size. Where lanes overlap, the ground counts for each. Where the
   parts of one lane overlap, it counts once.
 - Lanes with the same share are listed in the order of their file.
+- A truck with its blade up can be the nearest.
 - Distance is from the lane's edge to the middle of the smoothed track, and a gap isn't part of the
   track. Of trucks that entered the lane, the one that drove farthest in it is named, and any other
   tie goes to the first name. If no truck has a track, the list shows `-`.

@@ -56,6 +56,13 @@ goes away, as `head` does, it's 141. NOTES.md has the finer rules.
   be flat. If a file's northernmost and southernmost corners are further apart, it's refused with
   exit code 1. No list is printed, and any old map is left as it was. The message names the lanes
   with those two corners, taking the first in the file on a tie.
+- **Wrong fixes win if they outnumber the good ones that they clash with,** since the fewest fixes
+  are dropped. Twenty seconds of fixes that are 150 m off are kept, and plow the wrong street.
+- **A truck that's parked with its blade down sweeps the patch that its fixes wander over.** An
+  hour's wait can clear 6% to 14% of a 100 m lane, and up to 10% of the next.
+- **A file whose times have lost their clock is accepted, but it's slow.** Nearly all of its fixes
+  are dropped and counted, which takes about 40 s for one truck's 86,400 at one time, and four times
+  as long for twice as many. Times that are cut to the minute aren't slow.
 
 ## What's proved, and what's only tested
 The proofs start from each truck's rows, the lanes and the settings. Reading those from the files

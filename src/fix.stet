@@ -22,7 +22,26 @@ pub fn in_order(unsorted: [Fix]) -> List<Fix> {
   var fixes = unsorted.sorted_by(
     fix => (fix.time, fix.blade == :down, fix.position.east.bits(), fix.position.north.bits())
   )
+
+  // The first fix at each time has the right blade already, and the loop hands it on.
+  spec sorted = fixes
+  prove every k in 0..sorted.size {
+    if k == 0 or sorted[k].time != sorted[k - 1].time {
+      (sorted[k].blade == :up) == is_raised_at(sorted[k].time, unsorted)
+    }
+  }
+
   for index in 1..fixes.size {
+    // Without this, the search for a proof is close to its limit.
+    invariant fixes.size == sorted.size and every k, fix in fixes {
+      fix.time == sorted[k].time
+        and if k < index {
+          (fix.blade == :up) == is_raised_at(sorted[k].time, unsorted)
+        } else {
+          fix.blade == sorted[k].blade
+        }
+    }
+
     if fixes[index].time == fixes[index - 1].time { fixes[index].blade = fixes[index - 1].blade }
   }
 

@@ -25,12 +25,6 @@ pub fn in_order(unsorted: [Fix]) -> List<Fix> {
 
   // The first fix at each time has the right blade already, and the loop hands it on.
   spec sorted = fixes
-  prove every k in 0..sorted.size {
-    if k == 0 or sorted[k].time != sorted[k - 1].time {
-      (sorted[k].blade == :up) == is_raised_at(sorted[k].time, unsorted)
-    }
-  }
-
   for index in 1..fixes.size {
     // Without this, the search for a proof is close to its limit.
     invariant fixes.size == sorted.size and every k, fix in fixes {

@@ -1,9 +1,10 @@
 # Notes
 
 ## Open questions
-- **Should a stray lane that's only far to the east or west be refused?** The limit is on latitude
-  alone, so it's accepted, as is a lane at 0, 0 beside a city within 2 degrees of the equator. The
-  map then shrinks to two dots. The alternative is a limit on longitude too.
+- **Should heights keep centerlines apart?** A position's third number is ignored, as it is for the
+  lanes. So a bridge that has a position at the very latitude and longitude of one on the road below
+  joins it, whatever their heights. The alternative would split junctions whose heights differ a
+  little.
 
 ## Rules that must always hold
 1. A stretch driven with the blade raised never makes a lane look more cleared.
@@ -15,6 +16,9 @@
 6. The map has the width and height that I asked for, whatever the tracks.
 7. Repeating rows never changes the list, the counts or the map.
 8. A fix at 0, 0 is never part of a track, and never causes another fix to be dropped.
+9. A way never runs against a line, jumps between lines that don't join, or needs more than the
+   maximum speed. No part of it that's in doubt is ever swept.
+10. Without `--centerlines`, nothing is matched, and the counts have no columns for it.
 
 ## Other rules
 - Times are read to the microsecond. In a fix, -0 is a spelling of 0, and longitude -180 of 180.
@@ -32,14 +36,14 @@
   never settles a tie.
 - Two fixes of one truck at the same time are a jump, unless they're at the same place. A file
   whose times have lost their clock is accepted, though it's slow.
-- The blade is centered on the track and square to it. A move of under half a meter is merged into
-  the next.
+- The blade is centered on the track and square to it. A smoothed move of under half a meter is
+  merged into the next. A way keeps its line's bends, however close together they are.
 - A share is rounded down to four decimals, and that's the number compared with the threshold. It
   doesn't depend on the map's size. Where lanes overlap, the ground counts for each. Where the
   parts of one lane overlap, it counts once.
 - Lanes with the same share are listed in the order of their file.
 - A truck with its blade up can be the nearest.
-- Distance is from the lane's edge to the middle of the smoothed track, and a gap isn't part of the
+- Distance is from the lane's edge to the middle of the track, and a gap isn't part of the
   track. Of trucks that entered the lane, the one that drove farthest in it is named, and any other
   tie goes to the first name. If no truck has a track, the list shows `-`.
 - If no lane is under the threshold, nothing goes to standard output, not even the headings.
@@ -52,9 +56,21 @@
   file with no lanes.
 - The corners of every ring count toward the lanes' 2 degrees, holes too. A span that's over by less
   than 2e-14 of a degree is taken for rounding, and accepted.
+- A stray lane that's only far to the east or west is accepted, as is one at 0, 0 beside a city
+  within 2 degrees of the equator. The shares are still right, but the map shrinks to two dots.
 - A CSV file needs its headings even if it has no rows, so an empty file stops the run too.
 - The map is framed by the lanes alone. A lane is always about a pixel wide or more, and where two
   share a pixel the worse is on top. A map under 240 by 200 has no key.
 - The map never replaces one of the inputs, and a failed save leaves the old map whole.
 - The ground is taken to be flat, at the scale of the lanes' middle latitude. That suits a city: 20 km
   north or south of the middle at 45°, lengths from east to west are 0.3% off.
+- In the centerlines, -0 and longitude -180 are spellings too, and a position that's given twice in
+  a row counts once. Features are numbered from 1, and their order never settles a tie.
+- A spot at the end of a piece is on every line that shares that position. A way may turn from any
+  line onto any other where they join, even straight back.
+- The other path that puts a part in doubt needn't be a way, so it counts even if it's too long to
+  drive in the time. It avoids a piece by taking other pieces, even ones that lie on top of it.
+- A way's two spots are never in doubt, so they stay in the track.
+- The step between a way and an unmatched hop counts for the nearest truck, as a raised stretch does.
+  A spot between two unmatched hops isn't part of the track.
+- A run of one fix has no hops. Its track is its nearest spot, or the fix if it has none.

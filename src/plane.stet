@@ -15,6 +15,8 @@ pub fn EastNorth.cross(self, other: EastNorth) -> F64 { @east * other.north - @n
 
 pub fn EastNorth.length(self) -> F64 { @dot(self).sqrt() }
 
+pub fn EastNorth.distance_to(self, other: EastNorth) -> F64 { (other - self).length() }
+
 pub fn EastNorth.turned_left(self) -> EastNorth { point(-@north, @east) }
 
 // Returns the vector of length 1 that points the same way, or none if this one has no length.

@@ -1,4 +1,5 @@
 // Helpers that several modules' tests share.
+import ./centerlines { Centerlines }
 import ./city { Lane, Truck }
 import ./fix { Blade, Fix }
 import ./plane { point }
@@ -18,4 +19,8 @@ pub fn truck_of(name: Str, blade_width: F64, stops: [(F64, F64, Blade)]) -> Truc
   fixes = List.filled_by(stops.size, at => fix_at(at * 10, stops[at].0, stops[at].1, stops[at].2))
   track = Track.of(fixes, Settings { max_speed: 100, max_gap: 60s, gps_error: 0 })
   Truck { name, blade_width, route: Route.of(track.stretches) }
+}
+
+pub fn centerlines_of(lines: [List<(F64, F64)>]) -> Centerlines {
+  Centerlines.of(lines.map(line => line.map(((east, north)) => point(east, north))))
 }

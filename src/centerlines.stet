@@ -1,0 +1,75 @@
+// The lanes' centerlines, as one-way pieces that meet at joints.
+import ./box_tree { BoxTree }
+import ./plane { Bounds, EastNorth, Segment }
+
+// Pieces are sorted from west to east within bands this many meters high, so near ones share boxes.
+const band_height = 100.0
+
+// A joint is a position of one or more lines. These are indexes into the joints.
+pub data Piece { from: Size, to: Size }
+
+// A point on the piece from joint `behind` to joint `ahead`. One that's at a joint has that joint
+// as both, since it's on every line that shares it.
+pub data Spot { position: EastNorth, behind: Size, ahead: Size }
+
+// `exits` has, for each joint, the joints that a piece leads to from there.
+pub type Centerlines {
+  pub readonly joints: List<EastNorth>,
+  pub readonly exits: List<List<Size>>,
+  pieces: List<Piece>,
+  boxes: BoxTree,
+}
+
+// Each line runs in its direction of travel.
+pub fn Centerlines.of(lines: [List<EastNorth>]) -> Centerlines {
+  var joints = List<EastNorth>(), numbers = Map<(u64, u64), Size>(), drawn = List<Piece>()
+  for line in lines {
+    var previous: Size? = none
+    for position in line {
+      joint = numbers.get_or_insert(key_of(position), joints.size)
+      if joint == joints.size { joints.push(position) }
+      if previous is some(from) and from != joint { drawn.push(Piece { from, to: joint }) }
+      previous = joint
+    }
+  }
+
+  // Both ends are in the key, so that the file's order can't settle a tie between two ways.
+  var pieces = drawn.sorted_by(piece => {
+    (from, to) = (joints[piece.from], joints[piece.to])
+    ((from.north / band_height).floor(), from.east, from.north, to.east, to.north)
+  })
+
+  pieces.dedup()
+
+  var exits = List.filled(joints.size, List<Size>())
+  for piece in pieces { exits[piece.from].push(piece.to) }
+  boxes = BoxTree.of(pieces, piece => Bounds.around([joints[piece.from], joints[piece.to]]))
+  Centerlines { joints, exits, pieces, boxes }
+}
+
+// Adding 0 turns -0 into 0.
+fn key_of(position: EastNorth) -> (u64, u64) {
+  ((position.east + 0.0).bits(), (position.north + 0.0).bits())
+}
+
+// Returns the nearest point of each piece that's within `snap` meters.
+pub fn Centerlines.spots_near(self, position: EastNorth, snap: F64) -> List<Spot> {
+  var spots = List<Spot>()
+  @boxes.search(Bounds.around([position]), snap, (index, _) => {
+    spot = @nearest_on(@pieces[index], position)
+    if spot.position.distance_to(position) <= snap { spots.push(spot) }
+    snap
+  })
+
+  spots
+}
+
+fn Centerlines.nearest_on(self, piece: Piece, position: EastNorth) -> Spot {
+  path = Segment { from: @joints[piece.from], to: @joints[piece.to] }
+  nearest = path.nearest_to(position)
+  Spot {
+    position: nearest,
+    behind: if nearest == path.to { piece.to } else { piece.from },
+    ahead: if nearest == path.from { piece.from } else { piece.to },
+  }
+}

@@ -123,7 +123,7 @@ fn polygon_of(rings: Node) -> Polygon {
   rings.list(min_items: 1, f: ring => ring.list(min_items: 3, f: place_of))
 }
 
-fn place_of(position: Node) -> Place {
+pub fn place_of(position: Node) -> Place {
   longitude = Longitude.of(position.item(0).float())
     else fail position.item(0).error("must be a longitude, from -180 to 180")
   latitude = Latitude.of(position.item(1).float())

@@ -1,0 +1,37 @@
+// Reads the centerlines from a GeoJSON FeatureCollection of LineStrings (RFC 7946).
+import json
+import ./centerlines { Centerlines }
+import ./globe { Place, Projection }
+import ./lane_file
+import ./plane { EastNorth }
+
+// The file's first feature is number 1.
+pub data BadLine { number: Size, problem: LineProblem }
+
+pub table LineProblem | message: Str {
+  wrong_geometry      | "its geometry isn't a LineString"
+  no_length           | "its line has no length"
+}
+
+pub fn parse(source: [u8], projection: Projection) -> Centerlines {
+  document = json.parse(source.strip_prefix("\u{feff}") else source)
+  var lines = List<List<EastNorth>>()
+  for feature in document.at("features").items() {
+    number = lines.size + 1
+    geometry = feature.at("geometry")
+    if geometry.at("type").as_text() != "LineString" {
+      fail BadLine { number, problem: :wrong_geometry }
+    }
+
+    line = geometry.at("coordinates").list(f: position => {
+      place = lane_file.place_of(position)
+      projection.flatten(Place.of(place.latitude, place.longitude))
+    })
+
+    if line.all(position => position == line[0]) { fail BadLine { number, problem: :no_length } }
+    lines.push(line)
+  }
+
+  if lines.is_empty() { fail document.at("features").error("must have a line") }
+  Centerlines.of(lines)
+}

@@ -74,3 +74,8 @@ pub fn Town.paths(self, from: PlainSpot, to: PlainSpot) -> List<List<Segment>> {
 
   found.map(moves => moves.filter(move => move.from != move.to)).sorted_by(each => length_of(each))
 }
+
+// Whether another of the paths avoids this move of the first, and is at most a fifth longer.
+pub fn is_in_doubt(move: Segment, paths: [List<Segment>]) -> Bool {
+  paths.any(other => not other.has(move) and length_of(other) <= 1.2 * length_of(paths[0]))
+}

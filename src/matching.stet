@@ -1,13 +1,25 @@
 // Matches a run of fixes to the centerlines. All lengths and costs are in meters.
 import ./centerlines { Centerlines, Spot }
+import ./doubt { Part }
 import ./fix { Fix }
+import ./plane { EastNorth }
 import ./ways { Start, Way }
 
 // A waypoint may be moved as far as `snap` to reach a line.
 pub data Streets { lines: Centerlines, snap: F64 }
 
-// From the run's fix at `first` to the one at `last`. It's unmatched if it has no way.
-pub data Hop { first: Size, last: Size, way: Way? }
+// Where a run of one fix is put: at its nearest spot, if it has any.
+pub fn Streets.snapped(self, position: EastNorth) -> EastNorth {
+  spots = @lines.spots_near(position, @snap)
+  spots.min_by(spot => spot.position.distance_to(position))?.position else position
+}
+
+// From the run's fix at `first` to the one at `last`. `parts` are those of its way, if it has one.
+pub data Hop { first: Size, last: Size, way: Way?, parts: List<Part> }
+
+pub fn Hop.is_unmatched(self) -> Bool { @way is none }
+
+pub fn Hop.is_doubtful(self) -> Bool { @parts.any(part => part.is_in_doubt) }
 
 // The speed is in meters per second.
 pub fn hops(fixes: [Fix], streets: Streets, max_speed: F64) -> List<Hop> {
@@ -24,7 +36,8 @@ pub fn hops(fixes: [Fix], streets: Streets, max_speed: F64) -> List<Hop> {
       none
     }
 
-    Hop { first: indexes[k], last: indexes[k + 1], way }
+    parts = way.map(found => doubt.parts_of(found, streets.lines)) else []
+    Hop { first: indexes[k], last: indexes[k + 1], way, parts }
   })
 }
 

@@ -1,20 +1,27 @@
 // Turns a truck's fixes into the stretches that it drove.
 import ./fix { Blade, Fix, in_order }
 import ./jumps
+import ./matching { Hop, Streets }
 import ./plane { EastNorth, Segment }
 import ./runs { Run }
 import ./smoothing
 
-// The speed is in meters per second, and the error in meters.
-pub data Settings { max_speed: F64, max_gap: Duration, gps_error: F64 }
+// The speed is in meters per second, and the error in meters. With `streets`, the track follows
+// them.
+pub data Settings { max_speed: F64, max_gap: Duration, gps_error: F64, streets: Streets? = none }
 
 // A move of fewer meters than this is mostly noise. Its direction would spin the blade on the spot.
 const shortest_move = 0.5
 
+// A way has no noise, but a part of one that's shorter than this has its direction from rounding.
+const shortest_part = 1e-6
+
 // `came_from` is where the stretch before it began, if that's in the same run.
 pub data Stretch { path: Segment, blade: Blade, came_from: EastNorth? = none }
 
-pub data Counts { fixes: Size, dropped: Size, gaps: Size }
+pub data Counts { fixes: Size, dropped: Size, gaps: Size, hops: HopCounts = HopCounts {} }
+
+pub data HopCounts { all: Size = 0, unmatched: Size = 0, doubtful: Size = 0 }
 
 pub data Track { stretches: List<Stretch>, counts: Counts }
 
@@ -51,19 +58,28 @@ pub fn Track.of(unsorted: [Fix], settings: Settings) -> Track {
   day = runs.of(unsorted, settings.max_speed, settings.max_gap)
   proof sizes_add_up(day)
 
-  var stretches = List<Stretch>()
+  var stretches = List<Stretch>(), hop_counts = HopCounts {}
   for at, run in day {
     invariant identical(plowed(stretches), day[..at].flat_map(each => plowed_in(each, settings)))
 
-    add_run(edit stretches, run, settings)
+    hops = hops_of(run, settings)
+    add_run(edit stretches, run, hops, settings)
+    hop_counts.all += hops.size
+    hop_counts.unmatched += hops.count(hop => hop.is_unmatched())
+    hop_counts.doubtful += hops.count(hop => hop.is_doubtful())
   }
 
   dropped = unsorted.size - day.sum(run => run.fixes.size)
   gaps = day.count(run => run.follows_gap)
-  Track { stretches, counts: Counts { fixes: unsorted.size, dropped, gaps } }
+  Track { stretches, counts: Counts { fixes: unsorted.size, dropped, gaps, hops: hop_counts } }
 }
 
-fn add_run(edit stretches: List<Stretch>, run: Run, settings: Settings) {
+fn hops_of(run: Run, settings: Settings) -> List<Hop> {
+  streets = settings.streets else return []
+  matching.hops(run.fixes, streets, settings.max_speed)
+}
+
+fn add_run(edit stretches: List<Stretch>, run: Run, hops: [Hop], settings: Settings) {
   proved require run.is_fit_to_smooth(settings.max_speed, settings.max_gap)
 
   claim identical(plowed(stretches), plowed(old stretches) + plowed_in(run, settings))
@@ -76,42 +92,87 @@ fn add_run(edit stretches: List<Stretch>, run: Run, settings: Settings) {
       or ((old stretches).last() is some(last) and stretch.joins(last, run, settings))
   }
 
-  // Each run is smoothed by itself, so where the truck went with its blade up can't bend a pass.
-  driven = drive(run, settings)
+  // Each run is placed by itself, so where the truck went with its blade up can't bend a pass.
+  driven = drive(run, hops, settings)
 
   // The blade moved at some unknown point between two runs, so none of that counts as plowed.
-  if stretches.last() is some(last) and not run.follows_gap {
+  if run.follows_gap { stretches.append(driven) } else { step_to(edit stretches, driven) }
+}
+
+// Adds the next stretches, after a raised one that leads to them from any that came before.
+fn step_to(edit stretches: List<Stretch>, take next: List<Stretch>) {
+  if stretches.last() is some(last) {
     stretches.push(Stretch {
-      path: Segment { from: last.path.to, to: driven[0].path.from },
+      path: Segment { from: last.path.to, to: next[0].path.from },
       blade: :up,
     })
   }
 
-  stretches.append(driven)
+  stretches.append(next)
 }
 
 // Returns one run's stretches. If the truck didn't move, there's one with no length.
-fn drive(run: Run, settings: Settings) -> List<Stretch> {
+fn drive(run: Run, hops: [Hop], settings: Settings) -> List<Stretch> {
   proved require run.is_fit_to_smooth(settings.max_speed, settings.max_gap)
 
-  claim every stretch in result {
-    stretch.blade == run.blade and stretch.lies_along(run, settings)
+  smoothed = smoothing.smooth(run.fixes, settings.gps_error)
+  streets = settings.streets else return through(smoothed, run.blade)
+  if hops.is_empty() { return [standing_at(streets.snapped(run.fixes[0].position))] }
+
+  var stretches = List<Stretch>()
+  for alike in hops.chunks_by(hop => hop.is_unmatched()) {
+    step_to(
+      edit stretches,
+      if alike[0].way is some(way) {
+        along_ways(way.from.position, alike, run.blade)
+      } else {
+        through(smoothed[alike[0].first..=alike[alike.size - 1].last], run.blade)
+      },
+    )
   }
 
+  stretches
+}
+
+// Follows the hops' ways from `start`, and leaves out the parts that are in doubt.
+fn along_ways(start: EastNorth, hops: [Hop], blade: Blade) -> List<Stretch> {
+  var stretches: List<Stretch> = [standing_at(start)], came_from: EastNorth? = none
+  for hop in hops {
+    for part in hop.parts {
+      if part.is_in_doubt {
+        came_from = none
+      } else if part.path.offset().length() >= shortest_part {
+        stretches.push(Stretch { path: part.path, blade, came_from })
+        came_from = part.path.from
+      }
+    }
+
+    // Whichever path the truck took, it came to the spot.
+    if came_from is none and hop.way is some(way) { stretches.push(standing_at(way.to.position)) }
+  }
+
+  stretches
+}
+
+fn standing_at(position: EastNorth) -> Stretch {
+  Stretch { path: Segment { from: position, to: position }, blade: :up }
+}
+
+fn through(smoothed: [EastNorth], blade: Blade) -> List<Stretch> {
   claim result.size > 0 and result[0].came_from is none
   claim every k in 1..result.size {
     identical(result[k].path.from, result[k - 1].path.to)
       and identical(result[k].came_from, some(result[k - 1].path.from))
   }
 
-  points = without_creeping(smoothing.smooth(run.fixes, settings.gps_error))
+  points = without_creeping(smoothed)
   if points.size == 1 {
-    return [Stretch { path: Segment { from: points[0], to: points[0] }, blade: run.blade }]
+    return [Stretch { path: Segment { from: points[0], to: points[0] }, blade }]
   }
 
   List.filled_by(points.size - 1, index => Stretch {
     path: Segment { from: points[index], to: points[index + 1] },
-    blade: run.blade,
+    blade,
     came_from: points.get(index - 1),
   })
 }
@@ -143,7 +204,7 @@ spec fn plowed(stretches: [Stretch]) -> [Stretch] {
 }
 
 spec fn plowed_in(run: Run, settings: Settings) -> [Stretch] {
-  if run.blade == :down { drive(run, settings) } else { [] }
+  if run.blade == :down { plowed(drive(run, hops_of(run, settings), settings)) } else { [] }
 }
 
 spec fn is_smoothed_from(position: EastNorth, run: Run, settings: Settings) -> Bool {

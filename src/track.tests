@@ -1,6 +1,7 @@
 import random
+import ./plain_town { Town, anywhere }
 import ./plane { point }
-import ./samples { fix_at }
+import ./samples { centerlines_of, fix_at }
 
 const smoothed = Settings { max_speed: 30, max_gap: 60s, gps_error: 1.5 }
 const exact = Settings { ..smoothed, gps_error: 0 }
@@ -9,8 +10,8 @@ fn eastings(fixes: [Fix]) -> List<(F64, F64, Blade)> {
   Track.of(fixes, exact).stretches.map(each => (each.path.from.east, each.path.to.east, each.blade))
 }
 
-fn plowed(fixes: [Fix]) -> List<Stretch> {
-  Track.of(fixes, smoothed).stretches.filter(stretch => stretch.blade == :down)
+fn plowed(fixes: [Fix], settings: Settings) -> List<Stretch> {
+  Track.of(fixes, settings).stretches.filter(stretch => stretch.blade == :down)
 }
 
 test "only the stretch between two lowered fixes is plowed, whatever their order" {
@@ -57,23 +58,32 @@ fn wobbly(steps: [(i8, Blade)]) -> List<Fix> {
   List.filled_by(steps.size, at => fix_at(at, F64(at) * 8, F64(steps[at].0) / 20, steps[at].1))
 }
 
+fn following(lines: [List<(F64, F64)>], settings: Settings = exact) -> Settings {
+  Settings { ..settings, streets: Streets { lines: centerlines_of(lines), snap: 5 } }
+}
+
+// A wobbly drive is sometimes out of this street's reach.
+fn on_a_street() -> Settings { following([[(-9, 0), (50, 0), (9000, 0)]], smoothed) }
+
 test "a jump is counted, and the track is as if it had never come" (
   steps: List<(i8, Blade)>,
   at: u8,
 ) {
   if steps.size < 2 { return }
+  settings = each(smoothed, on_a_street())
   fixes = wobbly(steps)
   jump = Fix { ..fixes[Int(at) % fixes.size], position: point(0, 1e6) }
-  with_jump = Track.of([jump] + fixes, smoothed)
+  with_jump = Track.of([jump] + fixes, settings)
   expect with_jump.counts.dropped == 1
-  expect with_jump.stretches == Track.of(fixes, smoothed).stretches
+  expect with_jump.stretches == Track.of(fixes, settings).stretches
 }
 
 test "where a truck went with its blade up doesn't change what it plowed" (
   steps: List<(i8, Blade)>,
 ) {
   straightened = steps.map(((side, blade)) => (if blade == :up { i8(0) } else { side }, blade))
-  expect plowed(wobbly(steps)) == plowed(wobbly(straightened))
+  settings = each(smoothed, on_a_street())
+  expect plowed(wobbly(steps), settings) == plowed(wobbly(straightened), settings)
 }
 
 // Few times and places, so that the fixes often share one, and choices among them are often tied.
@@ -92,4 +102,93 @@ test "the order of the rows doesn't change the track" (
   var shuffled = copy fixes, rng = random.new(seed)
   rng.shuffle(edit shuffled)
   expect Track.of(shuffled, smoothed) == Track.of(fixes, smoothed)
+}
+
+fn stretch(
+  from: (F64, F64),
+  to: (F64, F64),
+  blade: Blade,
+  came_from: (F64, F64)? = none,
+) -> Stretch {
+  Stretch {
+    path: Segment { from: point(from.0, from.1), to: point(to.0, to.1) },
+    blade,
+    came_from: came_from.map(((east, north)) => point(east, north)),
+  }
+}
+
+fn moving(track: Track) -> List<Stretch> {
+  track.stretches.filter(each => each.path.from != each.path.to)
+}
+
+test "a way is followed round each bend, however short, and on from one hop to the next" {
+  blade = each(Blade.all)
+  fixes = [fix_at(0, 0, 3, blade), fix_at(5, 30, 3, blade), fix_at(15, 52, 40, blade)]
+  track = Track.of(fixes, following([[(-9, 0), (49.9, 0), (50, 0.25), (50, 64.25)]]))
+  expect track.counts.hops == HopCounts { all: 2 }
+  expect moving(track).map(each => each.path.to.east.round_to(6)) == [30.0, 49.9, 50.0, 50.0]
+  expect moving(track).all(each => each.blade == blade)
+  for k in 1..4 {
+    expect moving(track)[k].came_from == moving(track)[k - 1].path.from
+  }
+}
+
+test "the steps to and from an unmatched hop are raised" {
+  fixes = List.filled_by(5, at => fix_at(at * 5, F64(at) * 32, if at == 2 { 9 } else { 3 }))
+  track = Track.of(fixes, following([[(0, 0), (128, 0)]]))
+  expect track.counts.hops == HopCounts { all: 4, unmatched: 2 }
+  expect moving(track) == [
+    stretch((0, 0), (32, 0), :down),
+    stretch((32, 0), (32, 3), :up),
+    stretch((32, 3), (64, 9), :down),
+    stretch((64, 9), (96, 3), :down, (32, 3)),
+    stretch((96, 3), (96, 0), :up),
+    stretch((96, 0), (128, 0), :down),
+  ]
+}
+
+test "a run with no matched hop keeps its whole smoothed track" (steps: List<(i8, Blade)>) {
+  fixes = wobbly(steps)
+  expect moving(Track.of(fixes, following([[(0, 99), (9000, 99)]], smoothed)))
+    == moving(Track.of(fixes, smoothed))
+}
+
+const diamond: List<List<(F64, F64)>> = [
+  [(-32, 0), (0, 0), (40, 30), (80, 0), (112, 0)],
+  [(0, 0), (40, -31), (80, 0)],
+]
+
+test "a part that's in doubt is left out, and the blade doesn't swing round from it" {
+  track = Track.of([fix_at(0, -16, 1), fix_at(20, 96, 1)], following(diamond))
+  expect track.counts.hops == HopCounts { all: 1, doubtful: 1 }
+  expect moving(track) == [stretch((-16, 0), (0, 0), :down), stretch((80, 0), (96, 0), :down)]
+}
+
+test "a way that's all in doubt leaves its two spots, which the runs on each side lead to" {
+  fixes = [fix_at(0, -16, 1, :up), fix_at(5, -2, 0), fix_at(25, 82, 0), fix_at(30, 96, 9, :up)]
+  track = Track.of(fixes, following([diamond[0][1..4].map(each => each), diamond[1]]))
+  expect moving(track) == [stretch((-16, 1), (0, 0), :up), stretch((80, 0), (96, 9), :up)]
+}
+
+test "a run of one fix is at its nearest spot" {
+  track = Track.of([fix_at(0, 16, 3)], following([[(0, 0), (32, 0)], [(32, 4), (0, 4)]]))
+  expect track.stretches == [stretch((16, 4), (16, 4), :up)]
+  expect track.counts.hops == HopCounts {}
+}
+
+test "all that's plowed is a straight line between two fixes, or runs forward on a piece" (
+  seed: u64,
+) {
+  var rng = random.new(seed)
+  town = Town.drawn_by(edit rng)
+  fixes = List.filled_by(8, at => Fix { ..fix_at(at * 10, 0, 0), position: anywhere(edit rng) })
+  settings = Settings { ..exact, streets: Streets { lines: town.centerlines(), snap: 12 } }
+  for each in plowed(fixes, settings) {
+    Segment { from, to } = each.path
+    expect [from, to].all(end => fixes.any(fix => fix.position == end))
+      or town.pieces.any(piece => {
+        max(piece.distance_to(from), piece.distance_to(to)) < 1e-9
+          and piece.offset().dot(to - from) > 0
+      })
+  }
 }

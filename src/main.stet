@@ -5,9 +5,13 @@ import io
 import json
 import system
 import ./canvas { Side }
+import ./centerlines { Centerlines }
 import ./coverage { Share }
 import ./fleet { BadRow, Fleet }
+import ./globe { Projection }
 import ./lane_file { BadLane, TooFarApart }
+import ./line_file { BadLine }
+import ./matching { Streets }
 import ./picture
 import ./survey { Survey }
 import ./track { Settings }
@@ -24,7 +28,9 @@ data Options {
   max_speed: Speed = 100,     // drop fixes that imply more than this many km/h
   max_gap: Gap = 2m,          // don't sweep between fixes that are further apart in time
   gps_error: GpsError = 1.5,  // how far off a fix usually is, or 0 for no smoothing
-}
+  centerlines: cli.File?,     // GeoJSON with lines down the lanes' middles, for tracks to follow
+  snap: Snap?,                // how far a fix may be from its centerline (1 to 50) (10 by default)
+} where snap is none or centerlines is not none, "--snap needs --centerlines"
 
 Options is cli.Cli {
   fixes as "FIXES"
@@ -32,15 +38,25 @@ Options is cli.Cli {
   threshold as "--threshold SHARE"
   max_speed as "--max-speed KMH"
   gps_error as "--gps-error METERS"
+  snap as "--snap METERS"
 }
 
 type Files = List<cli.File> where it.size > 0
 type Speed = F64 where 0 < it <= F64.max_value(), "must be over 0"
 type Gap = Duration where it > 0s, "must be over 0"
 type GpsError = F64 where it == 0 or 0.001 <= it <= 100, "must be 0, or from 0.001 to 100"
+type Snap = F64 where 1 <= it <= 50, "must be from 1 to 50"
 
-fn Options.settings(self) -> Settings {
-  Settings { max_speed: @max_speed / 3.6, max_gap: @max_gap, gps_error: @gps_error }
+const default_snap = 10.0
+
+fn Options.settings(self, take lines: Centerlines?) -> Settings {
+  streets: Streets? = if take lines is some(given) {
+    Streets { lines: given, snap: @snap else default_snap }
+  } else {
+    none
+  }
+
+  Settings { max_speed: @max_speed / 3.6, max_gap: @max_gap, gps_error: @gps_error, streets }
 }
 
 // The ways that a run can fail. Each one holds the message for the user.
@@ -65,6 +81,18 @@ fn read_lanes(file: cli.File) -> lane_file.LaneFile {
   }
 }
 
+fn read_centerlines(file: cli.File, projection: Projection) -> Centerlines {
+  text = read_text(file)
+  line_file.parse(text, projection) catch e {
+    problem = match e {
+      json.Error(error) => "{error}"
+      BadLine(line) => "feature {line.number}: {line.problem.message}"
+    }
+
+    fail Failure.bad_input("{file.text()}: {problem}")
+  }
+}
+
 fn read_csv<T: Owned>(
   file: cli.File,
   parse: fn(Str) -> T fails csv.ParseError | csv.RecordError | BadRow,
@@ -83,9 +111,10 @@ fn read_csv<T: Owned>(
 
 fn read_survey(options: Options) -> Survey {
   lane_file.LaneFile { lanes, projection } = read_lanes(options.lanes)
+  lines = options.centerlines.map(file => read_centerlines(file, projection))
   var trucks = read_csv(options.trucks, text => Fleet.parse(text))
   for file in options.fixes { read_csv(file, text => trucks.add_fixes(text)) }
-  Survey.of(lanes, trucks, projection, options.settings())
+  Survey.of(lanes, trucks, projection, options.settings(lines))
 }
 
 fn refuse_to_overwrite(out: cli.File, input: cli.File) {
@@ -136,6 +165,7 @@ fn run(options: Options) {
 
   refuse_to_overwrite(options.out, options.lanes)
   refuse_to_overwrite(options.out, options.trucks)
+  if options.centerlines is some(file) { refuse_to_overwrite(options.out, file) }
   for file in options.fixes { refuse_to_overwrite(options.out, file) }
 
   found = read_survey(options)

@@ -532,3 +532,241 @@ test "lanes are refused just if any two corners are over 2 degrees apart" (base:
     }
   })
 }
+
+fn line(positions: Str) -> Text {
+  `{"geometry":{"type":"LineString","coordinates":[` + positions + `]}}`
+}
+
+// Each fix is the seconds past 04:00, and then the rest of its row.
+fn write_streets(features: [Text], lines: [Text], fixes: [(Int, Str)]) {
+  write_town(features, fixes.map(((at, rest)) => "A,2027-01-07T04:00:{at.zero_pad(2)}Z,{rest}"))
+  write_file("lines", `{"features":[` + lines.join(",") + `]}`)
+}
+
+// The list's rows, and then A's hops, with how many of them are unmatched and doubtful.
+fn followed(options: Str = "") -> List<Text> {
+  result = run_command("{storm} --centerlines lines {options}")
+  expect result.exit_code == 0
+  rows = result.stdout.lines().map(row => row.words().list().join(" "))
+  rows[min(1, rows.size)..] + [result.stderr.lines()[1].words().list()[4..].join(" ")]
+}
+
+// A lane that's 3 m wide, along the 45th parallel.
+fn on_45th(name: Str, west: Str, east: Str) -> Text {
+  lane(name, "44.9999865", "45.0000135", west, east)
+}
+
+const corner_lines: List<Text> = [
+  line("[-93.0006341,45],[-92.9987317,45],[-92.9974634,45]"),
+  line("[-92.9987317,45],[-92.9987317,45.0013497]"),
+]
+
+fn write_corner(lines: [Text] = corner_lines) {
+  features = [
+    on_45th("Main St 1", "-92.9999366", "-92.9987951"),
+    on_45th("Main St 2", "-92.9986683", "-92.9975269"),
+    lane("Oak Ave", "45.000045", "45.0008548", "-92.9987507", "-92.9987127"),
+  ]
+
+  fixes = [(0, "45.0000270,-93.0001268,down"), (30, "45.0009898,-92.9987698,down")]
+  write_streets(features, lines, fixes)
+}
+
+test "with centerlines, the track goes round a corner that the fixes cut" with scenarios {
+  with_tool(() => {
+    write_corner()
+    result = run_command("{storm} --centerlines lines")
+    expect result.stdout.lines() == [
+      "share   lane       nearest truck  distance",
+      "0.0000  Main St 2  A                 5.0 m",
+    ]
+    expect result.stderr.lines() == [
+      "truck  fixes  dropped  gaps  hops  unmatched  doubtful",
+      "A          2        0     0     1          0         0",
+      "lanes under 1.0000: 1 of 3",
+    ]
+  })
+}
+
+test "a truck that drifts, waits and jumps stays in the lane that runs its way" with scenarios {
+  features = [
+    on_45th("Main St east", "-92.9999366", "-92.9987951"),
+    lane("Main St west", "45.0000225", "45.0000495", "-92.9999366", "-92.9987951"),
+  ]
+
+  lines = [
+    line("[-93.0006341,45],[-92.9980976,45]"),
+    line("[-92.9980976,45.000036],[-93.0006341,45.000036]"),
+  ]
+
+  with_tool(() => {
+    write_streets(features, lines, [
+      (0, "45.0000360,-93.0001268,down"),
+      (5, "45.0000270,-92.9997463,down"),
+      (10, "45.0000360,-92.9993659,down"),
+      (15, "45.0000450,-92.9994039,down"),
+      (20, "45.0000360,-92.9994420,down"),
+      (25, "45.0000270,-92.9993785,down"),
+      (30, "45.0080985,-92.9992390,down"),
+      (35, "45.0000450,-92.9989854,down"),
+      (40, "45.0000360,-92.9986049,down"),
+    ])
+    expect followed() == ["0.0000 Main St west A 2.5 m", "4 0 0"]
+  })
+}
+
+test "a raised run follows the lines too, and clears nothing" with scenarios {
+  features = [
+    on_45th("Main St 1", "-92.9999366", "-92.9987951"),
+    on_45th("Main St 2", "-92.9984146", "-92.9975269"),
+    lane("Oak Ave 1", "45.000045", "45.0006749", "-92.9974825", "-92.9974444"),
+    lane("Oak Ave 2", "45.0009448", "45.0017547", "-92.9974825", "-92.9974444"),
+  ]
+
+  lines = [
+    line("[-93.0006341,45],[-92.9974634,45]"),
+    line("[-92.9974634,45],[-92.9974634,45.0022496]"),
+  ]
+  with_tool(() => {
+    write_streets(features, lines, [
+      (0, "45.0000270,-93.0001268,down"),
+      (15, "45.0000270,-92.9987317,down"),
+      (17, "45.0000270,-92.9985415,up"),
+      (40, "45.0007649,-92.9974254,up"),
+      (42, "45.0008998,-92.9974254,down"),
+      (57, "45.0018896,-92.9974254,down"),
+    ])
+    expect followed() == ["0.0000 Main St 2 A 0.0 m", "0.0000 Oak Ave 1 A 0.0 m", "3 0 0"]
+  })
+}
+
+fn branch(latitude: Str) -> Text {
+  line("[-93,45],[-93,{latitude}],[-92.9987317,{latitude}],[-92.9987317,45]")
+}
+
+// The road forks, and its branches join again. South Rd is the shorter.
+fn write_fork(north_rd: Text, more_lines: [Text]) {
+  features = [
+    on_45th("Approach", "-93.0006976", "-93.0000634"),
+    lane("South Rd", "44.9998065", "44.9998335", "-92.9999112", "-92.9988205"),
+    north_rd,
+    on_45th("Exit", "-92.9986683", "-92.9980342"),
+  ]
+
+  lines = [
+    line("[-93.0012683,45],[-93,45]"),
+    branch("44.99982"),
+    line("[-92.9987317,45],[-92.9974634,45]"),
+  ]
+  fixes = [(0, "45.0000180,-93.0008878,down"), (30, "45.0000180,-92.9978439,down")]
+  write_streets(features, lines + more_lines, fixes)
+}
+
+test "of two branches that are about as long, neither is cleared" with scenarios {
+  north_rd = lane("North Rd", "45.0003914", "45.0004184", "-92.9999239", "-92.9988078")
+  with_tool(() => {
+    write_fork(north_rd, [branch("45.0004049")])
+    expect followed() == ["0.0000 South Rd A 19.8 m", "0.0000 North Rd A 43.9 m", "1 0 1"]
+  })
+}
+
+test "a branch that's much shorter is cleared, even if it's drawn twice" with scenarios {
+  north_rd = lane("North Rd", "45.0004364", "45.0004634", "-92.9999112", "-92.9988205")
+  with_tool(() => {
+    write_fork(north_rd, [branch("45.0004499"), branch("44.99982")])
+    expect followed() == ["0.0000 North Rd A 49.0 m", "1 0 0"]
+  })
+}
+
+// The truck goes from Main St to Oak Ave in this many seconds, and an alley runs straight between.
+fn write_shortcut(lines: [Text], seconds: Int) {
+  features: List<Text> = [
+    on_45th("Main St", "-92.9997463", "-92.9989854"),
+    lane("Oak Ave", "45.00018", "45.0007199", "-92.9987507", "-92.9987127"),
+    `{"id":"Alley","geometry":{"type":"Polygon","coordinates":[[[-92.9995612,45.0002922],`
+      + `[-92.9991436,45.0005885],[-92.9991705,45.0006076],[-92.9995881,45.0003113]]]}}`,
+  ]
+
+  write_streets(features, lines, [(0, "45,-93,down"), (seconds, "45.0008998,-92.9987317,down")])
+}
+
+test "a hop keeps its own track if the lines are too long for its time" with scenarios {
+  with_tool(() => {
+    write_shortcut(corner_lines, 10)
+    expect followed("--max-speed 60 --gps-error 0")
+      == ["0.0000 Main St A 13.1 m", "0.0000 Oak Ave A 13.1 m", "1 1 0"]
+  })
+}
+
+test "a hop keeps its own track if the lines only cross" with scenarios {
+  lines = [
+    line("[-93.0006341,45],[-92.9974634,45]"),
+    line("[-92.9987317,44.9995501],[-92.9987317,45.0013497]"),
+  ]
+
+  with_tool(() => {
+    write_shortcut(lines, 30)
+    expect followed("--gps-error 0")
+      == ["0.0000 Main St A 13.1 m", "0.0000 Oak Ave A 13.1 m", "1 1 0"]
+  })
+}
+
+test "--snap is 10 m unless it's set" with scenarios {
+  // The latitudes are 9.9 m and 10.1 m from the line.
+  (latitude, option, counts) = each(
+    ("45.0000891", "", "1 0 0"),
+    ("45.0000909", "", "1 1 0"),
+    ("45.0000909", "--snap 10.5", "1 0 0"),
+    ("45.0000909", "--snap 50", "1 0 0"),
+    ("45.0000891", "--snap 1", "1 1 0"),
+  )
+  with_tool(() => {
+    write_streets([main_st], corner_lines, [(0, "45,-93,up"), (9, "{latitude},-92.9995,up")])
+    expect followed(option).last() == counts
+  })
+}
+
+test "--snap is refused out of its range, or without centerlines" with scenarios {
+  options = each(
+    "--snap 10",
+    "--centerlines lines --snap 0.99",
+    "--centerlines lines --snap 50.01",
+    "--centerlines lines --snap NaN",
+  )
+  with_tool(() => {
+    write_corner()
+    (exit_code, message) = refusal("{storm} {options}")
+    expect exit_code == 2 and message.contains("--snap")
+  })
+}
+
+test "bad centerlines stop the run, and the map never replaces them" with scenarios {
+  command = "{storm} --centerlines lines"
+  with_tool(() => {
+    expect refusal(command) == (2, "plowmap: lines: no such file or folder")
+    write_corner(corner_lines + [`{"geometry":{"type":"Point","coordinates":[-93,45]}}`])
+    expect refusal(command) == (1, "plowmap: lines: feature 3: its geometry isn't a LineString")
+    write_corner([line("[-93,45],[-93,45]")])
+    expect refusal(command) == (1, "plowmap: lines: feature 1: its line has no length")
+    write_corner([])
+    expect refusal(command) == (1, `plowmap: lines: "features": must have a line`)
+    expect read_file_bytes("map") is none
+    expect refusal("{command} --out ./lines") == (2, "plowmap: --out is one of the inputs")
+  })
+}
+
+test "damaged centerlines give a report or a message, and never a crash" (
+  position: u16,
+  new_byte: u8?,
+) with scenarios {
+  with_tool(() => {
+    write_corner()
+    var damaged = read_file_bytes("lines") else panic("it was just written")
+    index = Int(position) % damaged.size
+    if new_byte is some(byte) { damaged[index] = byte } else { damaged.truncate(index) }
+    write_file("lines", damaged)
+    result = run_command("{storm} --centerlines lines")
+    expect result.exit_code == 0
+      or (result.exit_code == 1 and result.stderr.starts_with("plowmap: lines: "))
+  })
+}

@@ -16,6 +16,7 @@ pub type Survey {
   pub readonly shares: List<Share>,
   trucks: List<Truck>,
   counts: List<Counts>,
+  has_centerlines: Bool,
 }
   claim @shares.size == @lanes.size and @counts.size == @trucks.size
 
@@ -26,6 +27,7 @@ pub fn Survey.of(
   settings: Settings,
 ) -> Survey {
   claim identical(result.lanes, old lanes)
+  claim result.has_centerlines == (settings.streets is not none)
   claim every index, lane in result.lanes {
     result.shares[index] == coverage.share(lane, result.trucks)
   }
@@ -50,7 +52,7 @@ pub fn Survey.of(
   for (truck, _) in take driven { trucks.push(truck) }
 
   shares = parallel.map(lanes, lane => coverage.share(lane, trucks))
-  Survey { lanes, shares, trucks, counts }
+  Survey { lanes, shares, trucks, counts, has_centerlines: settings.streets is not none }
 }
 
 pub fn Survey.listing(self, threshold: Share) -> Text {
@@ -85,16 +87,37 @@ pub fn Survey.summary(self, threshold: Share) -> Text {
           + "lanes under {threshold}: {report.shortfalls(@shares, threshold).size} of {@lanes.size}"
       and rows.size == @trucks.size + 1
       and every k, each in @counts {
-        rows[k + 1] == [@trucks[k].name, "{each.fixes}", "{each.dropped}", "{each.gaps}"]
+        is_row_for(rows[k + 1], @trucks[k].name, each, @has_centerlines)
       }
   }
 
-  var rows: List<List<Text>> = [["truck", "fixes", "dropped", "gaps"]]
+  var headings: List<Text> = ["truck", "fixes", "dropped", "gaps"]
+  if @has_centerlines { headings.append(["hops", "unmatched", "doubtful"]) }
+
+  var rows: List<List<Text>> = [headings]
   for index, each in @counts {
-    rows.push([@trucks[index].name, "{each.fixes}", "{each.dropped}", "{each.gaps}"])
+    var row: List<Text> = [@trucks[index].name, "{each.fixes}", "{each.dropped}", "{each.gaps}"]
+    if @has_centerlines {
+      row.append(["{each.hops.all}", "{each.hops.unmatched}", "{each.hops.doubtful}"])
+    }
+
+    rows.push(row)
   }
 
   short = @shares.count(share => share < threshold)
-  unicode.format_table(rows, [:left, :right, :right, :right])
+  unicode.format_table(rows, [:left, :right, :right, :right, :right, :right, :right])
     + "lanes under {threshold}: {short} of {@lanes.size}"
+}
+
+spec fn is_row_for(row: [Text], truck: Text, counts: Counts, has_centerlines: Bool) -> Bool {
+  row.size == (if has_centerlines { 7 } else { 4 })
+    and row[0] == truck
+    and row[1] == "{counts.fixes}"
+    and row[2] == "{counts.dropped}"
+    and row[3] == "{counts.gaps}"
+    and if has_centerlines {
+      row[4] == "{counts.hops.all}"
+        and row[5] == "{counts.hops.unmatched}"
+        and row[6] == "{counts.hops.doubtful}"
+    }
 }

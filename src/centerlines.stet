@@ -22,10 +22,25 @@ pub type Centerlines {
 
 // Each line runs in its direction of travel.
 pub fn Centerlines.of(lines: [List<EastNorth>]) -> Centerlines {
+  // One joint leads to another only if some line has the two positions, one right after the other.
+  claim result.exits.size == result.joints.size
+  claim every from, onward in result.exits {
+    every to in onward { is_drawn(Piece { from, to }, result.joints, lines) }
+  }
+
   var joints = List<EastNorth>(), numbers = Map<(u64, u64), Size>(), drawn = List<Piece>()
   for line in lines {
+    invariant every key, joint in numbers { joint < joints.size and key_of(joints[joint]) == key }
+    invariant every piece in drawn { is_drawn(piece, joints, lines) }
+
     var previous: Size? = none
-    for position in line {
+    for k, position in line {
+      invariant every key, joint in numbers { joint < joints.size and key_of(joints[joint]) == key }
+      invariant every piece in drawn { is_drawn(piece, joints, lines) }
+      invariant if previous is some(from) {
+        k > 0 and from < joints.size and key_of(joints[from]) == key_of(line[k - 1])
+      }
+
       joint = numbers.get_or_insert(key_of(position), joints.size)
       if joint == joints.size { joints.push(position) }
       if previous is some(from) and from != joint { drawn.push(Piece { from, to: joint }) }
@@ -71,5 +86,14 @@ fn Centerlines.nearest_on(self, piece: Piece, position: EastNorth) -> Spot {
     position: nearest,
     behind: if nearest == path.to { piece.to } else { piece.from },
     ahead: if nearest == path.from { piece.from } else { piece.to },
+  }
+}
+
+spec fn is_drawn(piece: Piece, joints: [EastNorth], lines: [List<EastNorth>]) -> Bool {
+  piece.from < joints.size and piece.to < joints.size and any line in lines {
+    any k in 1..line.size {
+      key_of(line[k - 1]) == key_of(joints[piece.from])
+        and key_of(line[k]) == key_of(joints[piece.to])
+    }
   }
 }

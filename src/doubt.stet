@@ -11,6 +11,8 @@ pub data Part { path: Segment, is_in_doubt: Bool }
 // piece and rejoins after it. So this goes along the way, and tracks how far the detours so far
 // reach.
 pub fn parts_of(way: Way, lines: Centerlines) -> List<Part> {
+  claim identical(result.map(part => part.path), way.moves(lines))
+
   moves = way.moves(lines)
   var driven = 0.0, marks = Map<Size, Mark>()
   for k, joint in way.joints {

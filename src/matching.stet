@@ -25,6 +25,26 @@ pub fn Hop.is_doubtful(self) -> Bool { @parts.any(part => part.is_in_doubt) }
 pub fn hops(fixes: [Fix], streets: Streets, max_speed: F64) -> List<Hop> {
   require fixes.size > 0
 
+  // The hops lead from the first fix to the last.
+  claim every hop in result { hop.first < hop.last < fixes.size }
+  claim every k in 1..result.size { result[k - 1].last == result[k].first }
+  claim if result.size == 0 {
+    fixes.size == 1
+  } else {
+    result[0].first == 0 and result[result.size - 1].last == fixes.size - 1
+  }
+
+  // A way keeps to the lines, and can be driven in the time.
+  claim every hop in result {
+    if hop.way is some(way) {
+      way.runs_forward(streets.lines)
+        and is_drivable(way.length(streets.lines), fixes[hop.first], fixes[hop.last], max_speed)
+        and identical(hop.parts, doubt.parts_of(way, streets.lines))
+    } else {
+      hop.parts.size == 0
+    }
+  }
+
   indexes = waypoint_indexes(fixes, streets.snap)
   waypoints = indexes.map(index => fixes[index])
   spots = best_spots(waypoints, streets, max_speed)
@@ -42,6 +62,12 @@ pub fn hops(fixes: [Fix], streets: Streets, max_speed: F64) -> List<Hop> {
 }
 
 fn waypoint_indexes(fixes: [Fix], snap: F64) -> List<Size> {
+  require fixes.size > 0
+
+  claim result.size > 0 and result[0] == 0 and result[result.size - 1] == fixes.size - 1
+  claim every index in result { index < fixes.size }
+  claim every k in 1..result.size { result[k - 1] < result[k] }
+
   var indexes: List<Size> = [0]
   for index in 1..fixes.size {
     moved = fixes[indexes[indexes.size - 1]].position.distance_to(fixes[index].position)
@@ -115,4 +141,8 @@ fn hop_to(
   List.filled_by(spots.size, k => {
     Choice { spot: spots[k], cost: arrivals[k]?.cost else unmatched, before: arrivals[k]?.start }
   })
+}
+
+spec fn is_drivable(length: F64, from: Fix, to: Fix, max_speed: F64) -> Bool {
+  not (length > max_speed * (to.time - from.time).float_seconds())
 }

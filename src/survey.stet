@@ -96,6 +96,10 @@ pub fn Survey.summary(self, threshold: Share) -> Text {
 
   var rows: List<List<Text>> = [headings]
   for index, each in @counts {
+    invariant rows.size == index + 1 and every k, done in @counts[..index] {
+      is_row_for(rows[k + 1], @trucks[k].name, done, @has_centerlines)
+    }
+
     var row: List<Text> = [@trucks[index].name, "{each.fixes}", "{each.dropped}", "{each.gaps}"]
     if @has_centerlines {
       row.append(["{each.hops.all}", "{each.hops.unmatched}", "{each.hops.doubtful}"])

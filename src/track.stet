@@ -6,15 +6,14 @@ import ./plane { EastNorth, Segment }
 import ./runs { Run }
 import ./smoothing
 
+part following
+
 // The speed is in meters per second, and the error in meters. With `streets`, the track follows
 // them.
 pub data Settings { max_speed: F64, max_gap: Duration, gps_error: F64, streets: Streets? = none }
 
 // A move of fewer meters than this is mostly noise. Its direction would spin the blade on the spot.
 const shortest_move = 0.5
-
-// A way has no noise, but a part of one that's shorter than this has its direction from rounding.
-const shortest_part = 1e-6
 
 // `came_from` is where the stretch before it began, if that's in the same run.
 pub data Stretch { path: Segment, blade: Blade, came_from: EastNorth? = none }
@@ -45,7 +44,7 @@ pub fn Track.of(unsorted: [Fix], settings: Settings) -> Track {
     every stretch in result.stretches { stretch.blade == :up }
   }
 
-  // Plowed or not, a stretch is between points that were smoothed from kept fixes alone.
+  // Plowed or not, a stretch is between points that were smoothed or matched from kept fixes alone.
   claim every stretch in result.stretches { stretch.is_among(all_runs, settings) }
 
   // Each fix is either in a run or counted as dropped.
@@ -62,8 +61,7 @@ pub fn Track.of(unsorted: [Fix], settings: Settings) -> Track {
   for at, run in day {
     invariant identical(plowed(stretches), day[..at].flat_map(each => plowed_in(each, settings)))
 
-    hops = hops_of(run, settings)
-    add_run(edit stretches, run, hops, settings)
+    hops = add_run(edit stretches, run, settings)
     hop_counts.all += hops.size
     hop_counts.unmatched += hops.count(hop => hop.is_unmatched())
     hop_counts.doubtful += hops.count(hop => hop.is_doubtful())
@@ -79,7 +77,8 @@ fn hops_of(run: Run, settings: Settings) -> List<Hop> {
   matching.hops(run.fixes, streets, settings.max_speed)
 }
 
-fn add_run(edit stretches: List<Stretch>, run: Run, hops: [Hop], settings: Settings) {
+// Returns the run's hops.
+fn add_run(edit stretches: List<Stretch>, run: Run, settings: Settings) -> List<Hop> {
   proved require run.is_fit_to_smooth(settings.max_speed, settings.max_gap)
 
   claim identical(plowed(stretches), plowed(old stretches) + plowed_in(run, settings))
@@ -88,15 +87,16 @@ fn add_run(edit stretches: List<Stretch>, run: Run, hops: [Hop], settings: Setti
   claim (old stretches).size <= stretches.size
     and identical(stretches[..(old stretches).size], old stretches)
   claim every stretch in stretches[(old stretches).size..] {
-    (stretch.blade == run.blade and stretch.lies_along(run, settings))
+    stretch.belongs_to(run, settings)
       or ((old stretches).last() is some(last) and stretch.joins(last, run, settings))
   }
 
   // Each run is placed by itself, so where the truck went with its blade up can't bend a pass.
-  driven = drive(run, hops, settings)
+  Drive { stretches: driven, hops } = drive(run, settings)
 
   // The blade moved at some unknown point between two runs, so none of that counts as plowed.
   if run.follows_gap { stretches.append(driven) } else { step_to(edit stretches, driven) }
+  hops
 }
 
 // Adds the next stretches, after a raised one that leads to them from any that came before.
@@ -111,54 +111,32 @@ fn step_to(edit stretches: List<Stretch>, take next: List<Stretch>) {
   stretches.append(next)
 }
 
-// Returns one run's stretches. If the truck didn't move, there's one with no length.
-fn drive(run: Run, hops: [Hop], settings: Settings) -> List<Stretch> {
+data Drive { stretches: List<Stretch>, hops: List<Hop> }
+
+// Places one run. If the truck didn't move, there's one stretch with no length.
+fn drive(run: Run, settings: Settings) -> Drive {
   proved require run.is_fit_to_smooth(settings.max_speed, settings.max_gap)
 
-  smoothed = smoothing.smooth(run.fixes, settings.gps_error)
-  streets = settings.streets else return through(smoothed, run.blade)
-  if hops.is_empty() { return [standing_at(streets.snapped(run.fixes[0].position))] }
+  claim result.stretches.size > 0
+  claim every stretch in result.stretches { stretch.belongs_to(run, settings) }
 
-  var stretches = List<Stretch>()
-  for alike in hops.chunks_by(hop => hop.is_unmatched()) {
-    step_to(
-      edit stretches,
-      if alike[0].way is some(way) {
-        along_ways(way.from.position, alike, run.blade)
-      } else {
-        through(smoothed[alike[0].first..=alike[alike.size - 1].last], run.blade)
-      },
-    )
+  // Without centerlines, it's the smoothed track and nothing else.
+  claim if settings.streets is none {
+    identical(result.stretches, through(smoothing.smooth(run.fixes, settings.gps_error), run.blade))
   }
 
-  stretches
-}
-
-// Follows the hops' ways from `start`, and leaves out the parts that are in doubt.
-fn along_ways(start: EastNorth, hops: [Hop], blade: Blade) -> List<Stretch> {
-  var stretches: List<Stretch> = [standing_at(start)], came_from: EastNorth? = none
-  for hop in hops {
-    for part in hop.parts {
-      if part.is_in_doubt {
-        came_from = none
-      } else if part.path.offset().length() >= shortest_part {
-        stretches.push(Stretch { path: part.path, blade, came_from })
-        came_from = part.path.from
-      }
-    }
-
-    // Whichever path the truck took, it came to the spot.
-    if came_from is none and hop.way is some(way) { stretches.push(standing_at(way.to.position)) }
+  (smoothed, hops) = (smoothing.smooth(run.fixes, settings.gps_error), hops_of(run, settings))
+  stretches: List<Stretch> = match settings.streets {
+    none => through(smoothed, run.blade)
+    some(streets) if hops.is_empty() => [standing_at(streets.snapped(run.fixes[0].position))]
+    some(_) => follow(hops, smoothed, run.blade)
   }
 
-  stretches
-}
-
-fn standing_at(position: EastNorth) -> Stretch {
-  Stretch { path: Segment { from: position, to: position }, blade: :up }
+  Drive { stretches, hops }
 }
 
 fn through(smoothed: [EastNorth], blade: Blade) -> List<Stretch> {
+  claim every stretch in result { stretch.blade == blade and stretch.is_between(smoothed) }
   claim result.size > 0 and result[0].came_from is none
   claim every k in 1..result.size {
     identical(result[k].path.from, result[k - 1].path.to)
@@ -204,12 +182,7 @@ spec fn plowed(stretches: [Stretch]) -> [Stretch] {
 }
 
 spec fn plowed_in(run: Run, settings: Settings) -> [Stretch] {
-  if run.blade == :down { plowed(drive(run, hops_of(run, settings), settings)) } else { [] }
-}
-
-spec fn is_smoothed_from(position: EastNorth, run: Run, settings: Settings) -> Bool {
-  opaque
-  any each in smoothing.smooth(run.fixes, settings.gps_error) { identical(each, position) }
+  if run.blade == :down { plowed(drive(run, settings).stretches) } else { [] }
 }
 
 // If it's plowed, it lies along a lowered run. If not, it may lead from one run to another.
@@ -217,22 +190,47 @@ spec fn Stretch.is_among(self, day: [Run], settings: Settings) -> Bool {
   if @blade == :down {
     any run in day { run.blade == :down and @lies_along(run, settings) }
   } else {
-    (any run in day { is_smoothed_from(@path.from, run, settings) })
-      and any run in day { is_smoothed_from(@path.to, run, settings) }
+    (any run in day { is_placed_by(@path.from, run, settings) })
+      and any run in day { is_placed_by(@path.to, run, settings) }
   }
 }
 
 spec fn Stretch.joins(self, last: Stretch, next: Run, settings: Settings) -> Bool {
-  @blade == :up
-    and identical(@path.from, last.path.to)
-    and is_smoothed_from(@path.to, next, settings)
+  @blade == :up and identical(@path.from, last.path.to) and is_placed_by(@path.to, next, settings)
+}
+
+// Only a run that follows centerlines has stretches of its own whose blade isn't the run's.
+spec fn Stretch.belongs_to(self, run: Run, settings: Settings) -> Bool {
+  is_placed_by(@path.from, run, settings)
+    and is_placed_by(@path.to, run, settings)
+    and ((@blade == run.blade and @lies_along(run, settings))
+      or (@blade == :up and settings.streets is not none))
+}
+
+spec fn is_placed_by(position: EastNorth, run: Run, settings: Settings) -> Bool {
+  opaque
+  is_known(position, hops_of(run, settings), smoothing.smooth(run.fixes, settings.gps_error))
+    or (settings.streets is some(streets)
+      and run.fixes.size == 1
+      and identical(position, streets.snapped(run.fixes[0].position)))
+}
+
+spec fn Stretch.lies_along(self, run: Run, settings: Settings) -> Bool {
+  opaque
+  smoothed = smoothing.smooth(run.fixes, settings.gps_error)
+  if settings.streets is none { return @is_between(smoothed) }
+  @keeps_to(hops_of(run, settings), smoothed)
 }
 
 // `came_from` counts too, since it shapes the ground that's swept at a bend.
-spec fn Stretch.lies_along(self, run: Run, settings: Settings) -> Bool {
-  is_smoothed_from(@path.from, run, settings)
-    and is_smoothed_from(@path.to, run, settings)
-    and if @came_from is some(before) { is_smoothed_from(before, run, settings) }
+spec fn Stretch.is_between(self, points: [EastNorth]) -> Bool {
+  is_one_of(@path.from, points)
+    and is_one_of(@path.to, points)
+    and if @came_from is some(before) { is_one_of(before, points) }
+}
+
+spec fn is_one_of(position: EastNorth, points: [EastNorth]) -> Bool {
+  any each in points { identical(each, position) }
 }
 
 proof fn sizes_add_up(day: [Run]) {

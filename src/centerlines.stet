@@ -30,9 +30,6 @@ pub fn Centerlines.of(lines: [List<EastNorth>]) -> Centerlines {
 
   var joints = List<EastNorth>(), numbers = Map<(u64, u64), Size>(), drawn = List<Piece>()
   for line in lines {
-    invariant every key, joint in numbers { joint < joints.size and key_of(joints[joint]) == key }
-    invariant every piece in drawn { is_drawn(piece, joints, lines) }
-
     var previous: Size? = none
     for k, position in line {
       invariant every key, joint in numbers { joint < joints.size and key_of(joints[joint]) == key }

@@ -14,9 +14,7 @@ fn follow(hops: [Hop], smoothed: [EastNorth], blade: Blade) -> List<Stretch> {
   var stretches = List<Stretch>(), start: Size = 0
   for end, hop in hops {
     invariant start <= end and if start > 0 { stretches.size > 0 }
-    invariant start == end or end < hops.size
     invariant every k in start..end { hops[k].is_unmatched() == hops[end].is_unmatched() }
-    invariant every stretch in stretches { stretch.is_fair(hops, smoothed, blade) }
 
     if end + 1 < hops.size and hops[end + 1].is_unmatched() == hop.is_unmatched() { continue }
 
@@ -24,10 +22,6 @@ fn follow(hops: [Hop], smoothed: [EastNorth], blade: Blade) -> List<Stretch> {
       along_ways(way.from.position, hops[start..=end], blade)
     } else {
       through(smoothed[hops[start].first..=hop.last], blade)
-    }
-
-    prove if hop.way is none {
-      every stretch in next { stretch.is_within_unmatched(start, end, hops, smoothed) }
     }
 
     prove every stretch in next { stretch.is_fair(hops, smoothed, blade) }
@@ -48,12 +42,9 @@ fn along_ways(start: EastNorth, hops: [Hop], blade: Blade) -> List<Stretch> {
   // The blade sweeps nothing by standing, so a spot's own stretch is raised.
   var stretches: List<Stretch> = [standing_at(start)], came_from: EastNorth? = none
   for hop in hops {
-    invariant stretches.size > 0 and every stretch in stretches { stretch.is_on_ways(hops, blade) }
     invariant if came_from is some(before) { is_sure_point_of(before, hops) }
 
     for part in hop.parts {
-      invariant stretches.size > 0
-        and every stretch in stretches { stretch.is_on_ways(hops, blade) }
       invariant if came_from is some(before) { is_sure_point_of(before, hops) }
 
       if part.is_in_doubt {

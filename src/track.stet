@@ -59,6 +59,7 @@ pub fn Track.of(unsorted: [Fix], settings: Settings) -> Track {
 
   var stretches = List<Stretch>(), hop_counts = HopCounts {}
   for at, run in day {
+    // What's plowed so far is just what the runs so far have plowed.
     invariant identical(plowed(stretches), day[..at].flat_map(each => plowed_in(each, settings)))
 
     hops = add_run(edit stretches, run, settings)

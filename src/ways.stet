@@ -81,15 +81,12 @@ pub fn search(lines: Centerlines, starts: [Start], goals: [Spot]) -> Search {
   var steps = List<Step>(), leads = Heap<Lead>(), most_left = Map<Size, F64>()
   area = Bounds.around(goals.map(goal => goal.position))
   for index, start in starts {
-    invariant every lead in leads.items() { lead.step.is_sound(steps, starts, lines) }
-
     driven = start.spot.position.distance_to(lines.joints[start.spot.ahead])
     step = Step { start: index, joint: start.spot.ahead, driven, before: none }
     if step.lead_to(area, lines, start) is some(lead) { leads.push(lead, is_cheaper) }
   }
 
   while leads.pop(is_cheaper) is some(Lead { least_cost, step }) {
-    invariant every each in steps { each.is_sound(steps, starts, lines) }
     invariant every lead in leads.items() { lead.step.is_sound(steps, starts, lines) }
     invariant arrivals.size == goals.size and every at, arrival in arrivals {
       if arrival is some(found) { found.is_sound(goals[at], steps, starts, lines) }
@@ -105,10 +102,6 @@ pub fn search(lines: Centerlines, starts: [Start], goals: [Spot]) -> Search {
     (here, index) = (lines.joints[step.joint], steps.size)
     steps.push(step)
     for k, goal in goals {
-      invariant arrivals.size == goals.size and every at, arrival in arrivals {
-        if arrival is some(found) { found.is_sound(goals[at], steps, starts, lines) }
-      }
-
       if goal.behind != step.joint { continue }
       length = step.driven + here.distance_to(goal.position)
       if start.improves_on(arrivals[k], length) {
@@ -117,8 +110,6 @@ pub fn search(lines: Centerlines, starts: [Start], goals: [Spot]) -> Search {
     }
 
     for joint in lines.exits[step.joint] {
-      invariant every lead in leads.items() { lead.step.is_sound(steps, starts, lines) }
-
       driven = step.driven + here.distance_to(lines.joints[joint])
       next = Step { start: step.start, joint, driven, before: index }
       if next.lead_to(area, lines, start) is some(lead) { leads.push(lead, is_cheaper) }

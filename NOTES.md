@@ -43,9 +43,9 @@
   parts of one lane overlap, it counts once.
 - Lanes with the same share are listed in the order of their file.
 - A truck with its blade up can be the nearest.
-- Distance is from the lane's edge to the middle of the track, and a gap isn't part of the
-  track. Of trucks that entered the lane, the one that drove farthest in it is named, and any other
-  tie goes to the first name. If no truck has a track, the list shows `-`.
+- Distance is from the lane's edge to the middle of the track, and a gap isn't part of the track. Of
+  trucks that entered the lane, the one that drove farthest in it is named, and any other tie goes
+  to the first name. If no truck has a track, the list shows `-`.
 - If no lane is under the threshold, nothing goes to standard output, not even the headings.
 - A lane with no name, or the same one as another, gets its position in the file, as in `Oak St #6`.
   So does one whose own name is then taken. Names are the same if they differ only in case, in
@@ -71,6 +71,6 @@
 - The other path that puts a part in doubt needn't be a way, so it counts even if it's too long to
   drive in the time. It avoids a piece by taking other pieces, even ones that lie on top of it.
 - A way's two spots are never in doubt, so they stay in the track.
-- The step between a way and an unmatched hop counts for the nearest truck, as a raised stretch does.
-  A spot between two unmatched hops isn't part of the track.
+- The step between a way and an unmatched hop counts for the nearest truck, as a raised stretch
+  does. A spot between two unmatched hops isn't part of the track.
 - A run of one fix has no hops. Its track is its nearest spot, or the fix if it has none.

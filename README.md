@@ -62,8 +62,8 @@ Fixes are dropped as usual, and then each run of them, blade up or down, is matc
    that's over three times the straight distance, or too long to drive at `--max-speed` in the time.
 4. The spots are those with the least total. A hop adds its way's length, or else three times its
    straight distance, and a waypoint adds twice its distance from its spot.
-5. The track follows each way. A hop with none is *unmatched*, and keeps its smoothed track. The step
-   between that and a spot isn't swept.
+5. The track follows each way. A hop with none is *unmatched*, and keeps its smoothed track. The
+   step between that and a spot isn't swept.
 6. A part of a way is *in doubt* if another path between the same spots avoids it, and is at most a
    fifth longer. That part is left out of the track, and the hop is *doubtful*.
 

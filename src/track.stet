@@ -74,6 +74,13 @@ pub fn Track.of(unsorted: [Fix], settings: Settings) -> Track {
 }
 
 fn hops_of(run: Run, settings: Settings) -> List<Hop> {
+  // So what's claimed of ways holds of a run's own fixes, at the speed that was set.
+  claim if settings.streets is some(given) {
+    identical(result, matching.hops(run.fixes, given, settings.max_speed))
+  } else {
+    result.size == 0
+  }
+
   streets = settings.streets else return []
   matching.hops(run.fixes, streets, settings.max_speed)
 }

@@ -1,10 +1,11 @@
 # Notes
 
 ## Open questions
-- **Should heights keep centerlines apart?** A position's third number is ignored, as it is for the
-  lanes. So a bridge that has a position at the very latitude and longitude of one on the road below
-  joins it, whatever their heights. The alternative would split junctions whose heights differ a
-  little.
+- **Should fixes outside the window still show up a jump inside it?** They do, because of rule 2:
+  jumps are looked for among all of a truck's fixes, and the window is applied to those that are
+  kept. So a window drops just the fixes that the whole day drops, which can differ from cutting the
+  files by hand. The alternative would sweep a wrong fix at the window's edge, whenever the good
+  ones that give it away are outside.
 
 ## Rules that must always hold
 1. A stretch driven with the blade raised never makes a lane look more cleared.
@@ -19,9 +20,12 @@
 9. A way never runs against a line, jumps between lines that don't join, or needs more than the
    maximum speed. No part of it that's in doubt is ever swept.
 10. Without `--centerlines`, nothing is matched, and the counts have no columns for it.
+11. No stretch that begins or ends outside the window is ever swept.
+12. Without `--from` and `--until`, no fix is left out for its time.
 
 ## Other rules
-- Times are read to the microsecond. In a fix, -0 is a spelling of 0, and longitude -180 of 180.
+- Times are read to the microsecond, those of `--from` and `--until` too. In a fix, -0 is a spelling
+  of 0, and longitude -180 of 180.
 - A stretch is plowed only if the blade is down at both of its fixes, and at any dropped between them.
 - Fixes of one truck at one time that disagree about the blade count as raised, so the stretch on
   each side isn't plowed.
@@ -74,3 +78,7 @@
 - The step between a way and an unmatched hop counts for the nearest truck, as a raised stretch
   does. A spot between two unmatched hops isn't part of the track.
 - A run of one fix has no hops. Its track is its nearest spot, or the fix if it has none.
+- A run that the window cuts is smoothed and matched as if it began and ended with its fixes inside,
+  so its waypoints, and its track near the edge, can differ from the whole day's.
+- A gap is counted only if the kept fixes on both sides of it are in the window.
+- A lone fix in the window sweeps nothing, but it's a track, so its truck can be the nearest.

@@ -50,8 +50,8 @@ of a 3.5 m lane, so it isn't listed. The counts gain three columns:
     lanes under 0.8500: 5 of 13
 
 Each line runs in its direction of travel. Lines join wherever they share a position, and nowhere
-else, so a bridge doesn't join the road below. A *piece* runs from one position of a line to the
-next, and counts once if it's drawn twice in one direction.
+else, so a bridge doesn't join a road that it only crosses. A *piece* runs from one position of a
+line to the next, and counts once if it's drawn twice in one direction.
 
 Fixes are dropped as usual, and then each run of them, blade up or down, is matched by itself:
 1. Its *waypoints* are its first fix, each fix at least twice `--snap` from the waypoint before, and
@@ -105,6 +105,8 @@ goes away, as `head` does, it's 141. NOTES.md has the finer rules.
 - **A file whose times have lost their clock is accepted, but it's slow.** Nearly all of its fixes
   are dropped and counted, which takes about 40 s for one truck's 86,400 at one time, and four times
   as long for twice as many. Times that are cut to the minute aren't slow.
+- **Heights are ignored, so centerlines that share a latitude and longitude join.** A bridge joins
+  the road below if both have a position at the very same place, whatever their heights.
 - **With fixes far apart, the shortest way may not be the one that was driven.**
 - **Lanes that are side by side in one direction can be confused,** since their centerlines are
   about as close as a fix is off.

@@ -2,19 +2,22 @@
 import ./fix { Blade, Fix, in_order, time_and_place }
 import ./jumps
 import ./legs { Leg }
+import ./window { Window }
 
 part proofs/runs
 
-// One leg's fixes, without those that were dropped.
+// One leg's fixes, without those that were dropped or are outside the window.
 pub data Run { fixes: List<Fix>, blade: Blade, follows_gap: Bool }
 
 // The fixes may be in any order, and the speed is in meters per second.
-pub fn of(unsorted: [Fix], max_speed: F64, max_gap: Duration) -> List<Run> {
-  // The runs have each fix that the jump filter keeps, once, and no other.
+pub fn of(unsorted: [Fix], max_speed: F64, max_gap: Duration, window: Window) -> List<Run> {
+  // The runs have each fix in the window that the jump filter keeps, once, and no other.
   spec sorted = in_order(unsorted)
   claim identical(
     result.flat_map(run => run.fixes),
-    jumps.plausible(sorted, max_speed).map(index => sorted[index]),
+    jumps.plausible(sorted, max_speed)
+      .filter(index => window.has(sorted[index].time))
+      .map(index => sorted[index]),
   )
 
   claim every run in result { run.is_fit_to_smooth(max_speed, max_gap) }
@@ -33,7 +36,9 @@ pub fn of(unsorted: [Fix], max_speed: F64, max_gap: Duration) -> List<Run> {
   claim if result.size > 0 { not result[0].follows_gap }
 
   fixes = in_order(unsorted)
-  kept = jumps.plausible(fixes, max_speed)
+
+  // Jumps are looked for in the whole day, since only fixes outside the window may show one up.
+  kept = jumps.plausible(fixes, max_speed).filter(index => window.has(fixes[index].time))
   day = legs.split(fixes, kept, max_gap)
 
   var found = List<Run>()

@@ -1,7 +1,7 @@
 import ./samples { fix_at }
 
 fn seconds(fixes: [Fix]) -> List<(List<Int>, Blade, Bool)> {
-  of(fixes, 30, 60s)
+  of(fixes, 30, 60s, Window {})
     .map(run => (run.fixes.map(fix => fix.time.seconds()), run.blade, run.follows_gap))
 }
 

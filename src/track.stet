@@ -5,12 +5,19 @@ import ./matching { Hop, Streets }
 import ./plane { EastNorth, Segment }
 import ./runs { Run }
 import ./smoothing
+import ./window { Window }
 
 part following
 
 // The speed is in meters per second, and the error in meters. With `streets`, the track follows
 // them.
-pub data Settings { max_speed: F64, max_gap: Duration, gps_error: F64, streets: Streets? = none }
+pub data Settings {
+  max_speed: F64,
+  max_gap: Duration,
+  gps_error: F64,
+  streets: Streets? = none,
+  window: Window = Window {},
+}
 
 // A move of fewer meters than this is mostly noise. Its direction would spin the blade on the spot.
 const shortest_move = 0.5
@@ -26,7 +33,7 @@ pub data Track { stretches: List<Stretch>, counts: Counts }
 
 // The fixes may be in any order.
 pub fn Track.of(unsorted: [Fix], settings: Settings) -> Track {
-  spec all_runs = runs.of(unsorted, settings.max_speed, settings.max_gap)
+  spec all_runs = runs.of(unsorted, settings.max_speed, settings.max_gap, settings.window)
 
   // The plowed stretches are those of the lowered runs, so one that joins two runs is raised.
   claim identical(plowed(result.stretches), all_runs.flat_map(run => plowed_in(run, settings)))
@@ -47,14 +54,16 @@ pub fn Track.of(unsorted: [Fix], settings: Settings) -> Track {
   // Plowed or not, a stretch is between points that were smoothed or matched from kept fixes alone.
   claim every stretch in result.stretches { stretch.is_among(all_runs, settings) }
 
-  // Each fix is either in a run or counted as dropped.
-  claim result.counts.fixes == unsorted.size
-  claim result.counts.dropped == unsorted.size - all_runs.flat_map(run => run.fixes).size
+  // Each fix in the window is either in a run or counted as dropped.
+  spec sorted = in_order(unsorted)
+  claim result.counts.fixes == unsorted.count(fix => settings.window.has(fix.time))
+  claim result.counts.dropped == result.counts.fixes - all_runs.flat_map(run => run.fixes).size
   claim result.counts.dropped
-    == unsorted.size - jumps.plausible(in_order(unsorted), settings.max_speed).size
+    == result.counts.fixes - jumps.plausible(sorted, settings.max_speed)
+      .count(index => settings.window.has(sorted[index].time))
   claim result.counts.gaps == all_runs.count(run => run.follows_gap)
 
-  day = runs.of(unsorted, settings.max_speed, settings.max_gap)
+  day = runs.of(unsorted, settings.max_speed, settings.max_gap, settings.window)
   proof sizes_add_up(day)
 
   var stretches = List<Stretch>(), hop_counts = HopCounts {}
@@ -68,9 +77,10 @@ pub fn Track.of(unsorted: [Fix], settings: Settings) -> Track {
     hop_counts.doubtful += hops.count(hop => hop.is_doubtful())
   }
 
-  dropped = unsorted.size - day.sum(run => run.fixes.size)
+  fixes = unsorted.count(fix => settings.window.has(fix.time))
+  dropped = fixes - day.sum(run => run.fixes.size)
   gaps = day.count(run => run.follows_gap)
-  Track { stretches, counts: Counts { fixes: unsorted.size, dropped, gaps, hops: hop_counts } }
+  Track { stretches, counts: Counts { fixes, dropped, gaps, hops: hop_counts } }
 }
 
 fn hops_of(run: Run, settings: Settings) -> List<Hop> {

@@ -192,3 +192,69 @@ test "all that's plowed is a straight line between two fixes, or runs forward on
       })
   }
 }
+
+fn between(from: Int?, until: Int?, settings: Settings = exact) -> Settings {
+  window = Window {
+    from: from.map(second => Moment.from_seconds(second)),
+    until: until.map(second => Moment.from_seconds(second)),
+  }
+
+  Settings { ..settings, window }
+}
+
+test "a stretch that crosses the window's edge is left out whole, and one that touches it isn't" {
+  fixes = List.filled_by(4, at => fix_at(at * 10, F64(at) * 80, 0))
+  (from, until) = (each(1, 10), each(20, 29))
+  track = Track.of(fixes, between(from, until))
+  expect track.stretches == [stretch((80, 0), (160, 0), :down)]
+  expect track.counts == Counts { fixes: 2, dropped: 0, gaps: 0 }
+  expect Track.of(fixes, between(11, 19)) == Track.of([], exact)
+}
+
+test "a gap is counted only if both of its ends are in the window" {
+  fixes = [fix_at(0, 0, 0), fix_at(100, 10, 0), fix_at(200, 20, 0), fix_at(300, 30, 0)]
+  expect Track.of(fixes, between(1, 299)).counts == Counts { fixes: 2, dropped: 0, gaps: 1 }
+}
+
+test "a jump at the window's edge is dropped, though only fixes outside show it up" {
+  // The spike is 100 m off. That's too far from the fixes before it, but not from those after.
+  spike = fix_at(2, 20, 100)
+  fixes = [fix_at(0, 0, 0), fix_at(1, 10, 0), spike, fix_at(10, 100, 0), fix_at(11, 110, 0)]
+  track = Track.of(fixes, between(2, none))
+  expect track.stretches == [stretch((100, 0), (110, 0), :down)]
+  expect track.counts == Counts { fixes: 3, dropped: 1, gaps: 0 }
+  expect Track.of(fixes, between(3, none)).counts == Counts { fixes: 2, dropped: 0, gaps: 0 }
+}
+
+type Edge = Int where -1 <= it <= 12
+
+fn is_in(second: Int, from: Edge?, until: Edge?) -> Bool {
+  (from else -1) <= second <= (until else 999_999)
+}
+
+test "with no jumps, a window does just what cutting the log by hand does" (
+  steps: List<(i8, Blade)>,
+  from: Edge?,
+  until: Edge?,
+) {
+  settings = each(smoothed, on_a_street(), Settings { ..smoothed, max_gap: 500ms })
+  fixes = wobbly(steps)
+  cut = fixes.filter(fix => is_in(fix.time.seconds(), from, until))
+  expect Track.of(fixes, between(from, until, settings)) == Track.of(cut, settings)
+}
+
+test "a window drops just the fixes in it that the whole day drops" (
+  sides: [Stray; 12],
+  from: Edge?,
+  until: Edge?,
+) {
+  // A fix that strays is a jump from those beside it, but not from those two seconds away.
+  fixes = List.filled_by(12, at => fix_at(at, F64(at * 8), F64(sides[at] * 50)))
+  day = Track.of(fixes, exact).stretches
+  inside = fixes.filter(fix => is_in(fix.time.seconds(), from, until))
+  kept = inside.filter(fix => day.any(each => [each.path.from, each.path.to].has(fix.position)))
+
+  track = Track.of(fixes, between(from, until, smoothed))
+  expect track.stretches == Track.of(kept, smoothed).stretches
+  expect track.counts == Counts { fixes: inside.size, dropped: inside.size - kept.size, gaps: 0 }
+}

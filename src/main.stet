@@ -3,6 +3,7 @@ import cli
 import csv
 import io
 import json
+import scalars
 import system
 import ./canvas { Side }
 import ./centerlines { Centerlines }
@@ -15,6 +16,7 @@ import ./matching { Streets }
 import ./picture
 import ./survey { Survey }
 import ./track { Settings }
+import ./window { Window }
 
 // Maps what the snow plows cleared, and lists the lanes that they didn't, worst first.
 data Options {
@@ -30,7 +32,11 @@ data Options {
   gps_error: GpsError = 1.5,  // how far off a fix usually is, or 0 for no smoothing
   centerlines: cli.File?,     // GeoJSON with lines down the lanes' middles, for tracks to follow
   snap: Snap?,                // how far a fix may be from its centerline (1 to 50) (10 by default)
-} where snap is none or centerlines is not none, "--snap needs --centerlines"
+  from: Time?,                // leave out fixes before this time, such as 2027-01-07T04:00:00Z
+  until: Time?,               // leave out fixes after this time, such as 2027-01-07T06:30:00-06:00
+}
+  where snap is none or centerlines is not none, "--snap needs --centerlines",
+    is_in_order(from, until), "--from is later than --until"
 
 Options is cli.Cli {
   fixes as "FIXES"
@@ -39,6 +45,8 @@ Options is cli.Cli {
   max_speed as "--max-speed KMH"
   gps_error as "--gps-error METERS"
   snap as "--snap METERS"
+  from as "--from TIME"
+  until as "--until TIME"
 }
 
 type Files = List<cli.File> where it.size > 0
@@ -46,6 +54,23 @@ type Speed = F64 where 0 < it <= F64.max_value(), "must be over 0"
 type Gap = Duration where it > 0s, "must be over 0"
 type GpsError = F64 where it == 0 or 0.001 <= it <= 100, "must be 0, or from 0.001 to 100"
 type Snap = F64 where 1 <= it <= 50, "must be from 1 to 50"
+
+// A plain Moment option would refuse some times that a CSV file may have, such as
+// 2027-01-07T04:00Z.
+data Time { moment: Moment }
+
+Time is Shown {
+  fn text(self) -> Text { "{@moment}" }
+}
+
+Time is FromText {
+  misfit = "must be a date and time with Z or an offset, such as 2027-01-07T04:00:00Z"
+  fn read(text: Str) -> Time? { Time { moment: try scalars.moment(text.trim()) } }
+}
+
+fn is_in_order(from: Time?, until: Time?) -> Bool {
+  not (from is some(first) and until is some(last) and first.moment > last.moment)
+}
 
 const default_snap = 10.0
 
@@ -56,7 +81,14 @@ fn Options.settings(self, take lines: Centerlines?) -> Settings {
     none
   }
 
-  Settings { max_speed: @max_speed / 3.6, max_gap: @max_gap, gps_error: @gps_error, streets }
+  window = Window { from: @from?.moment, until: @until?.moment }
+  Settings {
+    max_speed: @max_speed / 3.6,
+    max_gap: @max_gap,
+    gps_error: @gps_error,
+    streets,
+    window,
+  }
 }
 
 // The ways that a run can fail. Each one holds the message for the user.

@@ -44,3 +44,5 @@ expect_text err 'no such file or folder'
 
 expect_exit 0 "$PROGRAM" --help
 expect_text out usage
+expect_text out '--from TIME'
+expect_text out '--until TIME'

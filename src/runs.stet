@@ -22,6 +22,7 @@ pub fn of(unsorted: [Fix], max_speed: F64, max_gap: Duration, window: Window) ->
 
   claim every run in result { run.is_fit_to_smooth(max_speed, max_gap) }
   claim every run in result { run.is_from(unsorted) }
+  claim every run in result { run.is_inside(window) }
 
   // A run is lowered unless a raised fix, dropped or not, is timed during it or at either end.
   claim every run in result { (run.blade == :down) == run.is_lowered_throughout(unsorted) }
@@ -38,7 +39,9 @@ pub fn of(unsorted: [Fix], max_speed: F64, max_gap: Duration, window: Window) ->
   fixes = in_order(unsorted)
 
   // Jumps are looked for in the whole day, since only fixes outside the window may show one up.
-  kept = jumps.plausible(fixes, max_speed).filter(index => window.has(fixes[index].time))
+  plausible = jumps.plausible(fixes, max_speed)
+  kept = plausible.filter(index => window.has(fixes[index].time))
+  proof stays_a_chain(plausible, fixes, max_speed, window)
   day = legs.split(fixes, kept, max_gap)
 
   var found = List<Run>()
@@ -75,6 +78,14 @@ pub spec fn Run.is_fit_to_smooth(self, max_speed: F64, max_gap: Duration) -> Boo
 pub spec fn Run.is_from(self, log: [Fix]) -> Bool {
   every fix in @fixes {
     any logged in log { identical(time_and_place(logged), time_and_place(fix)) }
+  }
+}
+
+// This doesn't call `Window.has`, so that a slip there can't change both.
+pub spec fn Run.is_inside(self, window: Window) -> Bool {
+  every fix in @fixes {
+    (if window.from is some(first) { first <= fix.time })
+      and if window.until is some(last) { fix.time <= last }
   }
 }
 

@@ -33,16 +33,20 @@ pub data Track { stretches: List<Stretch>, counts: Counts }
 
 // The fixes may be in any order.
 pub fn Track.of(unsorted: [Fix], settings: Settings) -> Track {
+  spec sorted = in_order(unsorted)
   spec all_runs = runs.of(unsorted, settings.max_speed, settings.max_gap, settings.window)
 
   // The plowed stretches are those of the lowered runs, so one that joins two runs is raised.
   claim identical(plowed(result.stretches), all_runs.flat_map(run => plowed_in(run, settings)))
 
-  // Each lies within one run, during which no fix at all had the blade up.
+  // Each lies within one run, which is all in the window, and during which no fix at all had the
+  // blade up.
   claim every stretch in result.stretches {
     if stretch.blade == :down {
       any run in all_runs {
-        run.is_lowered_throughout(unsorted) and stretch.lies_along(run, settings)
+        run.is_inside(settings.window)
+          and run.is_lowered_throughout(unsorted)
+          and stretch.lies_along(run, settings)
       }
     }
   }
@@ -54,8 +58,16 @@ pub fn Track.of(unsorted: [Fix], settings: Settings) -> Track {
   // Plowed or not, a stretch is between points that were smoothed or matched from kept fixes alone.
   claim every stretch in result.stretches { stretch.is_among(all_runs, settings) }
 
+  // With no window, no fix is left out for its time.
+  claim if settings.window == Window {} {
+    result.counts.fixes == unsorted.size
+      and identical(
+        all_runs.flat_map(run => run.fixes),
+        jumps.plausible(sorted, settings.max_speed).map(index => sorted[index]),
+      )
+  }
+
   // Each fix in the window is either in a run or counted as dropped.
-  spec sorted = in_order(unsorted)
   claim result.counts.fixes == unsorted.count(fix => settings.window.has(fix.time))
   claim result.counts.dropped == result.counts.fixes - all_runs.flat_map(run => run.fixes).size
   claim result.counts.dropped

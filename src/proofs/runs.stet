@@ -29,3 +29,24 @@ proof fn is_sound(
 
   prove every k in leg.start..leg.end { kept[leg.start] <= kept[k] <= kept[leg.end - 1] }
 }
+
+// The fixes are in order of time, so a window only takes some off each end of a chain.
+proof fn stays_a_chain(chain: [Size], fixes: [Fix], max_speed: F64, window: Window) {
+  spec kept = chain.filter(index => window.has(fixes[index].time))
+
+  require jumps.is_chain(chain, fixes, max_speed)
+  require every later in 0..fixes.size {
+    every earlier in 0..later { fixes[earlier].time <= fixes[later].time }
+  }
+
+  claim jumps.is_chain(kept, fixes, max_speed)
+
+  // Unless the chain has run past the window's end, what's kept ends where the chain does.
+  claim if kept.last() is some(last) and chain.last() is some(end) {
+    last == end or (window.until is some(until) and fixes[end].time > until)
+  }
+
+  if chain.size > 0 {
+    stays_a_chain(chain[..chain.size - 1], fixes, max_speed, window)
+  }
+}

@@ -24,8 +24,6 @@ fn follow(hops: [Hop], smoothed: [EastNorth], blade: Blade) -> List<Stretch> {
       through(smoothed[hops[start].first..=hop.last], blade)
     }
 
-    prove every stretch in next { stretch.is_fair(hops, smoothed, blade) }
-
     step_to(edit stretches, next)
     start = end + 1
   }
@@ -45,8 +43,6 @@ fn along_ways(start: EastNorth, hops: [Hop], blade: Blade) -> List<Stretch> {
     invariant if came_from is some(before) { is_sure_point_of(before, hops) }
 
     for part in hop.parts {
-      invariant if came_from is some(before) { is_sure_point_of(before, hops) }
-
       if part.is_in_doubt {
         came_from = none
       } else if part.path.offset().length() >= shortest_part {

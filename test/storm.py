@@ -3,7 +3,8 @@
 
 Each truck drives up and down its own streets. It lifts its blade for every fifth street, so those
 lanes, and no others, have to be listed. The first truck's file is given twice, and that truck spent
-the day before indoors, logging 0, 0. Set TRUCKS to try a larger city.
+the day before indoors, logging 0, 0. A second run counts only two streets' worth of the day.
+Set TRUCKS to try a larger city.
 """
 import math
 import json
@@ -76,6 +77,22 @@ def write_fixes(truck):
             file.write(f"T{truck},2027-01-07T{clock(second)}Z,{lat},{lon},{blade}\n")
 
 
+def plowmap(*options):
+    run = subprocess.run(
+        [os.environ["PROGRAM"], "--lanes", "lanes.geojson", "--trucks", "trucks.csv", "--threshold", "0.95",
+         "--out", "map.ppm", "--width", "3000", "--height", "2000", *options, "indoors.csv", "T0.csv"]
+        + [f"T{truck}.csv" for truck in range(TRUCKS)],
+        capture_output=True, text=True,
+    )
+    assert run.returncode == 0, run.stderr
+    return run
+
+
+def read_map():
+    with open("map.ppm", "rb") as file:
+        return file.read()
+
+
 random.seed(1)
 write_lanes()
 with open("trucks.csv", "w") as file:
@@ -84,13 +101,7 @@ for truck in range(TRUCKS):
     write_fixes(truck)
 write_indoors()
 
-run = subprocess.run(
-    [os.environ["PROGRAM"], "--lanes", "lanes.geojson", "--trucks", "trucks.csv", "--threshold", "0.95",
-     "--out", "map.ppm", "--width", "3000", "--height", "2000", "indoors.csv", "T0.csv"]
-    + [f"T{truck}.csv" for truck in range(TRUCKS)],
-    capture_output=True, text=True,
-)
-assert run.returncode == 0, run.stderr
+run = plowmap()
 
 listed = [line.split() for line in run.stdout.splitlines()[1:]]
 assert listed == [
@@ -105,6 +116,31 @@ assert counts[0] == ["T0", str(2 * DAY), str(DAY + spikes), "0"], run.stderr
 assert counts[1:] == [[f"T{truck}", str(DAY), str(spikes), "0"] for truck in range(1, TRUCKS)], run.stderr
 
 header = b"P6\n3000 2000\n255\n"
-with open("map.ppm", "rb") as file:
-    picture = file.read()
+picture = read_map()
 assert picture.startswith(header) and len(picture) == len(header) + 3 * 3000 * 2000
+
+# Each truck's first pass of its fourth and fifth streets.
+seconds = [second for second, (_, across, _) in zip(range(5000), route(0)) if 150 <= across <= 200]
+first, last = f"2027-01-07T{clock(seconds[0])}Z", f"2027-01-07T{clock(seconds[-1])}Z"
+run = plowmap("--from", first, "--until", last)
+
+# One noisy pass leaves some of a lane, so those streets may be listed too, but not with nothing cleared.
+assert [row[1] for row in map(str.split, run.stdout.splitlines()[1:]) if row[0] == "0.0000"] == [
+    f"{street}/{block}"
+    for street in range(TRUCKS * STREETS_PER_TRUCK) if street % STREETS_PER_TRUCK not in (3, 4)
+    for block in range(BLOCKS)
+], run.stdout[-1000:]
+
+counts = [line.split()[1:] for line in run.stderr.splitlines()[1:-1]]
+spikes = sum(second % SPIKE_EVERY == 0 for second in seconds)
+assert counts == [[str(len(seconds)), str(spikes), "0"]] * TRUCKS, run.stderr
+
+# No spike is at the window's edge, so cutting the files by hand gives the very same answer.
+windowed = (run.stdout, run.stderr, read_map())
+for name in ["indoors.csv"] + [f"T{truck}.csv" for truck in range(TRUCKS)]:
+    with open(name) as file:
+        headings, *rows = file.readlines()
+    with open(name, "w") as file:
+        file.writelines([headings] + [row for row in rows if first <= row.split(",")[1] <= last])
+run = plowmap()
+assert (run.stdout, run.stderr, read_map()) == windowed, "the window isn't the same as cut files"

@@ -27,6 +27,36 @@ The counts go to standard error:
 The map is a binary PPM with north up. Lanes run from red (nothing cleared) through yellow to blue
 (all of it), and a white mark on the key shows the threshold.
 
+## Counting only the passes between two times
+A pass from before the snow stopped doesn't leave a lane clear. Give `--from`, `--until` or both, and
+only the *window* between them counts, including both instants:
+
+    tmp/main --lanes example/lanes.geojson --trucks example/trucks.csv --threshold 0.5 \
+      --from 2027-01-07T04:01:30Z --until 2027-01-06T22:30:00-06:00 \
+      --out tmp/map.ppm example/fixes.csv
+
+Plow 1 did Lake St before that, so it's now listed:
+
+    share   lane                nearest truck  distance
+    0.0265  2nd Ave southbound  Plow 2            0.0 m
+    0.0418  Lake St eastbound   Plow 2            0.0 m
+    0.0448  2nd Ave northbound  Plow 2            0.0 m
+    0.0459  Lake St westbound   Plow 2            0.0 m
+    0.3200  3rd Ave northbound  Plow 2            0.0 m
+    0.4456  Mill St westbound   Plow 2            0.0 m
+
+    truck   fixes  dropped  gaps
+    Plow 1     69        2     0
+    Plow 2     70        1     0
+    lanes under 0.5000: 6 of 13
+
+Fixes outside the window aren't smoothed, matched or swept. A stretch with either fix outside is left
+out whole, and isn't cut at the edge. The shares, the map, the nearest truck and the counts come from
+what's left, so a truck with no fix in the window has a row of zeros, and is never the nearest.
+
+All of the rows are still read. So a bad one stops the run whatever its time, and a jump at the
+window's edge is dropped even if only fixes outside show it up.
+
 ## Following the centerlines
 Fixes that are seconds apart and meters off cut corners, and drift into the opposite lane. Given a
 line down the middle of each lane, the track follows those instead:
@@ -75,6 +105,7 @@ Fixes are dropped as usual, and then each run of them, blade up or down, is matc
 | `--lanes` | A GeoJSON FeatureCollection with a Polygon or a MultiPolygon for each lane, named by its `name` property or else its `id`. |
 | `--centerlines` | Optional. A GeoJSON FeatureCollection of LineStrings. It's refused if it has no lines. So is another kind of geometry or a line with no length, by its feature's number. |
 | `--snap` | How many meters a fix may be from its centerline, from 1 to 50, and 10 by default. It's a wrong option without `--centerlines`. |
+| `--from`, `--until` | Optional. The window's first and last instants, written as in the fixes, with `Z` or any offset. They may be equal. A time that can't be read is a wrong option, and so is a `--from` that's later than `--until`. |
 | `--out` | Where to save the map. |
 | `--width`, `--height` | The map's size in pixels, each up to 20,000. It's 1200 by 900 by default. |
 | `--threshold` | From 0 to 1, with up to four decimals. The default, 1, lists each lane that isn't fully cleared. |
@@ -130,14 +161,19 @@ Proved, for every input:
   The stretch that joins two runs is raised. A raised stretch sweeps no ground, and if no blade was
   ever down, every share is 0. Where the smoother puts the points, and where the swept ground lies,
   are only tested.
-- **Runs.** Every kept fix is in one run, and no run has a silence of over `--max-gap`. A run only
-  ends at such a silence, which is counted, or where the blade was up.
+- **The window.** No fix outside it is in a run, and only runs are smoothed or matched. So each
+  stretch, plowed or not, is between points that were made from fixes in the window. A truck's counts
+  of fixes, dropped fixes and gaps are of the window alone. With no window, no fix is left out for
+  its time. That the rest of the answer is then unchanged is only tested.
+- **Runs.** Every kept fix in the window is in one run, and no run has a silence of over `--max-gap`.
+  Two runs are only apart at such a silence, which is counted, or where the blade was up.
 - **Jumps.** Each fix that's kept is within the maximum speed of the one kept before it, by a
   formula that's stated apart from the code's. No other fix is smoothed or matched, and the count of
-  dropped fixes is the number left out. Of its fixes that have a position, a truck keeps at least
-  one, and keeps them all if none is a jump. No other choice keeps more, as long as a fix that can
-  be reached by way of another can also be reached directly, which only rounding at the very limit
-  could undo. That the shortest drive wins among equal choices is only tested.
+  dropped fixes is the number in the window that weren't kept. Of all its fixes that have a position,
+  in the window or not, a truck keeps at least one, and keeps them all if none is a jump. No other
+  choice keeps more, as long as a fix that can be reached by way of another can also be reached
+  directly, which only rounding at the very limit could undo. That the shortest drive wins among
+  equal choices is only tested.
 - **Ways.** From one spot to the other, a way takes only pieces that were drawn, in their own
   direction, and each from where the last one ended. It's no longer than can be driven at the
   maximum speed in its hop's time. That the spots are on their pieces, which ones are taken, and
@@ -160,7 +196,7 @@ Of the jobs that are only tested, these are compared with a plain model: the sha
 points), a lane's area (a count of squares), which outlines are refused (a count of turns round each
 point), the limit of 2 degrees (sums in whole numbers), the fixes to drop (every possible choice),
 the nearest truck with its ties (a walk along each track), the ways and what's in doubt (every
-path), and the spots (every possible choice).
+path), the spots (every possible choice), and the window (a log that's cut by hand).
 
 test/storm.py runs a whole day of noisy fixes over a city whose answer is known. With 100 trucks
 (8.6 million fixes) and 50,000 lanes, the program takes 10 to 20 s and 0.9 GB on four cores.

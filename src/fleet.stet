@@ -13,6 +13,9 @@ TruckRow is csv.Csv
 data FixRow { truck: Name, time: Moment, lat: Latitude, lon: Longitude, blade: Text }
 FixRow is csv.Csv
 
+data TimeRow { time: Moment }
+TimeRow is csv.Csv
+
 const trimmed = csv.RecordOptions { trim_cells: true }
 
 pub type Fleet { pub readonly logbooks: Map<Text, Logbook> }
@@ -46,6 +49,13 @@ pub fn Fleet.add_fixes(edit self, text: Str) {
       else fail BadRow { line: rows.line, problem: :unknown_truck }
     logbook.entries.push(Entry { time: row.time, place: Place.of(row.lat, row.lon), blade })
   }
+}
+
+// Reads a time as it would be read in a fix, by making it the only cell of a file.
+pub fn time_of(text: Str) -> Moment? {
+  quoted = `"` + text.replace(`"`, `""`) + `"`
+  rows = csv.decode<TimeRow>("time\n{quoted}", ',', trimmed) catch _ { return none }
+  rows.first()?.time
 }
 
 // Decoding a row finds a missing column too, but the wrong file may have only one line, or none.

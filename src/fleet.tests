@@ -60,6 +60,12 @@ test "a fix that isn't a time and a place is refused" {
   }
 }
 
+test "a time that's read by itself has to be the whole of its text" {
+  time = "1970-01-01T01:00:05+01:00"
+  expect time_of(time) == Moment.epoch() + 5s
+  expect time_of(each("", "\"{time}\"", "{time},", "{time}\n{time}", "{time}\"\n\"{time}")) is none
+}
+
 fn is_read(parse: fn() fails csv.ParseError | csv.RecordError | BadRow) -> Bool {
   parse() catch _ { return false }
   true

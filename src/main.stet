@@ -3,7 +3,6 @@ import cli
 import csv
 import io
 import json
-import scalars
 import system
 import ./canvas { Side }
 import ./centerlines { Centerlines }
@@ -65,7 +64,7 @@ Time is Shown {
 
 Time is FromText {
   misfit = "must be a date and time with Z or an offset, such as 2027-01-07T04:00:00Z"
-  fn read(text: Str) -> Time? { Time { moment: try scalars.moment(text.trim()) } }
+  fn read(text: Str) -> Time? { Time { moment: try fleet.time_of(text) } }
 }
 
 fn is_in_order(from: Time?, until: Time?) -> Bool {

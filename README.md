@@ -145,58 +145,57 @@ goes away, as `head` does, it's 141. NOTES.md has the finer rules.
   nearby.**
 
 ## What's proved, and what's only tested
-The proofs start from each truck's rows, the lanes, the centerlines and the settings. Reading those
-from the files and the options, and flattening latitudes and longitudes into meters, are only
-tested. The proofs cover runs that finish, so that none crashes is only tested too.
+Here a *run* is a series of one truck's fixes that are smoothed or matched together, and a *stretch*
+is one straight step of its track.
+
+These are only tested, so the proofs below all depend on them:
+- Reading the files and the options, and turning latitudes and longitudes into meters.
+- Where the smoother puts the track, which ground a blade sweeps, and how much of a lane that is. So
+  the proofs limit what can count as plowed, but don't show that all of a pass does count.
+- That the program finishes, and doesn't crash.
 
 Proved, for every input:
-- **Repeated rows.** A truck's rows are merged into one for each time and place among them, which is
-  raised just if one of its rows is. Its track and its counts are made from those. That different
-  spellings are read alike, and that the rows' order makes no difference, are only tested.
-- **Fixes at 0, 0.** Those, and no others, are marked as having no position. None of them is kept,
-  smoothed or matched, and once a truck's fixes are sorted, the choice among the rest is made
-  without them. That they don't disturb the sorting of the rest is only tested.
-- **A raised blade.** Each plowed stretch is between points that were smoothed or matched from one
-  run of fixes. No raised fix, even a dropped one, is timed during that run or at either end of it.
-  The stretch that joins two runs is raised. A raised stretch sweeps no ground, and if no blade was
-  ever down, every share is 0. Where the smoother puts the points, and where the swept ground lies,
-  are only tested.
-- **The window.** No fix outside it is in a run, and only runs are smoothed or matched. So each
-  stretch, plowed or not, is between points that were made from fixes in the window. A truck's counts
-  of fixes, dropped fixes and gaps are of the window alone. With no window, no fix is left out for
-  its time. That the rest of the answer is then unchanged is only tested.
-- **Runs.** Every kept fix in the window is in one run, and no run has a silence of over `--max-gap`.
-  Two runs are only apart at such a silence, which is counted, or where the blade was up.
-- **Jumps.** Each fix that's kept is within the maximum speed of the one kept before it, by a
-  formula that's stated apart from the code's. No other fix is smoothed or matched, and the count of
-  dropped fixes is the number in the window that weren't kept. Of all its fixes that have a position,
-  in the window or not, a truck keeps at least one, and keeps them all if none is a jump. No other
-  choice keeps more, as long as a fix that can be reached by way of another can also be reached
-  directly, which only rounding at the very limit could undo. That the shortest drive wins among
-  equal choices is only tested.
-- **Ways.** From one spot to the other, a way takes only pieces that were drawn, in their own
-  direction, and each from where the last one ended. It's no longer than can be driven at the
-  maximum speed in its hop's time. That the spots are on their pieces, which ones are taken, and
-  that the shortest way is found whenever there is one, are only tested.
-- **Doubt.** With centerlines, each plowed stretch is a part of a way that wasn't found to be in
-  doubt, or is between smoothed points of unmatched hops in a row. Finding the parts that are in
-  doubt, that all the rest are followed, and counting the hops, are only tested. Without
-  centerlines, a run's stretches are just those of its smoothed track.
-- **The list.** Given the lanes' shares, it has a row for each lane under the threshold and for no
-  other, lowest share first, and equal shares in the lanes' order. Each row has that lane's own
-  name and share, and the truck that was found for it. A run that succeeds prints that list once.
-  The summary has each truck's own counts, and the number of lanes in the list. The headings,
-  lining up the columns, and that the truck which was found is the nearest, are only tested.
-- **The map.** A run that succeeds passes on one map to be saved, which is a PPM file of the width
-  and height that were asked for. Saving it, and what it shows, are only tested.
+- **Repeated rows.** A truck's rows with the same time and place become one fix, whose blade is up
+  just if one of them says so. That different spellings are read alike, and that the rows' order
+  makes no difference, are only tested.
+- **Fixes at 0, 0.** Those, and no others, are taken to have no position. They're always dropped,
+  and are set aside before jumps are looked for. That they can't change the order of the other
+  fixes is only tested.
+- **A raised blade.** Each plowed stretch is made from one run. No fix has the blade up during that
+  run or at either end of it, not even a dropped one. A raised stretch sweeps no ground, and nor does
+  the step between two runs. If no blade was ever down, every share is 0.
+- **The window.** Every stretch, plowed or not, is made from fixes in the window. Only the fixes,
+  dropped fixes and gaps in the window are counted, but fixes outside it still help to decide which
+  are dropped. With no window, no fix is left out for its time. That the rest of the answer is then
+  unchanged is only tested.
+- **Runs.** Every kept fix in the window is in one run. A silence of over `--max-gap` always ends a
+  run, and is counted. Otherwise, two runs are only apart where the blade was up.
+- **Jumps.** Each kept fix is within the maximum speed of the one kept before it. The rest are never
+  smoothed or matched, and those in the window are counted as dropped. Over the whole log, no fix
+  with a position is dropped if none is a jump. Otherwise the fewest are, unless rounding at the
+  very limit of speed gets in the way. That the shortest drive wins a tie is only tested.
+- **Ways.** A way is no longer than can be driven at the maximum speed in its hop's time. Between
+  its first piece and its last, it takes only pieces that were drawn, in their own direction, and
+  each from where the last one ended. That its two spots are on real pieces, and face the right way,
+  is only tested. So are the choice of spots, and finding the shortest way.
+- **Doubt.** With centerlines, no part of a way that was found to be in doubt is plowed. All that's
+  plowed is the ways' other parts, and the smoothed track of unmatched hops. Finding the parts that
+  are in doubt, and counting the hops, are only tested.
+- **The list.** It has a row for each lane whose share is under the threshold, and for no other. The
+  lowest share is first, and equal shares are in the lanes' order. Each row has that lane's own name
+  and share, and the truck that was found for it. If the command succeeds, it prints that list once,
+  with each truck's own counts and the number of lanes listed. That the truck is really the nearest
+  is only tested, as are the headings and the layout.
+- **The map.** If the command succeeds, it has made one map, which is a PPM file of the width and
+  height that were asked for. Saving it, and what it shows, are only tested.
 
-Checked on every run: each share is between zero and one.
+Checked each time the command is used: every share is between zero and one.
 
 Of the jobs that are only tested, these are compared with a plain model: the shares (a count of
 points), a lane's area (a count of squares), which outlines are refused (a count of turns round each
 point), the limit of 2 degrees (sums in whole numbers), the fixes to drop (every possible choice),
 the nearest truck with its ties (a walk along each track), the ways and what's in doubt (every
-path), the spots (every possible choice), and the window (a log that's cut by hand).
+path), the spots (every possible choice), and the window (a log with no jumps, cut by hand).
 
 test/storm.py runs a whole day of noisy fixes over a city whose answer is known. With 100 trucks
 (8.6 million fixes) and 50,000 lanes, the program takes 10 to 20 s and 0.9 GB on four cores.

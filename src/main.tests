@@ -38,7 +38,8 @@ const fixes_of_b = """
   B,2027-01-07T04:00:25Z,0.00102,0.001,up
   """
 
-const storm = "--lanes lanes --trucks trucks --out map --width 60 --height 40 a b"
+const inputs = "--lanes lanes --trucks trucks a b"
+const storm: Text = "{inputs} --out map --width 60 --height 40"
 
 fn with_tool(scene: fn()) {
   scenarios.run(
@@ -85,7 +86,8 @@ fn pixel_at(x: Int, y: Int) -> List<u8> {
 
 test "the map shows each lane's own share, above a key that marks the threshold" with scenarios {
   with_tool(() => {
-    expect run_command("{storm} --width 300 --height 300 --threshold 0.25").exit_code == 0
+    expect run_command("{inputs} --out map --width 300 --height 300 --threshold 0.25").exit_code
+      == 0
     expect pixel_at(150, 12) == [0xff, 0x2d, 0x46]   // Cedar St, which was missed.
     expect pixel_at(150, 243) == [0x2f, 0x6f, 0xc0]  // Ash St, which was cleared.
     expect pixel_at(100, 266) == [0xff, 0xff, 0xff]  // A quarter of the way along the key.
@@ -169,7 +171,7 @@ test "a setting that makes no sense is refused" with scenarios {
     "--gps-error -1",
   )
   with_tool(() => {
-    (exit_code, message) = refusal("{storm} {option}")
+    (exit_code, message) = refusal("{inputs} --out map {option}")
     expect exit_code == 2 and message.contains(option.cut(' ').0)
   })
 }
@@ -198,14 +200,14 @@ test "the map never replaces an input" with scenarios {
   input = each("lanes", "trucks", "./b")
   with_tool(() => {
     before = read_file(input.trim_prefix("./"))
-    expect refusal("{storm} --out {input}") == (2, "plowmap: --out is one of the inputs")
+    expect refusal("{inputs} --out {input}") == (2, "plowmap: --out is one of the inputs")
     expect before is not none and read_file(input.trim_prefix("./")) == before
   })
 }
 
 test "a map that can't be saved is a failure" with scenarios {
   with_tool(() => {
-    expect refusal("{storm} --out none/map")
+    expect refusal("{inputs} --out none/map")
       == (3, "plowmap: the map wasn't saved: none/map: no such file or folder")
   })
 }
@@ -751,7 +753,8 @@ test "bad centerlines stop the run, and the map never replaces them" with scenar
     write_corner([])
     expect refusal(command) == (1, `plowmap: lines: "features": must have a line`)
     expect read_file_bytes("map") is none
-    expect refusal("{command} --out ./lines") == (2, "plowmap: --out is one of the inputs")
+    expect refusal("{inputs} --centerlines lines --out ./lines")
+      == (2, "plowmap: --out is one of the inputs")
   })
 }
 
@@ -900,5 +903,49 @@ test "a bad row stops the run, though it's outside the window" with scenarios {
     write_two_streets(["A,2027-01-07T04:00:00Z,45.0,-93.0002537,half"])
     expect refusal("{storm} --from 2027-01-07T04:00:16Z")
       == (1, "plowmap: b: the blade must be down or up, 1 or 0, or true or false, on line 2")
+  })
+}
+
+test "a second --lanes or --from is refused, and doesn't replace the first" with scenarios {
+  with_tool(() => {
+    write_town([main_st], up_main_st())
+    write_file("side", `{"features":[` + side_st + `]}`)
+    expect refusal("--lanes side {storm}") == (2, "plowmap: --lanes was given twice (see --help)")
+    expect refusal("{storm} --from 2027-01-07T04:00:08Z --from 2027-01-07T04:00:00Z")
+      == (2, "plowmap: --from was given twice (see --help)")
+  })
+}
+
+test "no option may be given twice, even with one value, and the old map stays" with scenarios {
+  options: List<Text> = [
+    "--lanes lanes",
+    "--trucks trucks",
+    "--out map",
+    "--width 60",
+    "--height 40",
+    "--threshold 1",
+    "--max-speed 100",
+    "--max-gap 2m",
+    "--gps-error 1.5",
+    "--centerlines lines",
+    "--snap 10",
+    "--from 2027-01-07T04:00:00Z",
+    "--until 2027-01-07T05:00:00Z",
+  ]
+
+  command = "{options.join(" ")} a b"
+  with_tool(() => {
+    write_corner()
+    write_file("map", "yesterday's")
+    for option in options {
+      for again in [option, option.replace(" ", "=")] {
+        expect refusal("{command} {again}")
+          == (2, "plowmap: {option.cut(' ').0} was given twice (see --help)")
+      }
+    }
+
+    expect refusal("{command} -o map") == (2, "plowmap: --out was given twice (see --help)")
+    expect read_file("map") == "yesterday's"
+    expect run_command("{command} a").exit_code == 0  // A file of fixes may come twice.
   })
 }

@@ -22,6 +22,7 @@
 10. Without `--centerlines`, nothing is matched, and the counts have no columns for it.
 11. No stretch that begins or ends outside the window is ever swept.
 12. Without `--from` and `--until`, no fix is left out for its time.
+13. No option that I give is silently replaced by another.
 
 ## Other rules
 - Times are read to the microsecond, those of `--from` and `--until` too. In a fix, -0 is a spelling

@@ -106,12 +106,15 @@ Fixes are dropped as usual, and then each run of them, blade up or down, is matc
 | `--centerlines` | Optional. A GeoJSON FeatureCollection of LineStrings. It's refused if it has no lines. So is another kind of geometry or a line with no length, by its feature's number. |
 | `--snap` | How many meters a fix may be from its centerline, from 1 to 50, and 10 by default. It's a wrong option without `--centerlines`. |
 | `--from`, `--until` | Optional. The window's first and last instants, written as in the fixes, with `Z` or any offset. They may be equal. A time that can't be read is a wrong option, and so is a `--from` that's later than `--until`. |
-| `--out` | Where to save the map. |
+| `-o`, `--out` | Where to save the map. |
 | `--width`, `--height` | The map's size in pixels, each up to 20,000. It's 1200 by 900 by default. |
 | `--threshold` | From 0 to 1, with up to four decimals. The default, 1, lists each lane that isn't fully cleared. |
 | `--max-speed` | In km/h, and 100 by default. |
 | `--max-gap` | The longest silence between two fixes that's still swept, `2m` by default. Longer ones are counted as gaps. |
 | `--gps-error` | How many meters off a fix usually is, 1.5 by default. More smooths harder, and 0 not at all. |
+
+An option that's given twice is a wrong option, even with the same value, and `-o` is `--out`. Any
+number of files of fixes may be given, even the same one twice.
 
 Rows of one truck with the same instant, latitude and longitude are one fix, however they're spelled
 and whichever files they're in. It's counted once, and its blade is up if any of its rows says so.

@@ -949,3 +949,48 @@ test "no option may be given twice, even with one value, and the old map stays" 
     expect run_command("{command} a").exit_code == 0  // A file of fixes may come twice.
   })
 }
+
+// Longitudes here are whole ten-thousandths of a degree, so the tests' own sums are exact. They may
+// be any number of turns round the world.
+const full_turn = 3_600_000
+
+fn spelled(longitude: Int) -> Text {
+  "{(longitude + full_turn / 2).floor_mod(full_turn) - full_turn / 2}e-4"
+}
+
+fn on_43rd(name: Str, west: Int, east: Int) -> Text {
+  lane(name, "43", "43.00003", spelled(west), spelled(east))
+}
+
+// Three lanes in a row, which reach 30 each way from the middle.
+fn town_at(middle: Int) -> List<Text> {
+  [
+    on_43rd("West", middle - 30, middle - 10),
+    on_43rd("Middle", middle - 10, middle + 10),
+    on_43rd("East", middle + 10, middle + 30),
+  ]
+}
+
+// A plows eastward along the lanes of `on_43rd`, with a fix every 4 s.
+fn plowing(west: Int, east: Int) -> List<Text> {
+  List.filled_by((east - west) / 4 + 1, at => {
+    time = "04:0{at * 4 / 60}:{(at * 4 % 60).zero_pad(2)}"
+    "A,2027-01-07T{time}Z,43.000015,{spelled(west + at * 4)},down"
+  })
+}
+
+test "a lane that has lost its minus sign spoils no other, first or last" with scenarios {
+  (town, stray) = (town_at(-900_000), lane("Stray", "43.001", "43.00103", "90.0003", "90.001"))
+  with_tool(() => {
+    write_town(each([stray] + town, town + [stray]), plowing(-900_040, -899_960))
+    expect windowed("") == ["0.0000 Stray A 14676843.9 m", "A 21 0 0"]
+  })
+}
+
+test "a lane on the far side of the world has its real distance" with scenarios {
+  features = [on_43rd("Main St", -900_000, -899_960), on_43rd("Stray", 899_990, 900_010)]
+  with_tool(() => {
+    write_town(features, plowing(-900_010, -899_950))
+    expect windowed("") == ["0.0000 Stray A 14676881.4 m", "A 16 0 0"]
+  })
+}

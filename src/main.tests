@@ -994,3 +994,66 @@ test "a lane on the far side of the world has its real distance" with scenarios 
     expect windowed("") == ["0.0000 Stray A 14676881.4 m", "A 16 0 0"]
   })
 }
+
+// A stray is 20 long, and is about some eighths of the way round the world from the town.
+type Eighths = Int where 1 <= it <= 7
+type Nudge = Int where -60 <= it <= 40
+data Stray { eighths: Eighths?, nudge: Nudge, is_first: Bool }
+type Strays = List<Stray> where 1 <= it.size <= 4
+type Middle = Int where -1_800_000 <= it <= 1_800_000
+
+// How far east of the town's middle it begins. Many are right opposite.
+fn Stray.start(self) -> Int { (@eighths else 4) * full_turn / 8 + @nudge }
+
+fn with_strays(features: [Text], middle: Int, strays: Strays) -> List<Text> {
+  var all = copy features
+  for index, stray in strays {
+    west = middle + stray.start()
+    all.insert(if stray.is_first { 0 } else { all.size }, on_43rd("S{index}", west, west + 20))
+  }
+
+  all
+}
+
+fn line_on_43rd(from: Int, to: Int) -> Text {
+  line("[{spelled(from)},43.000015],[{spelled(to)},43.000015]")
+}
+
+test "wherever lanes stray, the town's answers stay, and each stray has its own distance" (
+  middle: Middle,
+  strays: Strays,
+  has_town: Bool,
+  has_lines: Bool,
+) with scenarios {
+  town: List<Text> = if has_town { town_at(middle) } else { [] }
+  with_tool(() => {
+    write_town(with_strays(town, middle, strays), plowing(middle - 40, middle + 20))
+    write_file("lines", `{"features":[` + line_on_43rd(middle - 50, middle + 50) + `]}`)
+    rows = windowed(if has_lines { "--centerlines lines" } else { "" })
+    expect rows.last() == if has_lines { "A 16 0 0 15 0 0" } else { "A 16 0 0" }
+    expect rows[strays.size..rows.size - 1] == if has_town { ["0.5000 East A 0.0 m"] } else { [] }
+
+    for index, stray in strays {
+      row = rows.first_where(each => each.starts_with("0.0000 S{index} A ")) else panic("no row")
+      meters = row.words().get(3)?.to_float() else panic("a row has a distance")
+      apart = min(stray.start() - 20, full_turn - 40 - (stray.start() + 20))
+      expect meters.is_near(F64(apart) * 8.154094792, 0.06)
+    }
+  })
+}
+
+test "wherever centerlines stray, no truck in the town is matched to them" (
+  middle: Middle,
+  strays: Strays,
+) with scenarios {
+  lines = strays.map(stray => {
+    west = middle + stray.start()
+    if stray.is_first { line_on_43rd(west, west + 20) } else { line_on_43rd(west + 20, west) }
+  })
+
+  with_tool(() => {
+    write_town(town_at(middle), plowing(middle - 40, middle + 20))
+    write_file("lines", `{"features":[` + lines.join(",") + `]}`)
+    expect windowed("--centerlines lines") == ["0.5000 East A 0.0 m", "A 16 0 0 15 15 0"]
+  })
+}

@@ -61,8 +61,13 @@
   file with no lanes.
 - The corners of every ring count toward the lanes' 2 degrees, holes too. A span that's over by less
   than 2e-14 of a degree is taken for rounding, and accepted.
-- A stray lane that's only far to the east or west is accepted, as is one at 0, 0 beside a city
-  within 2 degrees of the equator. The shares are still right, but the map shrinks to two dots.
+- A stray lane that's only far to the east or west is accepted, wherever it is in the file, as is one
+  at 0, 0 beside a city within 2 degrees of the equator. The shares and the counts are still right,
+  but the map shrinks to two dots. A stray centerline or truck is as harmless.
+- A lane's distance is the shorter way round the world, on the flat ground.
+- The flat ground is cut open in the widest gap between the longitudes of the lanes' corners, away
+  from the centerlines and the truck's own fixes. An edge or a step that spans the cut goes the other
+  way round.
 - A CSV file needs its headings even if it has no rows, so an empty file stops the run too.
 - The map is framed by the lanes alone. A lane is always about a pixel wide or more, and where two
   share a pixel the worse is on top. A map under 240 by 200 has no key.

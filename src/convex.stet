@@ -43,6 +43,11 @@ fn is_same(a: EastNorth, b: EastNorth) -> Bool {
   (a - b).dot(a - b) < shortest_edge * shortest_edge
 }
 
+pub fn Convex.moved(self, offset: EastNorth) -> Convex {
+  corners = @corners.map(corner => corner + offset)
+  Convex { corners, bounds: @bounds.moved(offset), area: @area }
+}
+
 pub fn Convex.edge(self, index: Int) -> Segment {
   next = if index + 1 == @corners.size { 0 } else { index + 1 }
   Segment { from: @corners[index], to: @corners[next] }

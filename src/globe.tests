@@ -24,3 +24,16 @@ test "the 180th meridian isn't an edge" {
 test "any place is a finite way from any other" (from: Place, to: Place) {
   expect offset(from, to).length() < 3e7
 }
+
+test "moving the cut moves none of the places that it was clear of" (
+  first: Place,
+  lanes: List<Place>,
+  lines: List<Place>,
+  fixes: List<Place>,
+) {
+  of_lanes = Projection.around(lanes + [first])
+  of_lines = of_lanes.clear_of(lines)
+  of_fixes = of_lines.clear_of(fixes)
+  expect (lanes + [first]).all(place => of_lines.flatten(place) == of_lanes.flatten(place))
+  expect (lanes + lines).all(place => of_fixes.flatten(place) == of_lines.flatten(place))
+}

@@ -32,9 +32,7 @@ pub fn parse(source: [u8]) -> LaneFile {
   features = document.at("features").list(min_items: 1, f: feature_of)
   names = names_of(features)
   check_span(features, names)
-  projection = Projection.around(
-    features.flat_map(feature => feature.polygons.flat_map(polygon => polygon[0]))
-  )
+  projection = projection_for(features.flat_map(feature => feature.polygons))
 
   var lanes = List<Lane>()
   for index, name in names {
@@ -55,6 +53,11 @@ pub fn parse(source: [u8]) -> LaneFile {
   }
 
   LaneFile { lanes, projection }
+}
+
+fn projection_for(polygons: [Polygon]) -> Projection {
+  later_rings = polygons.flat_map(polygon => polygon[1..].flat_map(ring => ring))
+  Projection.around(polygons.flat_map(polygon => polygon[0])).clear_of(later_rings)
 }
 
 // Every ring counts, since a later one may be more of the lane. The first lane wins a tie.

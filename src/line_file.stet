@@ -3,7 +3,9 @@ import json
 import ./centerlines { Centerlines }
 import ./globe { Place, Projection }
 import ./lane_file
-import ./plane { EastNorth }
+
+// The projection is the lanes' own, but clear of the lines too, so the fixes need this one.
+pub data LineFile { lines: Centerlines, projection: Projection }
 
 // The file's first feature is number 1.
 pub data BadLine { number: Size, problem: LineProblem }
@@ -13,9 +15,9 @@ pub table LineProblem | message: Str {
   no_length           | "its line has no length"
 }
 
-pub fn parse(source: [u8], projection: Projection) -> Centerlines {
+pub fn parse(source: [u8], of_lanes: Projection) -> LineFile {
   document = json.parse(source.strip_prefix("\u{feff}") else source)
-  var lines = List<List<EastNorth>>()
+  var lines = List<List<Place>>()
   for feature in document.at("features").items() {
     number = lines.size + 1
     geometry = feature.at("geometry")
@@ -25,13 +27,18 @@ pub fn parse(source: [u8], projection: Projection) -> Centerlines {
 
     line = geometry.at("coordinates").list(f: position => {
       place = lane_file.place_of(position)
-      projection.flatten(Place.of(place.latitude, place.longitude))
+      Place.of(place.latitude, place.longitude)
     })
 
-    if line.all(position => position == line[0]) { fail BadLine { number, problem: :no_length } }
+    if line.all(place => of_lanes.flatten(place) == of_lanes.flatten(line[0])) {
+      fail BadLine { number, problem: :no_length }
+    }
+
     lines.push(line)
   }
 
   if lines.is_empty() { fail document.at("features").error("must have a line") }
-  Centerlines.of(lines)
+  projection = of_lanes.clear_of(lines.flat_map(line => line))
+  flattened = lines.map(line => line.map(place => projection.flatten(place)))
+  LineFile { lines: Centerlines.of(flattened), projection }
 }

@@ -6,7 +6,7 @@ fn lines_of(features: [Text]) -> Centerlines {
   parse(
     "\u{feff}" + `{"type":"FeatureCollection","features":[` + features.join(",") + `]}`,
     Projection.around([Place { latitude: 0, longitude: 179.9 }]),
-  )
+  ).lines
 }
 
 // What's wrong with a file in which this feature follows a good one.

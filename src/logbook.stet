@@ -18,16 +18,22 @@ pub fn Logbook.fixes(self, projection: Projection) -> List<Fix> {
   claim result.size == rows.size and every k, row in rows {
     result[k].time == row.time
       and result[k].blade == row.blade
-      and identical(result[k].position, projection.flatten(row.place))
+      and identical(result[k].position, @ground(projection).flatten(row.place))
       and result[k].is_lost == (row.place.latitude == 0 and row.place.longitude == 0)
   }
 
+  ground = @ground(projection)
   without_repeats(@entries).map(entry => Fix {
     time: entry.time,
-    position: projection.flatten(entry.place),
+    position: ground.flatten(entry.place),
     blade: entry.blade,
     is_lost: entry.place == nowhere,
   })
+}
+
+// A truck may be on the far side of the world from the lanes, and its track mustn't be cut there.
+fn Logbook.ground(self, projection: Projection) -> Projection {
+  projection.clear_of(@entries.map(entry => entry.place).filter(place => place != nowhere))
 }
 
 fn without_repeats(entries: [Entry]) -> List<Entry> {

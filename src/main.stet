@@ -5,12 +5,11 @@ import io
 import json
 import system
 import ./canvas { Side }
-import ./centerlines { Centerlines }
 import ./coverage { Share }
 import ./fleet { BadRow, Fleet }
 import ./globe { Projection }
 import ./lane_file { BadLane, TooFarApart }
-import ./line_file { BadLine }
+import ./line_file { BadLine, LineFile }
 import ./matching { Streets }
 import ./picture
 import ./survey { Survey }
@@ -73,9 +72,9 @@ fn is_in_order(from: Time?, until: Time?) -> Bool {
 
 const default_snap = 10.0
 
-fn Options.settings(self, take lines: Centerlines?) -> Settings {
-  streets: Streets? = if take lines is some(given) {
-    Streets { lines: given, snap: @snap else default_snap }
+fn Options.settings(self, take drawn: LineFile?) -> Settings {
+  streets: Streets? = if take drawn is some(LineFile { lines, .. }) {
+    Streets { lines, snap: @snap else default_snap }
   } else {
     none
   }
@@ -112,7 +111,7 @@ fn read_lanes(file: cli.File) -> lane_file.LaneFile {
   }
 }
 
-fn read_centerlines(file: cli.File, projection: Projection) -> Centerlines {
+fn read_centerlines(file: cli.File, projection: Projection) -> LineFile {
   text = read_text(file)
   line_file.parse(text, projection) catch e {
     problem = match e {
@@ -141,11 +140,12 @@ fn read_csv<T: Owned>(
 }
 
 fn read_survey(options: Options) -> Survey {
-  lane_file.LaneFile { lanes, projection } = read_lanes(options.lanes)
-  lines = options.centerlines.map(file => read_centerlines(file, projection))
+  lane_file.LaneFile { lanes, projection: of_lanes } = read_lanes(options.lanes)
+  drawn = options.centerlines.map(file => read_centerlines(file, of_lanes))
+  projection = drawn?.projection else of_lanes
   var trucks = read_csv(options.trucks, text => Fleet.parse(text))
   for file in options.fixes { read_csv(file, text => trucks.add_fixes(text)) }
-  Survey.of(lanes, trucks, projection, options.settings(lines))
+  Survey.of(lanes, trucks, projection, options.settings(drawn))
 }
 
 fn refuse_to_overwrite(out: cli.File, input: cli.File) {

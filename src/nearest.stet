@@ -1,6 +1,7 @@
 // Finds the truck that came nearest to a lane, with its blade up or down.
 import ./city { Lane, Truck }
-import ./convex { Span }
+import ./convex { Convex, Span }
+import ./plane { point, zero }
 
 // `distance` is from the lane's edge to the middle of the track. It's 0 for a truck that was in the
 // lane, and then `length_inside` is how far it drove there. Both are in meters, to the millimeter.
@@ -10,28 +11,42 @@ const millimeter = 0.001
 
 // Of the trucks that were in the lane, this picks the one that drove farthest in it, and not one
 // that only crossed it. Any other tie goes to the first name. Returns none if no truck has a track.
-pub fn nearest_truck(lane: Lane, trucks: [Truck]) -> Approach? {
-  // Measuring a far truck is slow. If the likeliest go first, the rest are ruled out at once.
-  least_distances = trucks.map(truck => truck.route.least_distance_to(lane.pieces[0].bounds))
-  order = List.filled_by(trucks.size, at => at).sorted_by(at => least_distances[at])
+//
+// The ground repeats every `circumference` meters, so a truck may be nearer round the other way.
+pub fn nearest_truck(lane: Lane, trucks: [Truck], circumference: F64) -> Approach? {
+  var bounds = lane.pieces[0].bounds
+  for piece in lane.pieces { bounds = bounds.union(piece.bounds) }
 
   var approaches = List<Approach>(), reach = F64.infinity()
-  for index in order {
-    truck = trucks[index]
-    exact = distance_within(reach, lane, truck) else continue
-    reach = min(reach, exact + millimeter)  // A later truck may still tie with this one.
-    distance = exact.round_to(3)
-    length_inside = if distance == 0 { length_driven(lane, truck).round_to(3) } else { 0.0 }
-    approaches.push(Approach { truck: truck.name, distance, length_inside })
+  for lap in [zero, point(circumference, 0), point(-circumference, 0)] {
+    // Measuring a far truck is slow. If the likeliest go first, the rest are ruled out at once.
+    least_distances = trucks.map(truck => truck.route.least_distance_to(bounds.moved(lap)))
+    order = List
+      .filled_by(trucks.size, at => at)
+      .filter(at => least_distances[at] <= reach)
+      .sorted_by(at => least_distances[at])
+    if order.is_empty() { continue }
+
+    pieces = lane.pieces.map(piece => piece.moved(lap))
+    for index in order {
+      if least_distances[index] > reach { break }
+
+      truck = trucks[index]
+      exact = distance_within(reach, pieces, truck) else continue
+      reach = min(reach, exact + millimeter)  // A later truck may still tie with this one.
+      distance = exact.round_to(3)
+      length_inside = if distance == 0 { length_driven(pieces, truck).round_to(3) } else { 0.0 }
+      approaches.push(Approach { truck: truck.name, distance, length_inside })
+    }
   }
 
   approaches.min_by(each => (each.distance, -each.length_inside, each.truck[..]))
 }
 
 // Returns none if the truck never came within `reach`.
-fn distance_within(reach: F64, lane: Lane, truck: Truck) -> F64? {
+fn distance_within(reach: F64, pieces: [Convex], truck: Truck) -> F64? {
   var least: F64? = none
-  for piece in lane.pieces {
+  for piece in pieces {
     truck.route.search(piece.bounds, least else reach, (_, stretch) => {
       distance = piece.distance_to(stretch.path)
       if distance <= (least else reach) { least = distance }
@@ -43,9 +58,9 @@ fn distance_within(reach: F64, lane: Lane, truck: Truck) -> F64? {
 }
 
 // A stretch may run along the seam between two pieces, so its spans can overlap.
-fn length_driven(lane: Lane, truck: Truck) -> F64 {
+fn length_driven(pieces: [Convex], truck: Truck) -> F64 {
   var by_stretch = Map<Size, List<Span>>()
-  for piece in lane.pieces {
+  for piece in pieces {
     truck.route.each_near(piece.bounds, millimeter, (index, stretch) => {
       if piece.span_of(stretch.path) is some(span) {
         by_stretch.get_or_insert(index, []).push(span)

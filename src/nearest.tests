@@ -1,7 +1,9 @@
 import random
 import ./fix { Blade }
-import ./plane { EastNorth, point }
+import ./plane { EastNorth }
 import ./samples { lane_of, truck_of }
+
+fn nearest_to(lane: Lane, trucks: [Truck]) -> Approach? { nearest_truck(lane, trucks, 4e7) }
 
 fn street() -> Lane { lane_of([(0, 0), (100, 0), (100, 4), (0, 4)]) }
 
@@ -11,36 +13,34 @@ fn drives(name: Str, from: (F64, F64), to: (F64, F64)) -> Truck {
 
 test "a truck is measured where it passed, and not only at its fixes" {
   trucks = [drives("parked", (50, 30), (50, 30)), drives("passing", (-200, 16), (300, 16))]
-  expect nearest_truck(street(), trucks)
+  expect nearest_to(street(), trucks)
     == Approach { truck: "passing", distance: 12, length_inside: 0 }
 }
 
 test "a truck that drove the lane comes before one that crossed it" {
   trucks = [drives("across", (50, -50), (50, 50)), drives("along", (-10, 2), (60, 2))]
-  expect nearest_truck(street(), trucks)
-    == Approach { truck: "along", distance: 0, length_inside: 60 }
+  expect nearest_to(street(), trucks) == Approach { truck: "along", distance: 0, length_inside: 60 }
 }
 
 test "a drive that's level with one of the lane's corners isn't counted twice" {
   flared = lane_of([(0, -2), (100, -2), (100, 0), (110, 0), (110, 2), (0, 2)])
   trucks = [drives("part", (0, 0), (60, 0)), drives("whole", (0, 1), (100, 1))]
-  expect nearest_truck(flared, trucks)
-    == Approach { truck: "whole", distance: 0, length_inside: 100 }
+  expect nearest_to(flared, trucks) == Approach { truck: "whole", distance: 0, length_inside: 100 }
 }
 
 test "a drive along the lane's edge is in the lane, whichever side rounding puts it" {
   north = each(-1e-12, 0.0, 1e-12)
-  expect nearest_truck(street(), [drives("a", (-10, north), (60, north))])?.length_inside == 60.0
+  expect nearest_to(street(), [drives("a", (-10, north), (60, north))])?.length_inside == 60.0
 }
 
 test "another tie goes to the first name, whatever the order" {
   (north, south) = (drives("b", (0, 9), (100, 9)), drives("a", (0, -5), (100, -5)))
-  expect nearest_truck(street(), [north, south])?.truck == "a"
-  expect nearest_truck(street(), [south, north])?.truck == "a"
+  expect nearest_to(street(), [north, south])?.truck == "a"
+  expect nearest_to(street(), [south, north])?.truck == "a"
 }
 
 test "a truck with no fixes is never the nearest" {
-  expect nearest_truck(street(), [truck_of("idle", 3, [])]) is none
+  expect nearest_to(street(), [truck_of("idle", 3, [])]) is none
 }
 
 fn distance_to_box(east: F64, north: F64, width: F64, height: F64) -> F64 {
@@ -76,7 +76,7 @@ test "no truck came nearer than the one that's named" {
   }
 
   corner = lane_of([(0, 0), (40, 0), (40, 4), (4, 4), (4, 40), (0, 40)])
-  found = nearest_truck(corner, trucks) else panic("the trucks have fixes")
+  found = nearest_to(corner, trucks) else panic("the trucks have fixes")
   expect sampled.any(
     (name, distance) => name == found.truck and distance.is_near(found.distance, 0.02)
   )
@@ -86,19 +86,27 @@ test "no truck came nearer than the one that's named" {
 test "a truck is found however far off it stayed" {
   north = each(5.0, 14.0, 500.0, 9_000.0, 5_000_000.0)
   trucks = [drives("a", (0, north * 2), (9, north * 2)), drives("b", (0, north), (9, north))]
-  expect nearest_truck(street(), trucks)
+  expect nearest_to(street(), trucks)
     == Approach { truck: "b", distance: north - 4, length_inside: 0 }
+}
+
+test "a truck is measured the shorter way round the world" {
+  side = each(1.0, -1.0)
+  (a, b) = (50 + side * 1.5e7, 50 + side * 3e7)
+  trucks = [drives("a", (a, 2), (a, 2)), drives("b", (b, 2), (b, 2))]
+  expect nearest_to(street(), trucks)
+    == Approach { truck: "b", distance: 1e7 - 50, length_inside: 0 }
 }
 
 test "trucks that were as near to the millimeter are tied" {
   (a, b) = (drives("a", (0, 9.0004), (100, 9.0004)), drives("b", (0, 9), (100, 9)))
-  expect nearest_truck(street(), [a, b])?.truck == "a"
-  expect nearest_truck(street(), [drives("a", (0, 9.002), (100, 9.002)), b])?.truck == "b"
+  expect nearest_to(street(), [a, b])?.truck == "a"
+  expect nearest_to(street(), [drives("a", (0, 9.002), (100, 9.002)), b])?.truck == "b"
 }
 
 test "a track is measured from whichever end is nearer" {
-  expect nearest_truck(street(), [drives("a", (50, 9), (50, 30))])?.distance == 5.0
-  expect nearest_truck(street(), [drives("a", (50, 30), (50, 9))])?.distance == 5.0
+  expect nearest_to(street(), [drives("a", (50, 9), (50, 30))])?.distance == 5.0
+  expect nearest_to(street(), [drives("a", (50, 30), (50, 9))])?.distance == 5.0
 }
 
 // The model's world is a grid of one-meter squares, and its trucks drive from middle to middle
@@ -165,7 +173,7 @@ test "the truck that's named agrees with a walk along every track" (tours: Tours
     if expected is not some(best) or comes_before(walked, best) { expected = walked }
   }
 
-  expect nearest_truck(paved_lane(), trucks) == expected
+  expect nearest_to(paved_lane(), trucks) == expected
 }
 
 // Few values, so that trucks often drive along the seams between a lane's pieces.
@@ -191,6 +199,6 @@ test "however a lane is divided, a truck that stays in it drove there as far as 
   for k in 1..stops.size { driven += (stops[k] - stops[k - 1]).length() }
 
   truck = truck_of("a", 3, stops.map(stop => (stop.east, stop.north, Blade.down)))
-  found = nearest_truck(lane, [truck]) else panic("the truck has a fix")
+  found = nearest_to(lane, [truck]) else panic("the truck has a fix")
   expect found.distance == 0 and found.length_inside.is_near(driven, 0.001)
 }

@@ -43,6 +43,10 @@ pub fn Bounds.union(self, other: Bounds) -> Bounds {
   }
 }
 
+pub fn Bounds.moved(self, offset: EastNorth) -> Bounds {
+  Bounds { low: @low + offset, high: @high + offset }
+}
+
 // The shortest distance between the two rectangles, which is 0 if they touch.
 pub fn Bounds.distance_to(self, other: Bounds) -> F64 {
   east = max(max(@low.east - other.high.east, other.low.east - @high.east), 0.0)

@@ -17,6 +17,7 @@ pub type Survey {
   trucks: List<Truck>,
   counts: List<Counts>,
   has_centerlines: Bool,
+  circumference: F64,
 }
   claim @shares.size == @lanes.size and @counts.size == @trucks.size
 
@@ -52,7 +53,15 @@ pub fn Survey.of(
   for (truck, _) in take driven { trucks.push(truck) }
 
   shares = parallel.map(lanes, lane => coverage.share(lane, trucks))
-  Survey { lanes, shares, trucks, counts, has_centerlines: settings.streets is not none }
+  has_centerlines = settings.streets is not none
+  Survey {
+    lanes,
+    shares,
+    trucks,
+    counts,
+    has_centerlines,
+    circumference: projection.circumference(),
+  }
 }
 
 pub fn Survey.listing(self, threshold: Share) -> Text {
@@ -67,14 +76,17 @@ pub fn Survey.listing(self, threshold: Share) -> Text {
           rows[k + 1],
           @shares[entry.lane],
           @lanes[entry.lane],
-          nearest.nearest_truck(@lanes[entry.lane], @trucks),
+          nearest.nearest_truck(@lanes[entry.lane], @trucks, @circumference),
         )
       }
     }
   }
 
   listed = report.shortfalls(@shares, threshold)
-  approaches = parallel.map(listed, entry => nearest.nearest_truck(@lanes[entry.lane], @trucks))
+  approaches = parallel.map(
+    listed,
+    entry => nearest.nearest_truck(@lanes[entry.lane], @trucks, @circumference),
+  )
   report.table_of(listed, approaches, @lanes)
 }
 

@@ -1057,3 +1057,58 @@ test "wherever centerlines stray, no truck in the town is matched to them" (
     expect windowed("--centerlines lines") == ["0.5000 East A 0.0 m", "A 16 0 0 15 15 0"]
   })
 }
+
+// A lane with these corners, each a longitude and a latitude.
+fn outlined(name: Str, corners: [Str]) -> Text {
+  `{"id":"`
+    + name
+    + `","geometry":{"type":"Polygon","coordinates":[[[`
+    + corners.join("],[")
+    + `]]]}}`
+}
+
+// Four streets round a slanting block.
+const block: List<Text> = [
+  outlined("Ash St", [
+    "-92.9999821,44.9999907", "-92.9995325,45.0004263", "-92.9995683,45.0004449",
+    "-93.0000179,45.0000093",
+  ]),
+  outlined("Birch St", [
+    "-93.0000131,44.9999873", "-92.9999869,45.0000127", "-93.0006008,45.0003317",
+    "-93.000627,45.0003063",
+  ]),
+  outlined("Cedar St", [
+    "-93.000596,45.0003097", "-93.0001464,45.0007453", "-93.0001822,45.0007639",
+    "-93.0006318,45.0003283",
+  ]),
+  outlined("Dale St", [
+    "-92.9995635,45.0004229", "-92.9995373,45.0004483", "-93.0001512,45.0007673",
+    "-93.0001774,45.0007419",
+  ]),
+]
+
+// Both directions of a street are on one line, so a truck that turns back has spots that tie.
+fn block_lines() -> List<Text> {
+  corners = [
+    "[-93,45]", "[-92.9995504,45.0004356]", "[-93.0001643,45.0007546]", "[-93.0006139,45.000319]",
+  ]
+  List.filled_by(8, at => line("{corners[at % 4]},{corners[(at + 1 + at / 4 * 2) % 4]}"))
+}
+
+test "the lanes' order doesn't settle a tie between spots" with scenarios {
+  fixes = [
+    (0, "44.999996,-93.0000025,down"),
+    (10, "45.0004767,-93.0004636,down"),
+    (20, "45.0004416,-93.0004518,down"),
+    (30, "45.0000144,-92.9999682,down"),
+    (40, "45.0001775,-92.9997527,down"),
+  ]
+
+  with_tool(() => {
+    write_streets(block, block_lines(), fixes)
+    expected = windowed("--centerlines lines").sorted()
+    write_streets(block.reversed(), block_lines(), fixes)
+    expect windowed("--centerlines lines").sorted() == expected
+    expect windowed("--centerlines lines --threshold 0").size == 1
+  })
+}

@@ -1,3 +1,5 @@
+import random
+
 // About 111 m on a side.
 const square = `[[0,0],[0.001,0],[0.001,0.001],[0,0.001],[0,0]]`
 
@@ -6,9 +8,11 @@ fn feature(members: Str, kind: Str = "Polygon", coordinates: Str = "") -> Text {
   `{` + members + `"geometry":{"type":"` + kind + `","coordinates":` + given + `}}`
 }
 
-fn lanes_of(features: [Text]) -> List<Lane> {
-  parse(`{"type":"FeatureCollection","features":[` + features.join(",") + `]}`).lanes
+fn file_of(features: [Text]) -> LaneFile {
+  parse(`{"type":"FeatureCollection","features":[` + features.join(",") + `]}`)
 }
+
+fn lanes_of(features: [Text]) -> List<Lane> { file_of(features).lanes }
 
 fn problem_with(kind: Str, coordinates: Str) -> Text {
   _ = lanes_of([feature("", kind, coordinates)]) catch e {
@@ -107,4 +111,27 @@ test "exactly 2 degrees is accepted at any latitude, and a hair more isn't" {
   }
 
   expect problem_between("88", "90") == "none"
+}
+
+// In tenths of a degree.
+type West = Int where -1800 <= it < 1800
+type South = Int where 440 <= it < 460
+type Spots = List<(West, South)> where 1 <= it.size <= 6
+
+// All that's worked out later comes from these two, so not even rounding can depend on the order.
+test "in any order, the lanes and the projection are the same to the last bit" (
+  spots: Spots,
+  seed: u64,
+) {
+  var rng = random.new(seed), features = List<Text>()
+  for index, (west, south) in spots {
+    corners = "[{west}e-1,{south}e-1],[{west + 1}e-1,{south}e-1],[{west}e-1,{south + 1}e-1]"
+    features.push(feature(`"id":` + "{index},", "Polygon", "[[{corners}]]"))
+  }
+
+  first = file_of(features)
+  rng.shuffle(edit features)
+  second = file_of(features)
+  expect second.projection == first.projection
+  expect second.lanes.sorted_by(lane => lane.name) == first.lanes
 }

@@ -1,4 +1,5 @@
 // These tests run the real main on a simulated machine.
+import random
 import server/scenarios { read_file, read_file_bytes, run_command, start_command, write_file }
 
 // On the equator, 0.0001° is 11.13 m east or 11.06 m north. So each lane is 111 m by 4.42 m.
@@ -1110,5 +1111,32 @@ test "the lanes' order doesn't settle a tie between spots" with scenarios {
     write_streets(block.reversed(), block_lines(), fixes)
     expect windowed("--centerlines lines").sorted() == expected
     expect windowed("--centerlines lines --threshold 0").size == 1
+  })
+}
+
+test "the lanes' order changes no share, nearest truck, distance or count" (seed: u64)
+    with scenarios {
+  // The truck goes to and fro by the block, and a second one is a copy of it, to tie with.
+  var rng = random.new(seed), rows = List<Text>()
+  for minute in 10..30 {
+    place = "{450_000_000 + rng.below(7_500)}e-7,{-930_006_000 + rng.below(10_000)}e-7"
+    blade = if rng.below(4) == 0 { "up" } else { "down" }
+    for truck in ["A", "B"] {
+      rows.push("{truck},2027-01-07T04:{minute}:00Z,{place},{blade}")
+    }
+  }
+
+  var features = block + [main_st, side_st]
+  option = each("", "--centerlines lines --snap 20")
+  with_tool(() => {
+    write_streets([], block_lines(), [])
+    answers = List.filled_by(2, _ => {
+      rng.shuffle(edit features)
+      write_town(features, rows)
+      write_file("trucks", trucks)
+      windowed(option).sorted()
+    })
+
+    expect answers[0] == answers[1]
   })
 }

@@ -23,6 +23,7 @@
 11. No stretch that begins or ends outside the window is ever swept.
 12. Without `--from` and `--until`, no fix is left out for its time.
 13. No option that I give is silently replaced by another.
+14. The lanes' order never changes a share, a nearest truck, a distance or a count.
 
 ## Other rules
 - Times are read to the microsecond, those of `--from` and `--until` too. In a fix, -0 is a spelling
@@ -46,7 +47,8 @@
 - A share is rounded down to four decimals, and that's the number compared with the threshold. It
   doesn't depend on the map's size. Where lanes overlap, the ground counts for each. Where the
   parts of one lane overlap, it counts once.
-- Lanes with the same share are listed in the order of their file.
+- The lanes' order settles only the order of equal shares, in the list and in painting the map, the
+  numbers that are added to names, and which lane a message names.
 - A truck with its blade up can be the nearest.
 - Distance is from the lane's edge to the middle of the track, and a gap isn't part of the track. Of
   trucks that entered the lane, the one that drove farthest in it is named, and any other tie goes
@@ -76,6 +78,7 @@
   north or south of the middle at 45°, lengths from east to west are 0.3% off.
 - In the centerlines, -0 and longitude -180 are spellings too, and a position that's given twice in
   a row counts once. Features are numbered from 1, and their order never settles a tie.
+- If two choices of spots have the same total, either may be taken.
 - A spot at the end of a piece is on every line that shares that position. A way may turn from any
   line onto any other where they join, even straight back.
 - The other path that puts a part in doubt needn't be a way, so it counts even if it's too long to

@@ -29,6 +29,7 @@ data Arc { west: F64, east: F64 }
 
 fn Arc.middle(self) -> F64 { (@west + @east) / 2 }
 
+// The places' order mustn't matter at all, since rounding can settle a tie between two spots.
 pub fn Projection.around(places: [Place]) -> Projection {
   require places.size > 0
 
@@ -40,7 +41,10 @@ pub fn Projection.around(places: [Place]) -> Projection {
   middle = (south + north) / 2
   flattening = 1 - eccentricity_squared * middle.to_radians().sin().powi(2)
   degree = (equator_radius / flattening.sqrt()).to_radians()
-  origin = Place { latitude: middle, longitude: places[0].longitude }
+
+  // The median is in the town even if some places stray, and rounding is least near the origin.
+  longitudes = places.map(place => place.longitude).sorted_by(longitude => longitude)
+  origin = Place { latitude: middle, longitude: longitudes[longitudes.size / 2] }
 
   // The cut keeps to the middle tenth of the gap, so only places that are far off can move it.
   gap = Arc { west: 0, east: 360 }.widest_gap(places, origin)

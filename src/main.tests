@@ -1140,3 +1140,52 @@ test "the lanes' order changes no share, nearest truck, distance or count" (seed
     expect answers[0] == answers[1]
   })
 }
+
+test "trucks that are parked in a slanting block have their own distances" with scenarios {
+  features = [
+    outlined("South St", [
+      "-92.999977805,44.999972725", "-92.998879441,45.000422642", "-92.998901636,45.000449916",
+      "-93.0,45.0",
+    ]),
+    outlined("North St", [
+      "-93.000634141,45.000779278", "-92.999535777,45.001229194", "-92.999557972,45.001256469",
+      "-93.000656336,45.000806553",
+    ]),
+    outlined("West Ave", [
+      "-93.000038443,44.999984253", "-93.0,45.0", "-93.000634141,45.000779278",
+      "-93.000672584,45.000763531",
+    ]),
+    outlined("East Ave", [
+      "-92.998901636,45.000449916", "-92.998863193,45.000465663", "-92.999497334,45.001244941",
+      "-92.999535777,45.001229194",
+    ]),
+  ]
+
+  with_tool(() => {
+    write_town(features, [
+      "A,2027-01-07T04:00:00Z,45.000190407,-92.999788823,up",
+      "A,2027-01-07T04:00:01Z,45.000194906,-92.999777839,up",
+      "A,2027-01-07T04:00:02Z,45.000202699,-92.999784181,up",
+      "A,2027-01-07T04:00:03Z,45.0001937,-92.999806148,up",
+      "A,2027-01-07T04:00:04Z,45.000178115,-92.999793465,up",
+      "A,2027-01-07T04:00:05Z,45.000191612,-92.999760514,up",
+      "A,2027-01-07T04:00:06Z,45.000190407,-92.999788823,up",
+      "B,2027-01-07T04:00:00Z,45.00041375,-92.999750897,up",
+      "B,2027-01-07T04:00:01Z,45.000418249,-92.999739913,up",
+      "B,2027-01-07T04:00:02Z,45.000426042,-92.999746254,up",
+      "B,2027-01-07T04:00:03Z,45.000417044,-92.999768222,up",
+      "B,2027-01-07T04:00:04Z,45.000401458,-92.999755539,up",
+      "B,2027-01-07T04:00:05Z,45.000414955,-92.999722588,up",
+      "B,2027-01-07T04:00:06Z,45.00041375,-92.999750897,up",
+    ])
+    write_file("trucks", "truck,blade_width\nA,3.5\nB,3.5\n")
+    expect windowed("--gps-error 0") == [
+      "0.0000 South St A 9.0 m",
+      "0.0000 North St B 69.0 m",
+      "0.0000 West Ave A 24.0 m",
+      "0.0000 East Ave B 58.0 m",
+      "A 7 0 0",
+      "B 7 0 0",
+    ]
+  })
+}

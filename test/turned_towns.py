@@ -1,0 +1,86 @@
+#!/usr/bin/env python3
+"""Runs $PROGRAM on towns that are turned several ways, and expects the same list in about the same time.
+
+Times are of the processor, and are compared with the first way's, so that a slow machine passes too.
+Set SCALE=1 for the towns' full size.
+"""
+import json
+import math
+import os
+import random
+import resource
+import subprocess
+
+SCALE = float(os.environ.get("SCALE", 0.2))
+SLOWDOWN = 4
+
+
+def yard():
+    """Trucks stand in a yard for eight hours, in a grid of 50,176 lanes."""
+    blocks = range(0, round(112 * SCALE ** 0.5) * 100, 100)
+    lanes = [
+        [(x, y), (x + w, y), (x + w, y + h), (x, y + h)]
+        for x in blocks for y in blocks for w, h in [(100, 3.5), (100, -3.5), (3.5, 100), (-3.5, 100)]
+    ]
+    trucks = [
+        [(second, random.gauss(1225 + k % 10 * 5, 1.5), random.gauss(1205 + k // 10 * 10, 1.5), "up")
+         for second in range(8 * 3600)]
+        for k in range(round(100 * SCALE))
+    ]
+    return lanes, trucks
+
+
+def write_town(lanes, trucks, degrees):
+    """Puts the town by the equator, where the lanes' middle latitude hardly changes the scale."""
+    cos, sin = math.cos(math.radians(degrees)), math.sin(math.radians(degrees))
+
+    def place(x, y):
+        return [round(-93 + (x * cos - y * sin) / 111_319.49, 9), round((x * sin + y * cos) / 110_574.28, 9)]
+
+    with open("lanes.geojson", "w") as file:
+        file.write(json.dumps({"features": [
+            {"geometry": {"type": "Polygon", "coordinates": [[place(*corner) for corner in ring]]}}
+            for ring in lanes
+        ]}))
+    with open("trucks.csv", "w") as file:
+        file.write("truck,blade_width\n" + "".join(f"T{k},3.5\n" for k in range(len(trucks))))
+    with open("fixes.csv", "w") as file:
+        file.write("truck,time,lat,lon,blade\n")
+        for k, fixes in enumerate(trucks):
+            for second, x, y, blade in fixes:
+                lon, lat = place(x, y)
+                clock = f"{second // 3600:02}:{second // 60 % 60:02}:{second % 60:02}"
+                file.write(f"T{k},2027-01-07T{clock}Z,{lat},{lon},{blade}\n")
+
+
+def plowmap():
+    """Returns each listed lane's share and distance, the trucks' counts, and the seconds that it took."""
+    before = resource.getrusage(resource.RUSAGE_CHILDREN).ru_utime
+    run = subprocess.run(
+        [os.environ["PROGRAM"], "--lanes", "lanes.geojson", "--trucks", "trucks.csv", "--out", "map.ppm", "fixes.csv"],
+        capture_output=True, text=True,
+    )
+    assert run.returncode == 0, run.stderr
+    listed = {row[1]: (float(row[0]), float(row[3])) for row in map(str.split, run.stdout.splitlines()[1:])}
+    return listed, run.stderr.splitlines()[:-1], resource.getrusage(resource.RUSAGE_CHILDREN).ru_utime - before
+
+
+def check(name, town, angles):
+    runs = []
+    for degrees in angles:
+        write_town(*town, degrees)
+        runs.append(plowmap())
+        (expected, expected_counts, usual), (listed, counts, seconds) = runs[0], runs[-1]
+        report = f"{name}, turned by {degrees}°: {seconds:.1f} s, against {usual:.1f} s"
+        print(report)
+        assert seconds < SLOWDOWN * usual + 1, report
+        assert counts == expected_counts, counts
+
+        # The last digit may be rounded the other way.
+        for lane in listed.keys() | expected.keys():
+            (share, meters), (usual_share, usual_meters) = listed.get(lane, (1, 0)), expected.get(lane, (1, 0))
+            assert abs(share - usual_share) < 0.00011 and abs(meters - usual_meters) < 0.11, (name, degrees, lane)
+
+
+random.seed(1)
+check("the yard", yard(), [0, 30])

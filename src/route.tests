@@ -1,5 +1,6 @@
 import random
-import ./plane { Segment, point, zero }
+import ./convex { Convex }
+import ./plane { EastNorth, Segment, point, zero }
 
 fn random_walk(size: Int, seed: u64) -> List<Stretch> {
   var rng = random.new(seed), from = zero, stretches = List<Stretch>()
@@ -37,4 +38,60 @@ test "a search that closes in finds the nearest, and looks at few" {
 
   expect stretches.all(each => each.path.bounds().distance_to(area) >= nearest)
   expect visits < 50
+}
+
+type Degrees = Int where 0 <= it < 360
+type Length = Int where 2 <= it <= 2000
+type Aside = Int where 15 <= it <= 5000
+
+// A lane that runs from the origin, and a place to its left that's some tenths of the way along.
+data Layout { degrees: Degrees, length: Length, tenths: i8, aside: Aside }
+
+fn Layout.at(self, ahead: F64, left: F64) -> EastNorth {
+  heading = point(F64(@degrees).to_radians().cos(), F64(@degrees).to_radians().sin())
+  heading * ahead + heading.turned_left() * left
+}
+
+fn Layout.lane(self) -> Convex {
+  Convex.of([@at(0, 0), @at(F64(@length), 0), @at(F64(@length), 3.5), @at(0, 3.5)])
+    else panic("the lane has an area")
+}
+
+// The track of a truck that stands at the place, while its fixes wander by up to 3 m each way.
+fn Layout.parked(self, seed: u64) -> List<Stretch> {
+  var rng = random.new(seed)
+  place = @at(F64(@length * Int(@tenths)) / 10, F64(@aside))
+  points = List.filled_by(2001, _ => {
+    place + point(rng.float() - rng.float(), rng.float() - rng.float()) * 3
+  })
+
+  List.filled_by(2000, k => Stretch {
+    path: Segment { from: points[k], to: points[k + 1] },
+    blade: :down,
+  })
+}
+
+test "however a lane is turned, few of a parked truck's stretches are measured" (
+  layout: Layout,
+  seed: u64,
+) {
+  (lane, stretches) = (layout.lane(), layout.parked(seed))
+  var nearest = F64.infinity(), visits = 0
+  Route.of(stretches).search(lane.bounds, nearest, (_, stretch) => {
+    visits += 1
+    nearest = min(nearest, lane.distance_to(stretch.path))
+    nearest
+  })
+
+  expect stretches.all(each => lane.distance_to(each.path) > nearest - 1e-9)
+  expect visits < 200
+}
+
+test "however a lane is turned, a truck that's parked clear of it isn't looked at" (
+  layout: Layout,
+  seed: u64,
+) {
+  var visits = 0
+  Route.of(layout.parked(seed)).each_near(layout.lane().bounds, 2, (_, _) => { visits += 1 })
+  expect visits == 0
 }

@@ -31,30 +31,48 @@ pub fn BoxTree.least_distance_to(self, area: Bounds) -> F64 {
   if @levels.last() is some(root) { root[0].distance_to(area) } else { F64.infinity() }
 }
 
-// Visits each item of the leaves that are within `reach` meters of the area, trying the nearer
-// boxes first. `visit` takes an item's index and the reach so far, and returns the reach to go on
-// with.
-pub fn BoxTree.search(self, area: Bounds, reach: F64, visit: fn(Size, F64) -> F64) {
-  if @levels.is_empty() or @least_distance_to(area) > reach { return }
+// Visits each item of the leaves that are within `reach` meters of something, trying the nearer
+// boxes first. `least_distance` takes a box and the reach so far, and says how near its items may
+// be. `visit` takes an item's index and the reach so far, and returns the reach to go on with.
+pub fn BoxTree.search(
+  self,
+  reach: F64,
+  least_distance: fn(Bounds, F64) -> F64,
+  visit: fn(Size, F64) -> F64,
+) {
+  if @levels.last() is some(root) and least_distance(root[0], reach) <= reach {
+    _ = @search_box(@levels.size - 1, 0, reach, least_distance, visit)
+  }
+}
 
+// Searches one box that's in reach, and returns the reach to go on with.
+fn BoxTree.search_box(
+  self,
+  depth: Int,
+  index: Int,
+  reach: F64,
+  least_distance: fn(Bounds, F64) -> F64,
+  visit: fn(Size, F64) -> F64,
+) -> F64 {
   var limit = reach
-  var waiting: List<(Int, Int)> = [(@levels.size - 1, 0)]
-  while waiting.pop() is some((depth, index)) {
-    if @levels[depth][index].distance_to(area) > limit { continue }
+  if depth == 0 {
+    start = index * items_per_leaf
+    for at in start..min(start + items_per_leaf, @item_count) { limit = visit(at, limit) }
+    return limit
+  }
 
-    if depth == 0 {
-      start = index * items_per_leaf
-      for at in start..min(start + items_per_leaf, @item_count) { limit = visit(at, limit) }
-    } else {
-      below = @levels[depth - 1]
-      (first, second) = (2 * index, 2 * index + 1)
-      waiting.push((depth - 1, first))
-      if second < below.size {
-        waiting.push((depth - 1, second))
-        if below[first].distance_to(area) < below[second].distance_to(area) {
-          waiting.swap(waiting.size - 2, waiting.size - 1)
-        }
-      }
+  (below, first, second) = (@levels[depth - 1], 2 * index, 2 * index + 1)
+  if second == below.size {
+    return @search_box(depth - 1, first, limit, least_distance, visit)
+  }
+
+  a = (first, least_distance(below[first], limit))
+  b = (second, least_distance(below[second], limit))
+  for (box, distance) in if a.1 < b.1 { [a, b] } else { [b, a] } {
+    if distance <= limit {
+      limit = @search_box(depth - 1, box, limit, least_distance, visit)
     }
   }
+
+  limit
 }

@@ -67,11 +67,16 @@ fn key_of(position: EastNorth) -> (u64, u64) {
 // Returns the nearest point of each piece that's within `snap` meters.
 pub fn Centerlines.spots_near(self, position: EastNorth, snap: F64) -> List<Spot> {
   var spots = List<Spot>()
-  @boxes.search(Bounds.around([position]), snap, (index, _) => {
-    spot = @nearest_on(@pieces[index], position)
-    if spot.position.distance_to(position) <= snap { spots.push(spot) }
-    snap
-  })
+  area = Bounds.around([position])
+  @boxes.search(
+    snap,
+    (box, _) => box.distance_to(area),
+    (index, _) => {
+      spot = @nearest_on(@pieces[index], position)
+      if spot.position.distance_to(position) <= snap { spots.push(spot) }
+      snap
+    },
+  )
 
   spots
 }

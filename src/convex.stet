@@ -8,6 +8,9 @@ const sliver_area = 1e-9
 // Corners closer than this are one corner, since an edge between them could point any way at all.
 const shortest_edge = 1e-7
 
+// A polygon whose sides are within about this many meters of its bounds is as good as its bounds.
+const upright_within = 0.01
+
 // The corners run counterclockwise.
 pub type Convex {
   pub readonly corners: List<EastNorth>,
@@ -155,4 +158,32 @@ pub fn Convex.distance_to(self, segment: Segment) -> F64 {
   }
 
   least
+}
+
+// Nothing in the box is nearer than this. The answer is rough for a box that's beyond `reach`.
+pub fn Convex.least_distance_to(self, box: Bounds, reach: F64) -> F64 {
+  between_boxes = @bounds.distance_to(box)
+  if between_boxes > reach { return between_boxes }
+
+  // A closer look is slow. It adds little for an upright polygon, or a box that's large and near.
+  (own, other) = (@bounds.size(), box.size())
+  is_upright = own.east * own.north - @area < upright_within * (own.east + own.north)
+  is_large = other.east + other.north > own.east + own.north + between_boxes
+  if is_upright or is_large { between_boxes } else { max(between_boxes, @clearance(box)) }
+}
+
+// A slanting polygon is far from the corners of its own bounds. So this is the gap that's seen by
+// looking along the rim, where that's nearest to the box's middle. It's negative if there's none.
+fn Convex.clearance(self, box: Bounds) -> F64 {
+  (middle, half) = ((box.low + box.high) / 2, box.size() / 2)
+  var outward = middle - @corners[0]
+  for index in 0..@corners.size {
+    offset = middle - @edge(index).nearest_to(middle)
+    if offset.dot(offset) < outward.dot(outward) { outward = offset }
+  }
+
+  heading = outward.direction() else return 0
+  var to_middle = F64.infinity()
+  for corner in @corners { to_middle = min(to_middle, (middle - corner).dot(heading)) }
+  to_middle - half.east * heading.east.abs() - half.north * heading.north.abs()
 }

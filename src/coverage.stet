@@ -30,7 +30,7 @@ fn swaths_over(piece: Convex, trucks: [Truck]) -> List<Convex> {
 
   var found = List<Convex>()
   for truck in trucks {
-    truck.route.each_near(piece.bounds, truck.blade_width / 2, (_, stretch) => {
+    truck.route.each_near(piece, truck.blade_width / 2, (_, stretch) => {
       for swath in take sweep.swaths(stretch, truck.blade_width) {
         if swath.overlaps(piece) { found.push(swath) }
       }

@@ -19,22 +19,12 @@ pub fn nearest_truck(lane: Lane, trucks: [Truck], circumference: F64) -> Approac
 
   var approaches = List<Approach>(), reach = F64.infinity()
   for lap in [zero, point(circumference, 0), point(-circumference, 0)] {
-    // Measuring a far truck is slow. If the likeliest go first, the rest are ruled out at once.
     least_distances = trucks.map(truck => truck.route.least_distance_to(bounds.moved(lap)))
-    order = List
-      .filled_by(trucks.size, at => at)
-      .filter(at => least_distances[at] <= reach)
-      .sorted_by(at => least_distances[at])
-    if order.is_empty() { continue }
+    if least_distances.all(distance => distance > reach) { continue }
 
     pieces = lane.pieces.map(piece => piece.moved(lap))
-    for index in order {
-      if least_distances[index] > reach { break }
-
-      truck = trucks[index]
-      exact = distance_within(reach, pieces, truck) else continue
-      reach = min(reach, exact + millimeter)  // A later truck may still tie with this one.
-      distance = exact.round_to(3)
+    for index, exact in close_in(edit reach, pieces, trucks, least_distances) {
+      (truck, distance) = (trucks[index], exact.round_to(3))
       length_inside = if distance == 0 { length_driven(pieces, truck).round_to(3) } else { 0.0 }
       approaches.push(Approach { truck: truck.name, distance, length_inside })
     }
@@ -43,16 +33,40 @@ pub fn nearest_truck(lane: Lane, trucks: [Truck], circumference: F64) -> Approac
   approaches.min_by(each => (each.distance, -each.length_inside, each.truck[..]))
 }
 
-// Returns none if the truck never came within `reach`.
-fn distance_within(reach: F64, pieces: [Convex], truck: Truck) -> F64? {
-  var least: F64? = none
+// Shortens `reach` to just beyond the nearest truck, and returns distances by the trucks' indexes.
+// Those that end up within reach are all there, and exact. No truck is under its least distance.
+fn close_in(
+  edit reach: F64,
+  pieces: [Convex],
+  trucks: [Truck],
+  least_distances: [F64],
+) -> Map<Size, F64> {
+  // Measuring a far truck is slow. If the likeliest go first, and each piece is tried with every
+  // truck before the next is, the rest are ruled out at once.
+  order = List.filled_by(trucks.size, at => at).sorted_by(at => least_distances[at])
+  var distances = Map<Size, F64>()
   for piece in pieces {
-    truck.route.search(piece.bounds, least else reach, (_, stretch) => {
-      distance = piece.distance_to(stretch.path)
-      if distance <= (least else reach) { least = distance }
-      least else reach
-    })
+    for index in order {
+      if least_distances[index] > reach { break }
+      if distances.get(index) == 0.0 { continue }
+
+      exact = distance_within(reach, piece, trucks[index]) else continue
+      reach = min(reach, exact + millimeter)  // A later truck may still tie with this one.
+      distances[index] = min(exact, distances.get(index) else exact)
+    }
   }
+
+  distances
+}
+
+// Returns none if the truck never came within `reach`.
+fn distance_within(reach: F64, piece: Convex, truck: Truck) -> F64? {
+  var least: F64? = none
+  truck.route.search(piece, reach, (_, stretch) => {
+    distance = piece.distance_to(stretch.path)
+    if distance <= (least else reach) { least = distance }
+    least else reach
+  })
 
   least
 }
@@ -61,7 +75,7 @@ fn distance_within(reach: F64, pieces: [Convex], truck: Truck) -> F64? {
 fn length_driven(pieces: [Convex], truck: Truck) -> F64 {
   var by_stretch = Map<Size, List<Span>>()
   for piece in pieces {
-    truck.route.each_near(piece.bounds, millimeter, (index, stretch) => {
+    truck.route.each_near(piece, millimeter, (index, stretch) => {
       if piece.span_of(stretch.path) is some(span) {
         by_stretch.get_or_insert(index, []).push(span)
       }

@@ -43,6 +43,8 @@ pub fn Bounds.union(self, other: Bounds) -> Bounds {
   }
 }
 
+pub fn Bounds.size(self) -> EastNorth { @high - @low }
+
 pub fn Bounds.moved(self, offset: EastNorth) -> Bounds {
   Bounds { low: @low + offset, high: @high + offset }
 }

@@ -1,5 +1,6 @@
 // Finds the stretches of a track that are near a place, without looking at them all.
 import ./box_tree { BoxTree }
+import ./convex { Convex }
 import ./plane { Bounds }
 import ./track { Stretch }
 
@@ -16,19 +17,24 @@ pub fn Route.of(take stretches: List<Stretch>) -> Route {
 // No stretch is nearer to the area than this.
 pub fn Route.least_distance_to(self, area: Bounds) -> F64 { @boxes.least_distance_to(area) }
 
-// Visits each stretch whose box is within `reach` meters of the area, trying the nearer boxes
-// first. `visit` takes its index too, and returns the reach to go on with, so a search for the
+// Visits each stretch that's within `reach` meters of the piece, and few others, trying the nearer
+// ones first. `visit` takes its index too, and returns the reach to go on with, so a search for the
 // nearest can close in.
-pub fn Route.search(self, area: Bounds, reach: F64, visit: fn(Size, Stretch) -> F64) {
-  @boxes.search(area, reach, (index, limit) => {
-    stretch = @stretches[index]
-    if stretch.path.bounds().distance_to(area) <= limit { visit(index, stretch) } else { limit }
-  })
+pub fn Route.search(self, piece: Convex, reach: F64, visit: fn(Size, Stretch) -> F64) {
+  @boxes.search(
+    reach,
+    (box, limit) => piece.least_distance_to(box, limit),
+    (index, limit) => {
+      stretch = @stretches[index]
+      is_near = piece.least_distance_to(stretch.path.bounds(), limit) <= limit
+      if is_near { visit(index, stretch) } else { limit }
+    },
+  )
 }
 
-// Visits each stretch whose box is within `reach` meters of the area.
-pub fn Route.each_near(self, area: Bounds, reach: F64, visit: fn(Size, Stretch)) {
-  @search(area, reach, (index, stretch) => {
+// Visits each stretch that's within `reach` meters of the piece, and few others.
+pub fn Route.each_near(self, piece: Convex, reach: F64, visit: fn(Size, Stretch)) {
+  @search(piece, reach, (index, stretch) => {
     visit(index, stretch)
     reach
   })

@@ -1,5 +1,4 @@
 import random
-import ./convex { Convex }
 import ./plane { EastNorth, Segment, point, zero }
 
 fn random_walk(size: Int, seed: u64) -> List<Stretch> {
@@ -13,30 +12,39 @@ fn random_walk(size: Int, seed: u64) -> List<Stretch> {
   stretches
 }
 
+fn upright(corner: EastNorth, opposite: EastNorth) -> Convex {
+  Convex.of([
+    corner,
+    point(opposite.east, corner.north),
+    opposite,
+    point(corner.east, opposite.north),
+  ]) else panic("the rectangle has an area")
+}
+
 test "a search visits just the stretches in reach" (size: u8, seed: u64, east: i8, reach: u8) {
   stretches = random_walk(size, seed)
-  area = Bounds.around([point(F64(east), 0), point(0, 10)])
+  area = upright(point(F64(east), 0), point(0.5, 10))
   var found = List<Stretch>()
   Route.of(stretches).each_near(area, F64(reach), (index, stretch) => {
     expect stretches[index] == stretch
     found.push(stretch)
   })
 
-  expected = stretches.filter(each => each.path.bounds().distance_to(area) <= F64(reach))
+  expected = stretches.filter(each => each.path.bounds().distance_to(area.bounds) <= F64(reach))
   expect found.size == expected.size and expected.all(each => found.has(each))
 }
 
 test "a search that closes in finds the nearest, and looks at few" {
   stretches = random_walk(5000, 1)
-  area = Bounds.around([point(3000, 3000)])
+  area = upright(point(3000, 3000), point(3001, 3001))
   var nearest = F64.infinity(), visits = 0
   Route.of(stretches).search(area, nearest, (_, stretch) => {
     visits += 1
-    nearest = min(nearest, stretch.path.bounds().distance_to(area))
+    nearest = min(nearest, stretch.path.bounds().distance_to(area.bounds))
     nearest
   })
 
-  expect stretches.all(each => each.path.bounds().distance_to(area) >= nearest)
+  expect stretches.all(each => each.path.bounds().distance_to(area.bounds) >= nearest)
   expect visits < 50
 }
 
@@ -77,7 +85,7 @@ test "however a lane is turned, few of a parked truck's stretches are measured" 
 ) {
   (lane, stretches) = (layout.lane(), layout.parked(seed))
   var nearest = F64.infinity(), visits = 0
-  Route.of(stretches).search(lane.bounds, nearest, (_, stretch) => {
+  Route.of(stretches).search(lane, nearest, (_, stretch) => {
     visits += 1
     nearest = min(nearest, lane.distance_to(stretch.path))
     nearest
@@ -92,6 +100,20 @@ test "however a lane is turned, a truck that's parked clear of it isn't looked a
   seed: u64,
 ) {
   var visits = 0
-  Route.of(layout.parked(seed)).each_near(layout.lane().bounds, 2, (_, _) => { visits += 1 })
+  Route.of(layout.parked(seed)).each_near(layout.lane(), 2, (_, _) => { visits += 1 })
   expect visits == 0
+}
+
+test "however a lane is turned, no stretch in reach is missed" (
+  layout: Layout,
+  size: u8,
+  seed: u64,
+  reach: u8,
+) {
+  (lane, stretches) = (layout.lane(), random_walk(size, seed))
+  var found = Set<Size>()
+  Route.of(stretches).each_near(lane, F64(reach) / 4, (index, _) => { found.add(index) })
+  for index, stretch in stretches {
+    if lane.distance_to(stretch.path) < F64(reach) / 4 - 1e-9 { expect found.has(index) }
+  }
 }

@@ -1189,3 +1189,25 @@ test "trucks that are parked in a slanting block have their own distances" with 
     ]
   })
 }
+
+test "a finely drawn lane that runs nearly due east has its own share" with scenarios {
+  // It's 100 m by 3.5 m, and 0.1° off, with a corner every 2 m.
+  (cos, sin) = (0.1.to_radians().cos(), 0.1.to_radians().sin())
+  corners = List.filled_by(102, at => {
+    (ahead, left) = if at <= 50 { (F64(2 * at), -1.75) } else { (F64(202 - 2 * at), 1.75) }
+    (east, north) = (ahead * cos - left * sin, ahead * sin + left * cos)
+    "{(east / 78_847 - 93).to_fixed(9)},{(north / 111_132 + 45).to_fixed(9)}"
+  })
+
+  rows = List.filled_by(16, at => {
+    ahead = F64(8 * at - 10)
+    place = "{(ahead * sin / 111_132 + 45).to_fixed(9)},{(ahead * cos / 78_847 - 93).to_fixed(9)}"
+    "A,2027-01-07T04:00:{at.zero_pad(2)}Z,{place},down"
+  })
+
+  with_tool(() => {
+    write_town([outlined("Long Rd", corners.map(corner => corner[..]))], rows)
+    write_file("trucks", "truck,blade_width\nA,3\n")
+    expect windowed("") == ["0.8571 Long Rd A 0.0 m", "A 16 0 0"]
+  })
+}

@@ -30,6 +30,21 @@ def yard():
     return lanes, trucks
 
 
+def long_lanes():
+    """200 lanes of 2 km, with a corner every 2 m, are each plowed six times."""
+    streets = range(round(200 * SCALE))
+    lanes = [
+        [(x, 50 * k - 1.75) for x in range(0, 2001, 2)] + [(x, 50 * k + 1.75) for x in range(2000, -1, -2)]
+        for k in streets
+    ]
+    trucks = [
+        [((k % 10 * 6 + lap) * 500 + i, random.gauss(8 * i, 1), random.gauss(50 * k, 1), "down")
+         for k in streets[first:first + 10] for lap in range(6) for i in range(251)]
+        for first in streets[::10]
+    ]
+    return lanes, trucks
+
+
 def write_town(lanes, trucks, degrees):
     """Puts the town by the equator, where the lanes' middle latitude hardly changes the scale."""
     cos, sin = math.cos(math.radians(degrees)), math.sin(math.radians(degrees))
@@ -84,3 +99,4 @@ def check(name, town, angles):
 
 random.seed(1)
 check("the yard", yard(), [0, 30])
+check("the long lanes", long_lanes(), [90.1, 0.1, 0, 30])

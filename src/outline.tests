@@ -1,4 +1,5 @@
 import math { tau }
+import random
 
 fn ring(corners: [(F64, F64)]) -> Ring { corners.map(((east, north)) => point(east, north)) }
 
@@ -134,4 +135,58 @@ test "a tangled outline is refused, and one whose edges only touch isn't" (loops
   } else if not cross_midway(edges.flat_map(each => each)) {
     _ = pieces(rings)
   }
+}
+
+// A road has legs of 1 km or more. Each heads some sixteenths of a turn from east, and a little
+// over.
+type Sixteenths = Int where 0 <= it <= 15
+type Bend = Int where -2 <= it <= 2
+type Bends = List<Bend> where 1 <= it.size <= 3
+data Road { heading: Sixteenths, hundredths_of_degree: i8, bends: Bends, is_rough: Bool }
+
+// It's up to 3.5 m wide, with a corner every 2 m or so on each side. Rough ones are up to 5 cm off.
+fn Road.outline(self, seed: u64) -> Ring {
+  angle = tau * F64(@heading) / 16 + (F64(@hundredths_of_degree) / 100).to_radians()
+  ahead = point(angle.cos(), angle.sin())
+  var rng = random.new(seed), here = point(3000, -4000), left = Ring(), right = Ring()
+  for bend in @bends {
+    for _ in 0..500 {
+      here += (ahead + ahead.turned_left() * (tau * F64(bend) / 16).tan()) * 2
+      roughness = if @is_rough { 0.05 } else { 0.0 }
+      left.push(here + ahead.turned_left() * (3.5 - rng.float() * roughness))
+      right.push(here + ahead.turned_left() * (rng.float() * roughness))
+    }
+  }
+
+  right + left.reversed()
+}
+
+// A piece is cut by every swath that it touches, so the work grows with the pieces' total length.
+test "whichever way a road runs and bends, short pieces fill it" (road: Road, seed: u64) {
+  corners = road.outline(seed)
+  parts = pieces([corners])
+  expect parts.sum(part => part.bounds.size().length()) < 20 * F64(corners.size)
+
+  var expected = 0.0
+  for index, corner in corners {
+    expected += corner.cross(corners[(index + 1) % corners.size]) / 2
+  }
+
+  expect parts.sum(part => part.area).is_near(expected, 1e-3)
+
+  // They're where the road is, since they have the same center of area.
+  var moment = plane.zero
+  for part in parts { moment += moment_of(part.corners, corners[0]) }
+  expect (moment / expected).distance_to(moment_of(corners, corners[0]) / expected) < 1e-3
+}
+
+// The area within the ring, times the way from `origin` to its center.
+fn moment_of(corners: Ring, origin: EastNorth) -> EastNorth {
+  var moment = plane.zero
+  for index, corner in corners {
+    (from, to) = (corner - origin, corners[(index + 1) % corners.size] - origin)
+    moment += (from + to) * (from.cross(to) / 6)
+  }
+
+  moment
 }

@@ -60,7 +60,8 @@
 - A polygon's ring that's wholly outside its first ring is more of the lane, and not a hole.
 - One bad row or lane stops the run before anything is written. That includes a truck with no blade
   width or with two, a width over 100 m, an outline whose edges cross or that has no area, and a
-  file with no lanes.
+  file with no lanes. Edges that cross by very little are taken to touch. How little depends on which
+  way the lane runs.
 - The corners of every ring count toward the lanes' 2 degrees, holes too. A span that's over by less
   than 2e-14 of a degree is taken for rounding, and accepted.
 - A stray lane that's only far to the east or west is accepted, wherever it is in the file, as is one

@@ -1,6 +1,7 @@
 // Splits a lane's outline, which may bend and have holes, into convex pieces.
 import ./convex { Convex }
 import ./plane { EastNorth, point }
+import ./slicing
 
 // The corners of a closed line, in either direction. The first may be repeated at the end.
 pub type Ring = List<EastNorth>
@@ -17,14 +18,22 @@ data Edge { bottom: EastNorth, top: EastNorth, ring: Size, turn: Int }
 data Nesting { turns: Int, within: Size? }
 
 // Returns trapezoids that fill the first ring, apart from the holes that the other rings mark.
-//
-// It goes north from one corner's level to the next. Between two levels, the edges pair up from
-// west to east, with the inside between each pair. A trapezoid grows for as long as its pair lasts.
 pub fn pieces(rings: [Ring]) -> List<Convex> {
+  heading = slicing.heading_for(rings)
+  if heading == slicing.north { return slice_northward(rings) }
+
+  // What the tolerance lets by depends on the heading, and the choice of one mustn't refuse a lane.
+  turned = slice_northward(slicing.facing(heading, rings)) catch _ { return slice_northward(rings) }
+  turned.filter_map(
+    piece => Convex.of(piece.corners.map(corner => slicing.turned_back(corner, heading)))
+  )
+}
+
+// This goes north from one corner's level to the next. Between two levels, the edges pair up from
+// west to east, with the inside between each pair. A trapezoid grows for as long as its pair lasts.
+fn slice_northward(rings: [Ring]) -> List<Convex> {
   edges = rising_edges(rings.sorted_by(ring => -area_within(ring)))
-  var levels = rings.flat_map(ring => ring.map(corner => corner.north))
-  levels.sort_by(level => level)
-  levels.dedup()
+  levels = levels_of(rings)
 
   var trapezoids = List<Convex>()
   var active = List<Size>(), next_edge = 0
@@ -56,6 +65,14 @@ pub fn pieces(rings: [Ring]) -> List<Convex> {
   }
 
   trapezoids
+}
+
+// How far north the corners are, from the southernmost, and without repeats.
+pub fn levels_of(rings: [Ring]) -> List<F64> {
+  var levels = rings.flat_map(ring => ring.map(corner => corner.north))
+  levels.sort_by(level => level)
+  levels.dedup()
+  levels
 }
 
 fn area_within(ring: Ring) -> F64 {

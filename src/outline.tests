@@ -40,6 +40,16 @@ test "an edge that runs due east can't be crossed either, but can be touched" {
   expect area([square, ring([(3, 6), (6, 6), (4, 9)])]) == 76.5
 }
 
+test "a finely drawn lane is refused if its sides cross, and not for a small kink" {
+  sides =
+    [0.0, 3.5].map(north => List.filled_by(1001, at => point(F64(2 * at), north + F64(at) * 0.003)))
+  expect pieces([sides[0] + sides[1]]) fails CrossesItself {}
+
+  // Going north, this loop is spread over so many levels that it's within the tolerance at each.
+  kink = ring([(1000.4, 1.5), (1000.2, 1.7), (1000.2, 1.4)])
+  expect area([sides[0][..501] + kink + sides[0][501..] + sides[1].reversed()]).is_near(7000, 1)
+}
+
 test "a hole that's traced twice is refused, and one that's a hair outside the edge isn't" {
   (square, hole) = (ring([(0, 0), (9, 0), (9, 9), (0, 9)]), ring([(3, 3), (6, 3), (6, 6)]))
   expect pieces([square, hole + hole]) fails CrossesItself {}

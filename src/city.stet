@@ -6,6 +6,9 @@ import ./route { Route }
 // `rings` are the outline as it was given, and `pieces` fill it without overlapping.
 pub data Lane { name: Text, rings: List<Ring>, pieces: List<Convex> } where pieces.size > 0
 
+// Pieces that follow each other are close together, so a truck is ruled out for this many at once.
+pub const pieces_per_group = 32
+
 pub data NoArea {}
 
 // Each polygon is an outer ring followed by its holes. Ground that two of them share counts once.

@@ -46,6 +46,14 @@ fn is_same(a: EastNorth, b: EastNorth) -> Bool {
   (a - b).dot(a - b) < shortest_edge * shortest_edge
 }
 
+pub fn bounds_of(pieces: [Convex]) -> Bounds {
+  require pieces.size > 0
+
+  var bounds = pieces[0].bounds
+  for piece in pieces { bounds = bounds.union(piece.bounds) }
+  bounds
+}
+
 pub fn Convex.moved(self, offset: EastNorth) -> Convex {
   corners = @corners.map(corner => corner + offset)
   Convex { corners, bounds: @bounds.moved(offset), area: @area }
@@ -58,7 +66,7 @@ pub fn Convex.edge(self, index: Int) -> Segment {
 
 // Whether the two share more than an edge or a corner.
 pub fn Convex.overlaps(self, other: Convex) -> Bool {
-  @bounds.distance_to(other.bounds) == 0 and not @shuts_out(other) and not other.shuts_out(self)
+  @bounds.touches(other.bounds) and not @shuts_out(other) and not other.shuts_out(self)
 }
 
 // Whether one of this polygon's edges has all of the other on its outer side.

@@ -14,22 +14,31 @@ pub fn share(lane: Lane, trucks: [Truck]) -> Share {
   claim if never_lowered(trucks) { result == 0 }
 
   var tally = Tally {}
-  for piece in lane.pieces {
+  for group in lane.pieces.chunks(city.pieces_per_group) {
     invariant if never_lowered(trucks) { tally.cleared == 0 }
 
-    tally.add(piece, swaths_over(piece, trucks))
+    area = convex.bounds_of(group)
+    is_near = trucks.map(truck => truck.route.comes_within(area, truck.blade_width / 2))
+    for piece in group {
+      invariant if never_lowered(trucks) { tally.cleared == 0 }
+
+      tally.add(piece, swaths_over(piece, trucks, is_near))
+    }
   }
 
   tally.share()
 }
 
-fn swaths_over(piece: Convex, trucks: [Truck]) -> List<Convex> {
+// `is_near` says of each truck whether to look at it.
+fn swaths_over(piece: Convex, trucks: [Truck], is_near: [Bool]) -> List<Convex> {
   claim every swath in result {
     any truck in trucks { is_swept_by(swath, truck) }
   }
 
   var found = List<Convex>()
-  for truck in trucks {
+  for index, truck in trucks {
+    if not is_near[index] { continue }
+
     truck.route.each_near(piece, truck.blade_width / 2, (_, stretch) => {
       for swath in take sweep.swaths(stretch, truck.blade_width) {
         if swath.overlaps(piece) { found.push(swath) }

@@ -62,6 +62,15 @@ test "a pass along a slanting lane leaves no seams" {
   expect share(lane, [truck_of("a", 4, stops)]) == 1
 }
 
+test "each truck adds its own part of a lane with many pieces, even by its blade's tip" {
+  sides = [0.0, 4.0].map(east => List.filled_by(101, at => (east, F64(at) * 2)))
+  trucks = List.filled_by(5, at => truck_of("a", 4, [
+    (-1, F64(at) * 40, :down),
+    (-1, F64(at) * 40 + 20, :down),
+  ]))
+  expect share(lane_of(sides[0] + sides[1].reversed()), trucks) == 0.125
+}
+
 // The model says whether a blade passed over one point, in plain coordinates.
 type Point = (F64, F64)
 type Stop = (F64, F64, Blade)

@@ -14,9 +14,7 @@ const millimeter = 0.001
 //
 // The ground repeats every `circumference` meters, so a truck may be nearer round the other way.
 pub fn nearest_truck(lane: Lane, trucks: [Truck], circumference: F64) -> Approach? {
-  var bounds = lane.pieces[0].bounds
-  for piece in lane.pieces { bounds = bounds.union(piece.bounds) }
-
+  bounds = convex.bounds_of(lane.pieces)
   var approaches = List<Approach>(), reach = F64.infinity()
   for lap in [zero, point(circumference, 0), point(-circumference, 0)] {
     least_distances = trucks.map(truck => truck.route.least_distance_to(bounds.moved(lap)))
@@ -41,16 +39,18 @@ fn close_in(
   trucks: [Truck],
   least_distances: [F64],
 ) -> Map<Size, F64> {
-  // Measuring a far truck is slow. If the likeliest go first, and each piece is tried with every
-  // truck before the next is, the rest are ruled out at once.
+  // Measuring a far truck is slow. If the likeliest go first, and each group of pieces is tried
+  // with every truck before the next is, the rest are ruled out at once.
   order = List.filled_by(trucks.size, at => at).sorted_by(at => least_distances[at])
   var distances = Map<Size, F64>()
-  for piece in pieces {
+  for group in pieces.chunks(city.pieces_per_group) {
+    area = convex.bounds_of(group)
     for index in order {
       if least_distances[index] > reach { break }
       if distances.get(index) == 0.0 { continue }
+      if group.size > 1 and not trucks[index].route.comes_within(area, reach) { continue }
 
-      exact = distance_within(reach, piece, trucks[index]) else continue
+      exact = distance_within(reach, group, trucks[index]) else continue
       reach = min(reach, exact + millimeter)  // A later truck may still tie with this one.
       distances[index] = min(exact, distances.get(index) else exact)
     }
@@ -60,13 +60,15 @@ fn close_in(
 }
 
 // Returns none if the truck never came within `reach`.
-fn distance_within(reach: F64, piece: Convex, truck: Truck) -> F64? {
+fn distance_within(reach: F64, pieces: [Convex], truck: Truck) -> F64? {
   var least: F64? = none
-  truck.route.search(piece, reach, (_, stretch) => {
-    distance = piece.distance_to(stretch.path)
-    if distance <= (least else reach) { least = distance }
-    least else reach
-  })
+  for piece in pieces {
+    truck.route.search(piece, least else reach, (_, stretch) => {
+      distance = piece.distance_to(stretch.path)
+      if distance <= (least else reach) { least = distance }
+      least else reach
+    })
+  }
 
   least
 }

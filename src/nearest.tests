@@ -98,6 +98,14 @@ test "a truck is measured the shorter way round the world" {
     == Approach { truck: "b", distance: 1e7 - 50, length_inside: 0 }
 }
 
+test "a truck is found beside any part of a lane with many pieces" {
+  sides = [0.0, 4.0].map(east => List.filled_by(101, at => (east + F64(at % 2), F64(at) * 2)))
+  (lane, north) = (lane_of(sides[0] + sides[1].reversed()), F64(each(0..50)) * 4)
+  trucks = [drives("a", (-9, 0), (-9, 200)), drives("b", (-8, north), (-8, north))]
+  expect lane.pieces.size > 2 * city.pieces_per_group
+  expect nearest_to(lane, trucks) == Approach { truck: "b", distance: 8, length_inside: 0 }
+}
+
 test "trucks that were as near to the millimeter are tied" {
   (a, b) = (drives("a", (0, 9.0004), (100, 9.0004)), drives("b", (0, 9), (100, 9)))
   expect nearest_to(street(), [a, b])?.truck == "a"

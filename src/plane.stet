@@ -56,6 +56,13 @@ pub fn Bounds.distance_to(self, other: Bounds) -> F64 {
   point(east, north).length()
 }
 
+pub fn Bounds.touches(self, other: Bounds) -> Bool {
+  @low.east <= other.high.east
+    and other.low.east <= @high.east
+    and @low.north <= other.high.north
+    and other.low.north <= @high.north
+}
+
 // A straight line between two points, which may be the same.
 pub data Segment { from: EastNorth, to: EastNorth }
 

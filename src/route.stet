@@ -17,6 +17,21 @@ pub fn Route.of(take stretches: List<Stretch>) -> Route {
 // No stretch is nearer to the area than this.
 pub fn Route.least_distance_to(self, area: Bounds) -> F64 { @boxes.least_distance_to(area) }
 
+// Whether any stretch's box is within `reach` meters of the area.
+pub fn Route.comes_within(self, area: Bounds, reach: F64) -> Bool {
+  var is_found = false
+  @boxes.search(
+    reach,
+    (box, _) => box.distance_to(area),
+    (index, _) => {
+      is_found = is_found or @stretches[index].path.bounds().distance_to(area) <= reach
+      if is_found { -1 } else { reach }  // No box is within -1, so that ends the search.
+    },
+  )
+
+  is_found
+}
+
 // Visits each stretch that's within `reach` meters of the piece, and few others, trying the nearer
 // ones first. `visit` takes its index too, and returns the reach to go on with, so a search for the
 // nearest can close in.

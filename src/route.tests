@@ -32,6 +32,7 @@ test "a search visits just the stretches in reach" (size: u8, seed: u64, east: i
 
   expected = stretches.filter(each => each.path.bounds().distance_to(area.bounds) <= F64(reach))
   expect found.size == expected.size and expected.all(each => found.has(each))
+  expect Route.of(stretches).comes_within(area.bounds, F64(reach)) == (expected.size > 0)
 }
 
 test "a search that closes in finds the nearest, and looks at few" {

@@ -12,7 +12,7 @@ import resource
 import subprocess
 
 SCALE = float(os.environ.get("SCALE", 0.2))
-SLOWDOWN = 4
+SLOWDOWN = 10  # Boxes fit a slanting track badly, so the long lanes take about four times as long at 30°.
 
 
 def yard():

@@ -40,39 +40,32 @@ pub fn BoxTree.search(
   least_distance: fn(Bounds, F64) -> F64,
   visit: fn(Size, F64) -> F64,
 ) {
-  if @levels.last() is some(root) and least_distance(root[0], reach) <= reach {
-    _ = @search_box(@levels.size - 1, 0, reach, least_distance, visit)
-  }
-}
+  root = @levels.last() else return
+  to_root = least_distance(root[0], reach)
+  if to_root > reach { return }
 
-// Searches one box that's in reach, and returns the reach to go on with.
-fn BoxTree.search_box(
-  self,
-  depth: Int,
-  index: Int,
-  reach: F64,
-  least_distance: fn(Bounds, F64) -> F64,
-  visit: fn(Size, F64) -> F64,
-) -> F64 {
-  var limit = reach
-  if depth == 0 {
-    start = index * items_per_leaf
-    for at in start..min(start + items_per_leaf, @item_count) { limit = visit(at, limit) }
-    return limit
-  }
+  // This is a loop, since the prover can't follow what `visit` changes through a recursion.
+  var limit = reach, waiting = List<(Int, Int, F64)>()
+  waiting.reserve(@levels.size)
+  waiting.push((@levels.size - 1, 0, to_root))
+  while waiting.pop() is some((depth, index, distance)) {
+    if distance > limit { continue }
 
-  (below, first, second) = (@levels[depth - 1], 2 * index, 2 * index + 1)
-  if second == below.size {
-    return @search_box(depth - 1, first, limit, least_distance, visit)
-  }
+    if depth == 0 {
+      start = index * items_per_leaf
+      for at in start..min(start + items_per_leaf, @item_count) { limit = visit(at, limit) }
+    } else {
+      below = @levels[depth - 1]
+      (first, second) = (2 * index, 2 * index + 1)
+      to_first = least_distance(below[first], limit)
+      if to_first <= limit { waiting.push((depth - 1, first, to_first)) }
+      if second < below.size {
+        to_second = least_distance(below[second], limit)
+        if to_second > limit { continue }
 
-  a = (first, least_distance(below[first], limit))
-  b = (second, least_distance(below[second], limit))
-  for (box, distance) in if a.1 < b.1 { [a, b] } else { [b, a] } {
-    if distance <= limit {
-      limit = @search_box(depth - 1, box, limit, least_distance, visit)
+        waiting.push((depth - 1, second, to_second))
+        if to_first < to_second { waiting.swap(waiting.size - 2, waiting.size - 1) }
+      }
     }
   }
-
-  limit
 }

@@ -1,5 +1,6 @@
 // Reads the lanes from a GeoJSON FeatureCollection of Polygons and MultiPolygons (RFC 7946).
 import json { Node }
+import parallel
 import unicode
 import ./city { Lane, NoArea }
 import ./globe { Latitude, Longitude, Place, Projection }
@@ -34,23 +35,21 @@ pub fn parse(source: [u8]) -> LaneFile {
   check_span(features, names)
   projection = projection_for(features.flat_map(feature => feature.polygons))
 
-  var lanes = List<Lane>()
-  for index, name in names {
+  // Of several bad lanes, this fails with the first.
+  lanes = parallel.filled_by(names.size, index => {
     polygons = features[index].polygons.map(polygon => {
       polygon.map(ring => ring.map(place => projection.flatten(place)))
     })
 
-    lane = Lane.of(name, polygons) catch e {
+    Lane.of(names[index], polygons) catch e {
       problem: LaneProblem = match e {
         CrossesItself(_) => :crosses_itself
         NoArea(_) => :no_area
       }
 
-      fail BadLane { name, problem }
+      fail BadLane { name: names[index], problem }
     }
-
-    lanes.push(lane)
-  }
+  })
 
   LaneFile { lanes, projection }
 }

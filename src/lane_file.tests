@@ -99,6 +99,12 @@ test "what isn't a lane is refused, with where and why" {
     == "#1: its outline has no area"
 }
 
+test "of several bad lanes, the first is named" {
+  flat = feature("", "Polygon", "[[[0,0],[1,0],[2,0]]]")
+  features = List.filled_by(500, at => if at % 100 == 70 { copy flat } else { feature("") })
+  expect lanes_of(features) fails BadLane { name: "#71", .. }
+}
+
 fn problem_between(south: Str, north: Str) -> Text {
   problem_with("Polygon", "[[[0,{south}],[0.001,{south}],[0,{north}]]]")
 }

@@ -29,10 +29,12 @@ data Arc { west: F64, east: F64 }
 
 fn Arc.middle(self) -> F64 { (@west + @east) / 2 }
 
-// The places' order mustn't matter at all, since rounding can settle a tie between two spots.
-pub fn Projection.around(places: [Place]) -> Projection {
-  require places.size > 0
+// Takes each lane's corners. The lanes' order mustn't matter at all, since the origin can settle a
+// tie between two spots, or between two fixes at one time.
+pub fn Projection.around(lanes: [List<Place>]) -> Projection {
+  require lanes.size > 0, every corners in lanes { corners.size > 0 }
 
+  places = lanes.flat_map(corners => corners)
   var south: F64 = places[0].latitude, north: F64 = places[0].latitude
   for place in places {
     (south, north) = (min(south, place.latitude), max(north, place.latitude))
@@ -42,8 +44,8 @@ pub fn Projection.around(places: [Place]) -> Projection {
   flattening = 1 - eccentricity_squared * middle.to_radians().sin().powi(2)
   degree = (equator_radius / flattening.sqrt()).to_radians()
 
-  // The median is in the town even if some places stray, and rounding is least near the origin.
-  longitudes = places.map(place => place.longitude).sorted_by(longitude => longitude)
+  // The median is in the town even if some lanes stray, and rounding is least near the origin.
+  longitudes = lanes.map(corners => corners[0].longitude).sorted_by(longitude => longitude)
   origin = Place { latitude: middle, longitude: longitudes[longitudes.size / 2] }
 
   // The cut keeps to the middle tenth of the gap, so only places that are far off can move it.

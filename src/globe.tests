@@ -1,4 +1,4 @@
-fn offset(from: Place, to: Place) -> EastNorth { Projection.around([from]).flatten(to) }
+fn offset(from: Place, to: Place) -> EastNorth { Projection.around([[from]]).flatten(to) }
 
 test "a degree has its published length" {
   at_45 = offset(Place { latitude: 45, longitude: -73 }, Place { latitude: 46, longitude: -74 })
@@ -10,7 +10,7 @@ test "a degree has its published length" {
 
 test "the scale is that of the middle latitude" {
   places = [44.0, 46.0, 44.5].map(latitude => Place { latitude, longitude: 0 })
-  expect Projection.around(places)
+  expect Projection.around([places])
     .flatten(Place { latitude: 45, longitude: 1 }).east
     .is_near(78_847, 1)
 }
@@ -31,7 +31,7 @@ test "moving the cut moves none of the places that it was clear of" (
   lines: List<Place>,
   fixes: List<Place>,
 ) {
-  of_lanes = Projection.around(lanes + [first])
+  of_lanes = Projection.around([lanes + [first]])
   of_lines = of_lanes.clear_of(lines)
   of_fixes = of_lines.clear_of(fixes)
   expect (lanes + [first]).all(place => of_lines.flatten(place) == of_lanes.flatten(place))

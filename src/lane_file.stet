@@ -33,7 +33,7 @@ pub fn parse(source: [u8]) -> LaneFile {
   features = document.at("features").list(min_items: 1, f: feature_of)
   names = names_of(features)
   check_span(features, names)
-  projection = projection_for(features.flat_map(feature => feature.polygons))
+  projection = projection_for(features)
 
   // Of several bad lanes, this fails with the first.
   lanes = parallel.filled_by(names.size, index => {
@@ -54,9 +54,10 @@ pub fn parse(source: [u8]) -> LaneFile {
   LaneFile { lanes, projection }
 }
 
-fn projection_for(polygons: [Polygon]) -> Projection {
-  later_rings = polygons.flat_map(polygon => polygon[1..].flat_map(ring => ring))
-  Projection.around(polygons.flat_map(polygon => polygon[0])).clear_of(later_rings)
+fn projection_for(features: [Feature]) -> Projection {
+  first_rings = features.map(feature => feature.polygons.flat_map(polygon => polygon[0]))
+  later_rings = features.flat_map(feature => feature.polygons.flat_map(polygon => polygon[1..]))
+  Projection.around(first_rings).clear_of(later_rings.flat_map(ring => ring))
 }
 
 // Every ring counts, since a later one may be more of the lane. The first lane wins a tie.

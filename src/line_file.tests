@@ -5,7 +5,7 @@ fn feature(coordinates: Str, kind: Str = "LineString") -> Text {
 fn lines_of(features: [Text]) -> Centerlines {
   parse(
     "\u{feff}" + `{"type":"FeatureCollection","features":[` + features.join(",") + `]}`,
-    Projection.around([Place { latitude: 0, longitude: 179.9 }]),
+    Projection.around([[Place { latitude: 0, longitude: 179.9 }]]),
   ).lines
 }
 

@@ -1114,6 +1114,18 @@ test "the lanes' order doesn't settle a tie between spots" with scenarios {
   })
 }
 
+test "the lanes' order doesn't settle a tie between two fixes at one time" with scenarios {
+  rows: List<Text> = [
+    "A,2027-01-07T04:00:00Z,45.0005,-92.9999,up", "A,2027-01-07T04:00:00Z,45.0005,-92.9996,up",
+  ]
+  with_tool(() => {
+    write_town([main_st, side_st], rows)
+    expected = windowed("").sorted()
+    write_town([side_st, main_st], rows)
+    expect windowed("").sorted() == expected
+  })
+}
+
 test "the lanes' order changes no share, nearest truck, distance or count" (seed: u64)
     with scenarios {
   // The truck goes to and fro by the block, and a second one is a copy of it, to tie with.

@@ -1,11 +1,7 @@
 # Notes
 
 ## Open questions
-- **Should fixes outside the window still show up a jump inside it?** They do, because of rule 2:
-  jumps are looked for among all of a truck's fixes, and the window is applied to those that are
-  kept. So a window drops just the fixes that the whole day drops, which can differ from cutting the
-  files by hand. The alternative would sweep a wrong fix at the window's edge, whenever the good
-  ones that give it away are outside.
+None.
 
 ## Rules that must always hold
 1. A stretch driven with the blade raised never makes a lane look more cleared.
@@ -66,7 +62,7 @@
   than 2e-14 of a degree is taken for rounding, and accepted.
 - A stray lane that's only far to the east or west is accepted, wherever it is in the file, as is one
   at 0, 0 beside a city within 2 degrees of the equator. The shares and the counts are still right,
-  but the map shrinks to two dots. A stray centerline or truck is as harmless.
+  but the map shrinks to two dots. A centerline that strays as far matches no fix in the town.
 - A lane's distance is the shorter way round the world, on the flat ground.
 - The flat ground is cut open in the widest gap between the longitudes of the lanes' corners, away
   from the centerlines and the truck's own fixes. An edge or a step that spans the cut goes the other
@@ -88,6 +84,9 @@
 - The step between a way and an unmatched hop counts for the nearest truck, as a raised stretch
   does. A spot between two unmatched hops isn't part of the track.
 - A run of one fix has no hops. Its track is its nearest spot, or the fix if it has none.
+- Fixes outside the window help to decide which are jumps. Jumps are looked for among all of a truck's
+  fixes, and the window is applied to those that are kept. So a window drops just the fixes that the
+  whole day drops, which can differ from cutting the files by hand.
 - A run that the window cuts is smoothed and matched as if it began and ended with its fixes inside,
   so its waypoints, and its track near the edge, can differ from the whole day's.
 - A gap is counted only if the kept fixes on both sides of it are in the window.

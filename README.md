@@ -134,6 +134,12 @@ goes away, as `head` does, it's 141. NOTES.md has the finer rules.
   with those two corners, taking the first in the file on a tie.
 - **Wrong fixes win if they outnumber the good ones that they clash with,** since the fewest fixes
   are dropped. Twenty seconds of fixes that are 150 m off are kept, and plow the wrong street.
+- **Wrong fixes outside the window can outnumber good ones inside it,** since jumps are looked for
+  in the whole log. The good ones are then dropped. Cutting the wrong ones from the files helps.
+- **When fixes are far apart in time, one that's far off may be no jump.** At 10 s apart, a fix
+  that's 210 m to the side is within 100 km/h, so it's kept and bends the track.
+- **Two stray quotes in a CSV file can swallow the rows between them,** even in a column that's
+  ignored. They're read as one long cell, and there's no warning.
 - **A truck that's parked with its blade down sweeps the patch that its fixes wander over.** An
   hour's wait can clear 6% to 14% of a 100 m lane, and up to 10% of the next.
 - **A file whose times have lost their clock is accepted, but it's slow.** Nearly all of its fixes
@@ -141,6 +147,10 @@ goes away, as `head` does, it's 141. NOTES.md has the finer rules.
   as long for twice as many. Times that are cut to the minute aren't slow.
 - **Heights are ignored, so centerlines that share a latitude and longitude join.** A bridge joins
   the road below if both have a position at the very same place, whatever their heights.
+- **A centerline that's drawn twice with different positions can put its lane in doubt.** Each copy
+  is another path that avoids the other, so a plowed lane can read 0.0000.
+- **With centerlines, a side trip within twice `--snap` can be missed,** such as a short dead end or
+  a turning circle, and the counts don't show it. A smaller `--snap` helps.
 - **With fixes far apart, the shortest way may not be the one that was driven.**
 - **Lanes that are side by side in one direction can be confused,** since their centerlines are
   about as close as a fix is off.
@@ -152,7 +162,8 @@ Here a *run* is a series of one truck's fixes that are smoothed or matched toget
 is one straight step of its track.
 
 These are only tested, so the proofs below all depend on them:
-- Reading the files and the options, and turning latitudes and longitudes into meters.
+- Reading the files and the options, and turning latitudes and longitudes into meters. That includes
+  refusing a repeated option, and that the lanes' order or a stray lane spoils no answer.
 - Where the smoother puts the track, which ground a blade sweeps, and how much of a lane that is. So
   the proofs limit what can count as plowed, but don't show that all of a pass does count.
 - That the program finishes, and doesn't crash.
@@ -198,10 +209,15 @@ Of the jobs that are only tested, these are compared with a plain model: the sha
 points), a lane's area (a count of squares), which outlines are refused (a count of turns round each
 point), the limit of 2 degrees (sums in whole numbers), the fixes to drop (every possible choice),
 the nearest truck with its ties (a walk along each track), the ways and what's in doubt (every
-path), the spots (every possible choice), and the window (a log with no jumps, cut by hand).
+path), the spots (every possible choice), the window (a log with no jumps, cut by hand), and a stray
+lane's distance (sums in whole numbers).
 
 test/storm.py runs a whole day of noisy fixes over a city whose answer is known. With 100 trucks
 (8.6 million fixes) and 50,000 lanes, the program takes 10 to 20 s and 0.9 GB on four cores.
 test/grid_city.py does the same with centerlines. At that size it takes about 10 s with a fix each
 second, and 7 s with one every ten. With a position every 2 m along the lines, that 7 s becomes 30 s
 and 2.6 GB, or a minute with `--snap 50`.
+
+test/turned_towns.py turns two towns several ways, and expects the same shares and distances each
+time. At full size, 100 trucks that stand for eight hours among 50,000 lanes take about 2 s. So do
+200 lanes of 2 km with a corner every 2 m, each plowed six times, or 5 s if they run at a slant.

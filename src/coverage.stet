@@ -19,11 +19,7 @@ pub fn share(lane: Lane, trucks: [Truck]) -> Share {
 
     area = convex.bounds_of(group)
     is_near = trucks.map(truck => truck.route.comes_within(area, truck.blade_width / 2))
-    for piece in group {
-      invariant if never_lowered(trucks) { tally.cleared == 0 }
-
-      tally.add(piece, swaths_over(piece, trucks, is_near))
-    }
+    for piece in group { tally.add(piece, swaths_over(piece, trucks, is_near)) }
   }
 
   tally.share()

@@ -51,10 +51,60 @@ fn with_tool(scene: fn()) {
   )
 }
 
+// All that a command put out, if it succeeded.
+data Output { stdout: Text, stderr: Text, map: List<u8> }
+
+// Runs the usual command with these options added, and expects it to succeed.
+fn output(options: Str = "") -> Output {
+  result = run_command("{storm} {options}")
+  expect result.exit_code == 0
+  map = read_file_bytes("map") else panic("the map was saved")
+  Output { stdout: result.stdout, stderr: result.stderr, map }
+}
+
+// A row for each listed lane, such as "0.4000 Birch St B 0.0 m".
+fn Output.list(self) -> List<Text> { rows_of(@stdout.lines()) }
+
+// A row for each truck, such as "A 4 1 0" for its fixes, dropped fixes and gaps. With centerlines,
+// its hops, unmatched hops and doubtful hops follow.
+fn Output.counts(self) -> List<Text> {
+  lines = @stderr.lines()
+  rows_of(lines[..lines.size - 1])
+}
+
+// The list, and then the counts.
+fn Output.rows(self) -> List<Text> { @list() + @counts() }
+
+// Leaves out the headings and the padding.
+fn rows_of(lines: [Str]) -> List<Text> {
+  lines[min(1, lines.size)..].map(line => line.words().list().join(" "))
+}
+
+data Listed { share: F64, truck: Text, distance: F64 }
+
+// Reads the row of a lane that's listed with a truck.
+fn Output.listed(self, lane: Str) -> Listed {
+  for row in @list() {
+    (share, some(rest)) = row.cut_text(" {lane} ") else continue
+    [truck, distance, "m"] = rest.words().list() else panic("a truck is named")
+    return Listed { share: number(share), truck, distance: number(distance) }
+  }
+
+  panic("the lane is listed")
+}
+
+fn number(cell: Str) -> F64 { cell.to_float() else panic("the cell is a number") }
+
+// Runs a command that has to print no list, and returns its exit code and its message.
+fn refusal(arguments: Str) -> (Int, Text) {
+  result = run_command(arguments)
+  expect result.stdout == ""
+  (result.exit_code, result.stderr.lines().first() else "")
+}
+
 test "the morning's report" with scenarios {
   with_tool(() => {
-    result = run_command(storm)
-    expect result.exit_code == 0
+    result = output()
     expect result.stdout.lines() == [
       "share   lane      nearest truck  distance",
       "0.0000  Cedar St  B               108.4 m",
@@ -74,8 +124,7 @@ test "the map has the size that was asked for, whatever the tracks" with scenari
   rows = each("", "A,2027-01-07T04:00:00Z,-90,180,down\nA,2027-01-07T04:00:09Z,-90,179.9999,down\n")
   with_tool(() => {
     write_file("a", "truck,time,lat,lon,blade\n{rows}")
-    expect run_command(storm).exit_code == 0
-    map = read_file_bytes("map") else panic("the map was saved")
+    map = output().map
     expect map.starts_with("P6\n60 40\n255\n") and map.size == 13 + 3 * 60 * 40
   })
 }
@@ -95,22 +144,18 @@ test "the map shows each lane's own share, above a key that marks the threshold"
   })
 }
 
-fn listed(options: Str) -> List<Text> {
-  result = run_command("{storm} {options}")
-  expect result.exit_code == 0
-  result.stdout.lines().filter_map(line => line.words().get(1)?.lower_ascii())
-}
-
 test "each setting takes effect" with scenarios {
+  (cedar, birch) = ("0.0000 Cedar St B 108.4 m", "0.4000 Birch St B 0.0 m")
   with_tool(() => {
-    expect listed("--threshold 0.4001") == ["lane", "cedar", "birch"]
-    expect listed("--threshold 0.4") == ["lane", "cedar"]
-    expect listed("--threshold 0").is_empty()
-    expect listed("--max-gap 9s") == ["lane", "ash", "birch", "cedar"]
+    expect output("--threshold 0.4001").list() == [cedar, birch]
+    expect output("--threshold 0.4").list() == [cedar]
+    expect output("--threshold 0").stdout == ""
+    expect output("--max-gap 9s").list()
+      == ["0.0000 Ash St A 0.0 m", "0.0000 Birch St B 0.0 m", cedar]
 
     // A drives at 20.04 km/h.
-    expect run_command("{storm} --max-speed 20.1").stderr.contains("A          4        1")
-    expect run_command("{storm} --max-speed 20").stderr.contains("A          4        3")
+    expect output("--max-speed 20.1").counts()[0] == "A 4 1 0"
+    expect output("--max-speed 20").counts()[0] == "A 4 3 0"
   })
 }
 
@@ -120,26 +165,15 @@ fn drive_a(fixes: [(Str, Str, Str)]) {
   write_file("a", "truck,time,lat,lon,blade\n" + rows.join(""))
 }
 
-// The numbers of A's fixes, of those that were dropped, and of its gaps.
-fn counts_of_a() -> Text {
-  run_command(storm).stderr.lines()[1].words().list()[1..].join(" ")
-}
-
 test "unless they're set, the limits are 100 km/h and two minutes" with scenarios {
   with_tool(() => {
     drive_a([("00:00", "0.001", "0"), ("00:04", "0.001", "0.000998")])  // 99.99 km/h
-    expect counts_of_a() == "2 0 0"
+    expect output().counts()[0] == "A 2 0 0"
     drive_a([("00:00", "0.001", "0"), ("00:04", "0.001", "0.000999")])  // 100.09 km/h
-    expect counts_of_a() == "2 1 0"
+    expect output().counts()[0] == "A 2 1 0"
     drive_a([("00:00", "0.001", "0"), ("02:00", "0.001", "0.001"), ("04:01", "0.001", "0.002")])
-    expect counts_of_a() == "3 0 1"
+    expect output().counts()[0] == "A 3 0 1"
   })
-}
-
-fn share_of_ash(options: Str) -> F64 {
-  report = run_command("{storm} {options}").stdout
-  row = report.lines().first_where(line => line.contains("Ash St")) else panic("it's listed")
-  row.cut(' ').0.to_float() else panic("a row begins with its share")
 }
 
 test "a track is smoothed by --gps-error, which is 1.5 unless it's set" with scenarios {
@@ -150,15 +184,10 @@ test "a track is smoothed by --gps-error, which is 1.5 unless it's set" with sce
       ("00:03", "0.00004", "0.0005"),
       ("00:06", "0.00002", "0.001"),
     ])
-    expect share_of_ash("") == share_of_ash("--gps-error 1.5")
-    expect share_of_ash("--gps-error 0") < share_of_ash("") < share_of_ash("--gps-error 15")
+    shares = [0.0, 1.5, 15.0].map(error => output("--gps-error {error}").listed("Ash St").share)
+    expect shares[0] < shares[1] < shares[2]
+    expect output().listed("Ash St").share == shares[1]
   })
-}
-
-fn refusal(arguments: Str) -> (Int, Text) {
-  result = run_command(arguments)
-  expect result.stdout == ""
-  (result.exit_code, result.stderr.lines().first() else "")
 }
 
 test "a setting that makes no sense is refused" with scenarios {
@@ -267,12 +296,6 @@ fn up_main_st() -> List<Text> {
   )
 }
 
-fn printed_list() -> List<Text> {
-  result = run_command(storm)
-  expect result.exit_code == 0
-  result.stdout.lines().map(line => copy line)
-}
-
 const spike = "A,2027-01-07T04:00:05Z,45.0005,-92.99940,down"
 
 test "a spike that's sent three times is still dropped, and counted once" with scenarios {
@@ -280,9 +303,9 @@ test "a spike that's sent three times is still dropped, and counted once" with s
   rows[5] = spike
   with_tool(() => {
     write_town([main_st, side_st], rows + [spike, spike])
-    expect printed_list()
+    expect output().stdout.lines()
       == ["share   lane     nearest truck  distance", "0.0000  Side St  A                45.7 m"]
-    expect counts_of_a() == "11 1 0"
+    expect output().counts()[0] == "A 11 1 0"
   })
 }
 
@@ -297,13 +320,13 @@ test "a fix may be spelled another way in another file, and is raised if one row
       "A,2027-01-07T04:00:07Z,45.0007,-93.00000,down",
       "A,2027-01-07T04:00:08Z,45.0008,-93.00000,up",
     ])
-    expect printed_list() == [
+    expect output().stdout.lines() == [
       "share   lane     nearest truck  distance",
       "0.0000  Side St  A                45.7 m",
       "0.7777  Main St  A                 0.0 m",
     ]
 
-    expect counts_of_a() == "11 1 0"
+    expect output().counts()[0] == "A 11 1 0"
   })
 }
 
@@ -315,9 +338,9 @@ test "good rows that are repeated have no more pull on the track" with scenarios
 
   with_tool(() => {
     write_town([main_st], rows, [3, 3, 3, 3, 0, 1, 2, 3].map(at => rows[at]))
-    expect printed_list()
+    expect output().stdout.lines()
       == ["share   lane     nearest truck  distance", "0.9403  Main St  A                 0.0 m"]
-    expect counts_of_a() == "11 0 0"
+    expect output().counts()[0] == "A 11 0 0"
   })
 }
 
@@ -350,13 +373,6 @@ fn SentRow.line(self) -> Text {
   cells.join(",")
 }
 
-// The list, the counts and the map.
-fn all_output() -> (Text, Text, List<u8>?) {
-  result = run_command(storm)
-  expect result.exit_code == 0
-  (result.stdout, result.stderr, read_file_bytes("map"))
-}
-
 test "however its rows are repeated, spelled and filed, each fix counts once" (
   sent: SentRows,
   resent: List<u8>,
@@ -373,10 +389,10 @@ test "however its rows are repeated, spelled and filed, each fix counts once" (
   street = lane("Date St", "-0.00002", "0.00002", "179.9997", "179.9999")
   with_tool(() => {
     write_town([street], once.map(row => row.line()))
-    expected = all_output()
+    expected = output()
     write_town([street], sent.map(row => row.line()), repeats.map(row => row.line()))
-    expect all_output() == expected
-    expect counts_of_a().starts_with("{once.size} ")
+    expect output() == expected
+    expect expected.counts()[0].starts_with("A {once.size} ")
   })
 }
 
@@ -388,9 +404,9 @@ fn indoors(first: Int, cells: Str) -> List<Text> {
 test "fixes at 0, 0 are dropped, though they outnumber the real ones" with scenarios {
   with_tool(() => {
     write_town([main_st, side_st], indoors(40, "0,0,up")[..15] + up_main_st())
-    expect printed_list()
+    expect output().stdout.lines()
       == ["share   lane     nearest truck  distance", "0.0000  Side St  A                45.7 m"]
-    expect counts_of_a() == "26 15 0"
+    expect output().counts()[0] == "A 26 15 0"
   })
 }
 
@@ -400,25 +416,25 @@ test "a fix at 0, 0 breaks a pass only if its blade is up" with scenarios {
   rows[7] = "A,2027-01-07T04:00:07Z,0.000000,-0.000000,up"
   with_tool(() => {
     write_town([main_st], indoors(48, "0.000000,-0.000000,down") + rows)
-    expect printed_list()
+    expect output().stdout.lines()
       == ["share   lane     nearest truck  distance", "0.7777  Main St  A                 0.0 m"]
-    expect counts_of_a() == "23 14 0"
+    expect output().counts()[0] == "A 23 14 0"
   })
 }
 
 test "a truck that was only ever at 0, 0 is never the nearest" with scenarios {
   with_tool(() => {
     write_town([main_st], List.filled_by(3, at => "A,2027-01-07T04:00:0{at}Z,0,0,down"))
-    expect printed_list()
+    expect output().stdout.lines()
       == ["share   lane     nearest truck  distance", "0.0000  Main St  -                     -"]
-    expect counts_of_a() == "3 3 0"
+    expect output().counts()[0] == "A 3 3 0"
   })
 }
 
 test "a fix with just one zero is ordinary, however near it is to 0, 0" with scenarios {
   with_tool(() => {
     drive_a([("00:00", "0.0001", "0"), ("00:01", "1e-300", "0"), ("00:02", "0", "0.0001")])
-    expect counts_of_a() == "3 0 0"
+    expect output().counts()[0] == "A 3 0 0"
   })
 }
 
@@ -430,7 +446,7 @@ test "fixes at 0, 0 don't bridge a silence, and a repeat of one counts once" wit
       ("01:30", "0", "-0"),
       ("03:00", "0", "0.002"),
     ])
-    expect counts_of_a() == "3 1 1"
+    expect output().counts()[0] == "A 3 1 1"
   })
 }
 
@@ -456,9 +472,9 @@ test "a fix with no position does just what a jump does, even within reach of th
   street = lane("Null St", "0", "0.00004")
   with_tool(() => {
     write_town([street], drive, jumps)
-    expected = all_output()
+    expected = output()
     write_town([street], drive, lost)
-    expect all_output() == expected
+    expect output() == expected
   })
 }
 
@@ -483,7 +499,7 @@ test "lanes may span exactly 2 degrees" with scenarios {
   north_rd = lane("North Rd", "45.999", "46", "-93.00002", "-92.99998")
   with_tool(() => {
     write_town([south_rd, north_rd], [])
-    expect printed_list() == [
+    expect output().stdout.lines() == [
       "share   lane      nearest truck  distance",
       "0.0000  South Rd  -                     -",
       "0.0000  North Rd  -                     -",
@@ -531,7 +547,7 @@ test "lanes are refused just if any two corners are over 2 degrees apart" (base:
       expect refusal(storm) == too_far_apart("L{northern}", "L{southern}")
       expect read_file("map") == "yesterday's"
     } else {
-      expect printed_list().size == town.size + 1
+      expect output().list().size == town.size
     }
   })
 }
@@ -544,14 +560,6 @@ fn line(positions: Str) -> Text {
 fn write_streets(features: [Text], lines: [Text], fixes: [(Int, Str)]) {
   write_town(features, fixes.map(((at, rest)) => "A,2027-01-07T04:00:{at.zero_pad(2)}Z,{rest}"))
   write_file("lines", `{"features":[` + lines.join(",") + `]}`)
-}
-
-// The list's rows, and then A's hops, with how many of them are unmatched and doubtful.
-fn followed(options: Str = "") -> List<Text> {
-  result = run_command("{storm} --centerlines lines {options}")
-  expect result.exit_code == 0
-  rows = result.stdout.lines().map(row => row.words().list().join(" "))
-  rows[min(1, rows.size)..] + [result.stderr.lines()[1].words().list()[4..].join(" ")]
 }
 
 // A lane that's 3 m wide, along the 45th parallel.
@@ -578,7 +586,7 @@ fn write_corner(lines: [Text] = corner_lines) {
 test "with centerlines, the track goes round a corner that the fixes cut" with scenarios {
   with_tool(() => {
     write_corner()
-    result = run_command("{storm} --centerlines lines")
+    result = output("--centerlines lines")
     expect result.stdout.lines() == [
       "share   lane       nearest truck  distance",
       "0.0000  Main St 2  A                 5.0 m",
@@ -614,7 +622,7 @@ test "a truck that drifts, waits and jumps stays in the lane that runs its way" 
       (35, "45.0000450,-92.9989854,down"),
       (40, "45.0000360,-92.9986049,down"),
     ])
-    expect followed() == ["0.0000 Main St west A 2.5 m", "4 0 0"]
+    expect output("--centerlines lines").rows() == ["0.0000 Main St west A 2.5 m", "A 9 1 0 4 0 0"]
   })
 }
 
@@ -639,7 +647,8 @@ test "a raised run follows the lines too, and clears nothing" with scenarios {
       (42, "45.0008998,-92.9974254,down"),
       (57, "45.0018896,-92.9974254,down"),
     ])
-    expect followed() == ["0.0000 Main St 2 A 0.0 m", "0.0000 Oak Ave 1 A 0.0 m", "3 0 0"]
+    expect output("--centerlines lines").rows()
+      == ["0.0000 Main St 2 A 0.0 m", "0.0000 Oak Ave 1 A 0.0 m", "A 6 0 0 3 0 0"]
   })
 }
 
@@ -669,7 +678,8 @@ test "of two branches that are about as long, neither is cleared" with scenarios
   north_rd = lane("North Rd", "45.0003914", "45.0004184", "-92.9999239", "-92.9988078")
   with_tool(() => {
     write_fork(north_rd, [branch("45.0004049")])
-    expect followed() == ["0.0000 South Rd A 19.8 m", "0.0000 North Rd A 43.9 m", "1 0 1"]
+    expect output("--centerlines lines").rows()
+      == ["0.0000 South Rd A 19.8 m", "0.0000 North Rd A 43.9 m", "A 2 0 0 1 0 1"]
   })
 }
 
@@ -677,7 +687,7 @@ test "a branch that's much shorter is cleared, even if it's drawn twice" with sc
   north_rd = lane("North Rd", "45.0004364", "45.0004634", "-92.9999112", "-92.9988205")
   with_tool(() => {
     write_fork(north_rd, [branch("45.0004499"), branch("44.99982")])
-    expect followed() == ["0.0000 North Rd A 49.0 m", "1 0 0"]
+    expect output("--centerlines lines").rows() == ["0.0000 North Rd A 49.0 m", "A 2 0 0 1 0 0"]
   })
 }
 
@@ -696,8 +706,8 @@ fn write_shortcut(lines: [Text], seconds: Int) {
 test "a hop keeps its own track if the lines are too long for its time" with scenarios {
   with_tool(() => {
     write_shortcut(corner_lines, 10)
-    expect followed("--max-speed 60 --gps-error 0")
-      == ["0.0000 Main St A 13.1 m", "0.0000 Oak Ave A 13.1 m", "1 1 0"]
+    expect output("--centerlines lines --max-speed 60 --gps-error 0").rows()
+      == ["0.0000 Main St A 13.1 m", "0.0000 Oak Ave A 13.1 m", "A 2 0 0 1 1 0"]
   })
 }
 
@@ -709,14 +719,14 @@ test "a hop keeps its own track if the lines only cross" with scenarios {
 
   with_tool(() => {
     write_shortcut(lines, 30)
-    expect followed("--gps-error 0")
-      == ["0.0000 Main St A 13.1 m", "0.0000 Oak Ave A 13.1 m", "1 1 0"]
+    expect output("--centerlines lines --gps-error 0").rows()
+      == ["0.0000 Main St A 13.1 m", "0.0000 Oak Ave A 13.1 m", "A 2 0 0 1 1 0"]
   })
 }
 
 test "--snap is 10 m unless it's set" with scenarios {
   // The latitudes are 9.9 m and 10.1 m from the line.
-  (latitude, option, counts) = each(
+  (latitude, option, hops) = each(
     ("45.0000891", "", "1 0 0"),
     ("45.0000909", "", "1 1 0"),
     ("45.0000909", "--snap 10.5", "1 0 0"),
@@ -725,7 +735,7 @@ test "--snap is 10 m unless it's set" with scenarios {
   )
   with_tool(() => {
     write_streets([main_st], corner_lines, [(0, "45,-93,up"), (9, "{latitude},-92.9995,up")])
-    expect followed(option).last() == counts
+    expect output("--centerlines lines {option}").counts() == ["A 2 0 0 {hops}"]
   })
 }
 
@@ -793,33 +803,24 @@ fn write_two_streets(more_rows: [Text] = []) {
   write_town([first_st, second_st], eastward("A", "04", "45.0", "down"), more_rows)
 }
 
-// The list's rows, and then each truck's counts.
-fn windowed(options: Str) -> List<Text> {
-  result = run_command("{storm} {options}")
-  expect result.exit_code == 0
-  (rows, counts) = (result.stdout.lines(), result.stderr.lines())
-  (rows[min(1, rows.size)..] + counts[1..counts.size - 1]).map(row => row.words().list().join(" "))
-}
-
 test "a pass from before --from doesn't count, in the list or on the map" with scenarios {
   with_tool(() => {
     write_two_streets()
-    expect windowed("") == ["A 18 0 0"]
-    whole_day = read_file_bytes("map")
-    expect windowed("--from 2027-01-07T04:00:16Z") == ["0.0000 First St A 45.0 m", "A 10 0 0"]
-    since = read_file_bytes("map")
+    (whole_day, since) = (output(), output("--from 2027-01-07T04:00:16Z"))
+    expect whole_day.rows() == ["A 18 0 0"]
+    expect since.rows() == ["0.0000 First St A 45.0 m", "A 10 0 0"]
     write_town([first_st, second_st], eastward("A", "04", "45.0", "down")[8..])
-    expect all_output().2 == since and since != whole_day
+    expect output().map == since.map and since.map != whole_day.map
   })
 }
 
 test "the window includes both of its instants, at any offset" with scenarios {
   with_tool(() => {
     write_two_streets()
-    expect windowed("--from 2027-01-06T22:00:02-06:00 --until 2027-01-07T05:00:12+01:00")
+    expect output("--from 2027-01-06T22:00:02-06:00 --until 2027-01-07T05:00:12+01:00").rows()
       == ["0.0000 Second St A 105.0 m", "A 6 0 0"]
-    expect windowed("--from 2027-01-07T04:00:02.000001Z --until 2027-01-07T04:00:11.999999Z").last()
-      == "A 4 0 0"
+    expect output("--from 2027-01-07T04:00:02.000001Z --until 2027-01-07T04:00:11.999999Z").counts()
+      == ["A 4 0 0"]
   })
 }
 
@@ -830,7 +831,7 @@ test "a stretch that ends after --until isn't cut at the edge" with scenarios {
       [],
       [(0, "45.0,-93.0006341,down"), (20, "45.0,-92.9980976,down"), (40, "45.0,-92.995561,down")],
     )
-    expect windowed("--until 2027-01-07T04:00:39Z") == ["0.0000 Second St A 55.0 m", "A 2 0 0"]
+    expect output("--until 2027-01-07T04:00:39Z").rows() == ["0.0000 Second St A 55.0 m", "A 2 0 0"]
   })
 }
 
@@ -838,7 +839,7 @@ test "a truck with no fix in the window has zeros, and is never the nearest" wit
   with_tool(() => {
     write_two_streets(eastward("B", "05", "45.0002834", "up"))
     write_file("trucks", "truck,blade_width\nA,3.7\nB,3.7\n")
-    expect windowed("--from 2027-01-07T04:30:00Z")
+    expect output("--from 2027-01-07T04:30:00Z").rows()
       == ["0.0000 First St B 30.0 m", "0.0000 Second St B 30.0 m", "A 0 0 0", "B 18 0 0"]
   })
 }
@@ -846,7 +847,7 @@ test "a truck with no fix in the window has zeros, and is never the nearest" wit
 test "if no truck has a fix in the window, none is named" with scenarios {
   with_tool(() => {
     write_two_streets()
-    expect windowed("--from 2027-01-07T05:00:00Z --until 2027-01-07T06:00:00Z")
+    expect output("--from 2027-01-07T05:00:00Z --until 2027-01-07T06:00:00Z").rows()
       == ["0.0000 First St - -", "0.0000 Second St - -", "A 0 0 0"]
   })
 }
@@ -860,7 +861,7 @@ test "only the fixes in the window are matched to centerlines" with scenarios {
       (17, "44.999973,-92.9980976,down"),
       (44, "45.0010798,-92.9961571,down"),
     ])
-    expect windowed("--centerlines lines --from 2027-01-07T04:00:10Z")
+    expect output("--centerlines lines --from 2027-01-07T04:00:10Z").rows()
       == ["0.0000 First St A 55.0 m", "A 2 0 0 1 0 0"]
   })
 }
@@ -868,7 +869,7 @@ test "only the fixes in the window are matched to centerlines" with scenarios {
 test "--from may equal --until, but not be later" with scenarios {
   with_tool(() => {
     write_two_streets()
-    expect windowed("--from 2027-01-07T05:00:16+01:00 --until 2027-01-07T04:00:16Z")
+    expect output("--from 2027-01-07T05:00:16+01:00 --until 2027-01-07T04:00:16Z").rows()
       == ["0.0000 First St A 45.0 m", "0.0000 Second St A 65.0 m", "A 1 0 0"]
     expect refusal("{storm} --from 2027-01-07T04:00:20Z --until 2027-01-07T04:00:10Z")
       == (2, "plowmap: --from is later than --until (see --help)")
@@ -891,7 +892,7 @@ test "an end of the window is read just as a fix's time is" with scenarios {
     write_town([first_st], ["A,{time},45,-93,down"])
     expect run_command(storm).exit_code == if is_good { 0 } else { 1 }
     if is_good {
-      expect windowed("{option} '{time}' {other} '{time}'").last() == "A 1 0 0"
+      expect output("{option} '{time}' {other} '{time}'").counts() == ["A 1 0 0"]
     } else {
       (exit_code, message) = refusal("{storm} {option} '{time}'")
       expect exit_code == 2 and message.starts_with("plowmap: {option}")
@@ -984,7 +985,7 @@ test "a lane that has lost its minus sign spoils no other, first or last" with s
   (town, stray) = (town_at(-900_000), lane("Stray", "43.001", "43.00103", "90.0003", "90.001"))
   with_tool(() => {
     write_town(each([stray] + town, town + [stray]), plowing(-900_040, -899_960))
-    expect windowed("") == ["0.0000 Stray A 14676843.9 m", "A 21 0 0"]
+    expect output().rows() == ["0.0000 Stray A 14676843.9 m", "A 21 0 0"]
   })
 }
 
@@ -992,7 +993,7 @@ test "a lane on the far side of the world has its real distance" with scenarios 
   features = [on_43rd("Main St", -900_000, -899_960), on_43rd("Stray", 899_990, 900_010)]
   with_tool(() => {
     write_town(features, plowing(-900_010, -899_950))
-    expect windowed("") == ["0.0000 Stray A 14676881.4 m", "A 16 0 0"]
+    expect output().rows() == ["0.0000 Stray A 14676881.4 m", "A 16 0 0"]
   })
 }
 
@@ -1030,15 +1031,15 @@ test "wherever lanes stray, the town's answers stay, and each stray has its own 
   with_tool(() => {
     write_town(with_strays(town, middle, strays), plowing(middle - 40, middle + 20))
     write_file("lines", `{"features":[` + line_on_43rd(middle - 50, middle + 50) + `]}`)
-    rows = windowed(if has_lines { "--centerlines lines" } else { "" })
-    expect rows.last() == if has_lines { "A 16 0 0 15 0 0" } else { "A 16 0 0" }
-    expect rows[strays.size..rows.size - 1] == if has_town { ["0.5000 East A 0.0 m"] } else { [] }
+    found = output(if has_lines { "--centerlines lines" } else { "" })
+    expect found.counts() == [if has_lines { "A 16 0 0 15 0 0" } else { "A 16 0 0" }]
+    expect found.list()[strays.size..] == if has_town { ["0.5000 East A 0.0 m"] } else { [] }
 
     for index, stray in strays {
-      row = rows.first_where(each => each.starts_with("0.0000 S{index} A ")) else panic("no row")
-      meters = row.words().get(3)?.to_float() else panic("a row has a distance")
+      Listed { share, truck, distance } = found.listed("S{index}")
+      expect share == 0 and truck == "A"
       apart = min(stray.start() - 20, full_turn - 40 - (stray.start() + 20))
-      expect meters.is_near(F64(apart) * 8.154094792, 0.06)
+      expect distance.is_near(F64(apart) * 8.154094792, 0.06)
     }
   })
 }
@@ -1055,7 +1056,7 @@ test "wherever centerlines stray, no truck in the town is matched to them" (
   with_tool(() => {
     write_town(town_at(middle), plowing(middle - 40, middle + 20))
     write_file("lines", `{"features":[` + lines.join(",") + `]}`)
-    expect windowed("--centerlines lines") == ["0.5000 East A 0.0 m", "A 16 0 0 15 15 0"]
+    expect output("--centerlines lines").rows() == ["0.5000 East A 0.0 m", "A 16 0 0 15 15 0"]
   })
 }
 
@@ -1107,10 +1108,10 @@ test "the lanes' order doesn't settle a tie between spots" with scenarios {
 
   with_tool(() => {
     write_streets(block, block_lines(), fixes)
-    expected = windowed("--centerlines lines").sorted()
+    expected = output("--centerlines lines").rows().sorted()
     write_streets(block.reversed(), block_lines(), fixes)
-    expect windowed("--centerlines lines").sorted() == expected
-    expect windowed("--centerlines lines --threshold 0").size == 1
+    expect output("--centerlines lines").rows().sorted() == expected
+    expect output("--centerlines lines --threshold 0").rows().size == 1
   })
 }
 
@@ -1120,9 +1121,9 @@ test "the lanes' order doesn't settle a tie between two fixes at one time" with 
   ]
   with_tool(() => {
     write_town([main_st, side_st], rows)
-    expected = windowed("").sorted()
+    expected = output().rows().sorted()
     write_town([side_st, main_st], rows)
-    expect windowed("").sorted() == expected
+    expect output().rows().sorted() == expected
   })
 }
 
@@ -1146,7 +1147,7 @@ test "the lanes' order changes no share, nearest truck, distance or count" (seed
       rng.shuffle(edit features)
       write_town(features, rows)
       write_file("trucks", trucks)
-      windowed(option).sorted()
+      output(option).rows().sorted()
     })
 
     expect answers[0] == answers[1]
@@ -1191,7 +1192,7 @@ test "trucks that are parked in a slanting block have their own distances" with 
       "B,2027-01-07T04:00:06Z,45.00041375,-92.999750897,up",
     ])
     write_file("trucks", "truck,blade_width\nA,3.5\nB,3.5\n")
-    expect windowed("--gps-error 0") == [
+    expect output("--gps-error 0").rows() == [
       "0.0000 South St A 9.0 m",
       "0.0000 North St B 69.0 m",
       "0.0000 West Ave A 24.0 m",
@@ -1220,6 +1221,6 @@ test "a finely drawn lane that runs nearly due east has its own share" with scen
   with_tool(() => {
     write_town([outlined("Long Rd", corners.map(corner => corner[..]))], rows)
     write_file("trucks", "truck,blade_width\nA,3\n")
-    expect windowed("") == ["0.8571 Long Rd A 0.0 m", "A 16 0 0"]
+    expect output().rows() == ["0.8571 Long Rd A 0.0 m", "A 16 0 0"]
   })
 }

@@ -1,8 +1,18 @@
 // These tests run the real main on a simulated machine.
 import random
 import server/scenarios { read_file, read_file_bytes, run_command, start_command, write_file }
+import ./fix { Blade }
 
-// On the equator, 0.0001° is 11.13 m east or 11.06 m north. So each lane is 111 m by 4.42 m.
+// A lane with these corners, each a longitude and a latitude.
+fn outlined(name: Str, corners: [Text]) -> Text {
+  `{"id":"`
+    + name
+    + `","geometry":{"type":"Polygon","coordinates":[[[`
+    + corners.join("],[")
+    + `]]]}}`
+}
+
+// A lane whose sides run east and north.
 fn lane(name: Str, south: Str, north: Str, west: Str = "0", east: Str = "0.001") -> Text {
   `{"properties":{"name":"`
     + name
@@ -11,13 +21,42 @@ fn lane(name: Str, south: Str, north: Str, west: Str = "0", east: Str = "0.001")
     + `}}`
 }
 
-const lanes: Text = `{"features":[`
-  + [
-    lane("Ash St", "0", "0.00004"),
-    lane("Birch St", "0.001", "0.00104"),
-    lane("Cedar St", "0.002", "0.00204"),
-  ].join(",")
-  + `]}`
+fn line(positions: Str) -> Text {
+  `{"geometry":{"type":"LineString","coordinates":[` + positions + `]}}`
+}
+
+fn geojson(features: [Text]) -> Text { `{"features":[` + features.join(",") + `]}` }
+
+// The time is in seconds from 2027-01-07T04:00:00Z, and the place is a latitude and a longitude.
+fn row(second: Int, place: Str, blade: Str = "down", truck: Str = "A") -> Text {
+  "{truck},{Moment.from_seconds(1_799_294_400 + second)},{place},{blade}"
+}
+
+fn write_fixes(name: Str, rows: [Text]) {
+  write_file(name, "truck,time,lat,lon,blade\n" + rows.join("\n"))
+}
+
+fn write_lines(lines: [Text]) { write_file("lines", geojson(lines)) }
+
+// Each truck is its name and its blade's width, such as "A,3.7".
+fn write_trucks(rows: [Str]) {
+  write_file("trucks", "truck,blade_width\n{rows.join("\n")}\n")
+}
+
+// Writes the lanes, and the rows of the two files of fixes, for one truck with a blade of 3.7 m.
+fn write_town(features: [Text], first: [Text], second: [Text] = []) {
+  write_file("lanes", geojson(features))
+  write_trucks(["A,3.7"])
+  write_fixes("a", first)
+  write_fixes("b", second)
+}
+
+// On the equator, 0.0001° is 11.13 m east or 11.06 m north. So each lane is 111 m by 4.42 m.
+const lanes: Text = geojson([
+  lane("Ash St", "0", "0.00004"),
+  lane("Birch St", "0.001", "0.00104"),
+  lane("Cedar St", "0.002", "0.00204"),
+])
 
 const trucks = "truck,blade_width\nA,5\nB,5\n"
 
@@ -77,15 +116,15 @@ fn Output.rows(self) -> List<Text> { @list() + @counts() }
 
 // Leaves out the headings and the padding.
 fn rows_of(lines: [Str]) -> List<Text> {
-  lines[min(1, lines.size)..].map(line => line.words().list().join(" "))
+  lines[min(1, lines.size)..].map(each => each.words().list().join(" "))
 }
 
 data Listed { share: F64, truck: Text, distance: F64 }
 
 // Reads the row of a lane that's listed with a truck.
 fn Output.listed(self, lane: Str) -> Listed {
-  for row in @list() {
-    (share, some(rest)) = row.cut_text(" {lane} ") else continue
+  for each in @list() {
+    (share, some(rest)) = each.cut_text(" {lane} ") else continue
     [truck, distance, "m"] = rest.words().list() else panic("a truck is named")
     return Listed { share: number(share), truck, distance: number(distance) }
   }
@@ -121,9 +160,9 @@ test "the morning's report" with scenarios {
 }
 
 test "the map has the size that was asked for, whatever the tracks" with scenarios {
-  rows = each("", "A,2027-01-07T04:00:00Z,-90,180,down\nA,2027-01-07T04:00:09Z,-90,179.9999,down\n")
+  rows: List<Text> = each([], [row(0, "-90,180"), row(9, "-90,179.9999")])
   with_tool(() => {
-    write_file("a", "truck,time,lat,lon,blade\n{rows}")
+    write_fixes("a", rows)
     map = output().map
     expect map.starts_with("P6\n60 40\n255\n") and map.size == 13 + 3 * 60 * 40
   })
@@ -159,19 +198,13 @@ test "each setting takes effect" with scenarios {
   })
 }
 
-// Gives truck A a lowered fix for each time past 04:00, latitude and longitude.
-fn drive_a(fixes: [(Str, Str, Str)]) {
-  rows = fixes.map(((time, lat, lon)) => "A,2027-01-07T04:{time}Z,{lat},{lon},down\n")
-  write_file("a", "truck,time,lat,lon,blade\n" + rows.join(""))
-}
-
 test "unless they're set, the limits are 100 km/h and two minutes" with scenarios {
   with_tool(() => {
-    drive_a([("00:00", "0.001", "0"), ("00:04", "0.001", "0.000998")])  // 99.99 km/h
+    write_fixes("a", [row(0, "0.001,0"), row(4, "0.001,0.000998")])  // 99.99 km/h
     expect output().counts()[0] == "A 2 0 0"
-    drive_a([("00:00", "0.001", "0"), ("00:04", "0.001", "0.000999")])  // 100.09 km/h
+    write_fixes("a", [row(0, "0.001,0"), row(4, "0.001,0.000999")])  // 100.09 km/h
     expect output().counts()[0] == "A 2 1 0"
-    drive_a([("00:00", "0.001", "0"), ("02:00", "0.001", "0.001"), ("04:01", "0.001", "0.002")])
+    write_fixes("a", [row(0, "0.001,0"), row(120, "0.001,0.001"), row(241, "0.001,0.002")])
     expect output().counts()[0] == "A 3 0 1"
   })
 }
@@ -179,11 +212,7 @@ test "unless they're set, the limits are 100 km/h and two minutes" with scenario
 test "a track is smoothed by --gps-error, which is 1.5 unless it's set" with scenarios {
   with_tool(() => {
     // The middle fix is 2.2 m off the middle of Ash St.
-    drive_a([
-      ("00:00", "0.00002", "0"),
-      ("00:03", "0.00004", "0.0005"),
-      ("00:06", "0.00002", "0.001"),
-    ])
+    write_fixes("a", [row(0, "0.00002,0"), row(3, "0.00004,0.0005"), row(6, "0.00002,0.001")])
     shares = [0.0, 1.5, 15.0].map(error => output("--gps-error {error}").listed("Ash St").share)
     expect shares[0] < shares[1] < shares[2]
     expect output().listed("Ash St").share == shares[1]
@@ -209,11 +238,11 @@ test "a setting that makes no sense is refused" with scenarios {
 test "a bad file is named, with where and why" with scenarios {
   with_tool(() => {
     expect refusal("{storm} c") == (2, "plowmap: c: no such file or folder")
-    write_file("c", "truck,time,lat,lon,blade\nC,2027-01-07T04:00:00Z,0,0,up\n")
+    write_fixes("c", [row(0, "0,0", "up", "C")])
     expect refusal("{storm} c") == (1, "plowmap: c: this truck isn't in the trucks file, on line 2")
-    write_file("c", "truck,time,lat,lon,blade\nA,2027-01-07T04:00:00Z,95,0,up\n")
+    write_fixes("c", [row(0, "95,0", "up")])
     expect refusal("{storm} c") == (1, "plowmap: c: lat: must be from -90 to 90, on line 2")
-    write_file("lanes", `{"features":[` + lane("Flat St", "0", "0") + `]}`)
+    write_file("lanes", geojson([lane("Flat St", "0", "0")]))
     expect refusal(storm) == (1, "plowmap: lanes: lane Flat St: its outline has no area")
   })
 }
@@ -280,23 +309,12 @@ test "a reader that goes away ends the tool with 141" with scenarios {
 const main_st: Text = lane("Main St", "45.00005", "45.00095", "-93.00002", "-92.99998")
 const side_st: Text = lane("Side St", "45.00005", "45.00095", "-92.99942", "-92.99938")
 
-// Writes the lanes, and the rows of two files of fixes, for one truck with a blade of 3.7 m.
-fn write_town(features: [Text], first: [Text], second: [Text] = []) {
-  write_file("lanes", `{"features":[` + features.join(",") + `]}`)
-  write_file("trucks", "truck,blade_width\nA,3.7\n")
-  write_file("a", "truck,time,lat,lon,blade\n" + first.join("\n"))
-  write_file("b", "truck,time,lat,lon,blade\n" + second.join("\n"))
-}
-
 // A row for each second from 04:00:00 to 04:00:10, as A plows all of Main St.
 fn up_main_st() -> List<Text> {
-  List.filled_by(
-    11,
-    at => "A,2027-01-07T04:00:{at.zero_pad(2)}Z,45.{at.zero_pad(4)},-93.00000,down",
-  )
+  List.filled_by(11, at => row(at, "45.{at.zero_pad(4)},-93.00000"))
 }
 
-const spike = "A,2027-01-07T04:00:05Z,45.0005,-92.99940,down"
+const spike: Text = row(5, "45.0005,-92.99940")
 
 test "a spike that's sent three times is still dropped, and counted once" with scenarios {
   var rows = up_main_st()
@@ -317,8 +335,8 @@ test "a fix may be spelled another way in another file, and is raised if one row
     write_town([main_st, side_st], rows, [
       "A,2027-01-06T22:00:05-06:00,45.000500,-92.9994,1",
       "A,2027-01-07T05:00:05+01:00,45.00050,-92.999400,true",
-      "A,2027-01-07T04:00:07Z,45.0007,-93.00000,down",
-      "A,2027-01-07T04:00:08Z,45.0008,-93.00000,up",
+      row(7, "45.0007,-93.00000"),
+      row(8, "45.0008,-93.00000", "up"),
     ])
     expect output().stdout.lines() == [
       "share   lane     nearest truck  distance",
@@ -348,7 +366,7 @@ test "good rows that are repeated have no more pull on the track" with scenarios
 type Second = Int where 0 <= it <= 5
 type Choice = Int where 0 <= it <= 2
 data Sighting { second: Second, lat: Choice, lon: Choice }
-data SentRow { sighting: Sighting, is_up: Bool, is_respelled: Bool = false }
+data SentRow { sighting: Sighting, blade: Blade, is_respelled: Bool = false }
 type SentRows = List<SentRow> where it.size <= 12
 
 // The places are by the equator and the 180th meridian, where a number has the most spellings.
@@ -359,14 +377,14 @@ fn SentRow.line(self) -> Text {
       "A,2027-01-06T22:00:0{second}.000-06:00",
       ["-3e-5", "-0.0", "+0.000030"][lat],
       ["179.99960", "1.799998e2", "-180"][lon],
-      if @is_up { "0" } else { "TRUE" },
+      if @blade == :up { "0" } else { "TRUE" },
     ]
   } else {
     [
       "A,2027-01-07T04:00:0{second}Z",
       ["-0.00003", "0", "0.00003"][lat],
       ["179.9996", "179.9998", "180"][lon],
-      if @is_up { "up" } else { "down" },
+      @blade.name,
     ]
   }
 
@@ -377,33 +395,30 @@ test "however its rows are repeated, spelled and filed, each fix counts once" (
   sent: SentRows,
   resent: List<u8>,
 ) with scenarios {
-  once = Set.of(sent.map(row => row.sighting)).keys().map(sighting => {
-    SentRow { sighting, is_up: sent.any(row => row.sighting == sighting and row.is_up) }
+  once = Set.of(sent.map(each => each.sighting)).keys().map(sighting => {
+    is_up = sent.any(each => each.sighting == sighting and each.blade == :up)
+    SentRow { sighting, blade: if is_up { :up } else { :down } }
   })
 
   repeats = resent.filter_map(pick => {
-    row = try sent.get(Int(pick) % max(sent.size, 1))
-    SentRow { ..row, is_respelled: pick % 3 == 0 }
+    original = try sent.get(Int(pick) % max(sent.size, 1))
+    SentRow { ..original, is_respelled: pick % 3 == 0 }
   })
 
   street = lane("Date St", "-0.00002", "0.00002", "179.9997", "179.9999")
   with_tool(() => {
-    write_town([street], once.map(row => row.line()))
+    write_town([street], once.map(each => each.line()))
     expected = output()
-    write_town([street], sent.map(row => row.line()), repeats.map(row => row.line()))
+    write_town([street], sent.map(each => each.line()), repeats.map(each => each.line()))
     expect output() == expected
     expect expected.counts()[0].starts_with("A {once.size} ")
   })
 }
 
-// A row for each second from `first` up to 04:00:00, from a receiver that has no position.
-fn indoors(first: Int, cells: Str) -> List<Text> {
-  List.filled_by(60 - first, at => "A,2027-01-07T03:59:{first + at}Z,{cells}")
-}
-
 test "fixes at 0, 0 are dropped, though they outnumber the real ones" with scenarios {
+  indoors = List.filled_by(15, at => row(at - 20, "0,0", "up"))
   with_tool(() => {
-    write_town([main_st, side_st], indoors(40, "0,0,up")[..15] + up_main_st())
+    write_town([main_st, side_st], indoors + up_main_st())
     expect output().stdout.lines()
       == ["share   lane     nearest truck  distance", "0.0000  Side St  A                45.7 m"]
     expect output().counts()[0] == "A 26 15 0"
@@ -411,11 +426,12 @@ test "fixes at 0, 0 are dropped, though they outnumber the real ones" with scena
 }
 
 test "a fix at 0, 0 breaks a pass only if its blade is up" with scenarios {
+  indoors = List.filled_by(12, at => row(at - 12, "0.000000,-0.000000"))
   var rows = up_main_st()
-  rows[3] = "A,2027-01-07T04:00:03Z,0.000000,-0.000000,down"
-  rows[7] = "A,2027-01-07T04:00:07Z,0.000000,-0.000000,up"
+  rows[3] = row(3, "0.000000,-0.000000")
+  rows[7] = row(7, "0.000000,-0.000000", "up")
   with_tool(() => {
-    write_town([main_st], indoors(48, "0.000000,-0.000000,down") + rows)
+    write_town([main_st], indoors + rows)
     expect output().stdout.lines()
       == ["share   lane     nearest truck  distance", "0.7777  Main St  A                 0.0 m"]
     expect output().counts()[0] == "A 23 14 0"
@@ -424,7 +440,7 @@ test "a fix at 0, 0 breaks a pass only if its blade is up" with scenarios {
 
 test "a truck that was only ever at 0, 0 is never the nearest" with scenarios {
   with_tool(() => {
-    write_town([main_st], List.filled_by(3, at => "A,2027-01-07T04:00:0{at}Z,0,0,down"))
+    write_town([main_st], List.filled_by(3, at => row(at, "0,0")))
     expect output().stdout.lines()
       == ["share   lane     nearest truck  distance", "0.0000  Main St  -                     -"]
     expect output().counts()[0] == "A 3 3 0"
@@ -433,42 +449,33 @@ test "a truck that was only ever at 0, 0 is never the nearest" with scenarios {
 
 test "a fix with just one zero is ordinary, however near it is to 0, 0" with scenarios {
   with_tool(() => {
-    drive_a([("00:00", "0.0001", "0"), ("00:01", "1e-300", "0"), ("00:02", "0", "0.0001")])
+    write_fixes("a", [row(0, "0.0001,0"), row(1, "1e-300,0"), row(2, "0,0.0001")])
     expect output().counts()[0] == "A 3 0 0"
   })
 }
 
 test "fixes at 0, 0 don't bridge a silence, and a repeat of one counts once" with scenarios {
   with_tool(() => {
-    drive_a([
-      ("00:00", "0", "0.001"),
-      ("01:30", "0", "0"),
-      ("01:30", "0", "-0"),
-      ("03:00", "0", "0.002"),
-    ])
+    write_fixes("a", [row(0, "0,0.001"), row(90, "0,0"), row(90, "0,-0"), row(180, "0,0.002")])
     expect output().counts()[0] == "A 3 1 1"
   })
 }
 
-type Blanks = List<(Second, Bool)> where it.size <= 12
-
-fn row_at(second: Int, place: Str, is_up: Bool) -> Text {
-  "A,2027-01-07T04:00:0{second}Z,{place},{if is_up { "up" } else { "down" }}"
-}
+type Blanks = List<(Second, Blade)> where it.size <= 12
 
 test "a fix with no position does just what a jump does, even within reach of the truck" (
   sent: SentRows,
   blanks: Blanks,
 ) with scenarios {
-  drive = [row_at(0, "0,0.0001", false), row_at(9, "0,0.0005", false)] + sent.map(row => {
-    Sighting { second, lat, lon } = row.sighting
-    row_at(second + 1, "0.0000{lat},0.000{lon + 1}", row.is_up)
+  drive = [row(0, "0,0.0001"), row(9, "0,0.0005")] + sent.map(each => {
+    Sighting { second, lat, lon } = each.sighting
+    row(second + 1, "0.0000{lat},0.000{lon + 1}", each.blade.name)
   })
 
   // Each of these is out of reach of all other fixes, so it loses to the drive's first and last.
-  jumps = blanks.map(((second, is_up)) => row_at(second, "{second + 1},0", is_up))
+  jumps = blanks.map(((second, blade)) => row(second, "{second + 1},0", blade.name))
   zeros = each("0,0", "-0.0,0e0")
-  lost = blanks.map(((second, is_up)) => row_at(second, zeros, is_up))
+  lost = blanks.map(((second, blade)) => row(second, zeros, blade.name))
   street = lane("Null St", "0", "0.00004")
   with_tool(() => {
     write_town([street], drive, jumps)
@@ -552,16 +559,6 @@ test "lanes are refused just if any two corners are over 2 degrees apart" (base:
   })
 }
 
-fn line(positions: Str) -> Text {
-  `{"geometry":{"type":"LineString","coordinates":[` + positions + `]}}`
-}
-
-// Each fix is the seconds past 04:00, and then the rest of its row.
-fn write_streets(features: [Text], lines: [Text], fixes: [(Int, Str)]) {
-  write_town(features, fixes.map(((at, rest)) => "A,2027-01-07T04:00:{at.zero_pad(2)}Z,{rest}"))
-  write_file("lines", `{"features":[` + lines.join(",") + `]}`)
-}
-
 // A lane that's 3 m wide, along the 45th parallel.
 fn on_45th(name: Str, west: Str, east: Str) -> Text {
   lane(name, "44.9999865", "45.0000135", west, east)
@@ -579,8 +576,9 @@ fn write_corner(lines: [Text] = corner_lines) {
     lane("Oak Ave", "45.000045", "45.0008548", "-92.9987507", "-92.9987127"),
   ]
 
-  fixes = [(0, "45.0000270,-93.0001268,down"), (30, "45.0009898,-92.9987698,down")]
-  write_streets(features, lines, fixes)
+  fixes = [row(0, "45.0000270,-93.0001268"), row(30, "45.0009898,-92.9987698")]
+  write_town(features, fixes)
+  write_lines(lines)
 }
 
 test "with centerlines, the track goes round a corner that the fixes cut" with scenarios {
@@ -611,16 +609,17 @@ test "a truck that drifts, waits and jumps stays in the lane that runs its way" 
   ]
 
   with_tool(() => {
-    write_streets(features, lines, [
-      (0, "45.0000360,-93.0001268,down"),
-      (5, "45.0000270,-92.9997463,down"),
-      (10, "45.0000360,-92.9993659,down"),
-      (15, "45.0000450,-92.9994039,down"),
-      (20, "45.0000360,-92.9994420,down"),
-      (25, "45.0000270,-92.9993785,down"),
-      (30, "45.0080985,-92.9992390,down"),
-      (35, "45.0000450,-92.9989854,down"),
-      (40, "45.0000360,-92.9986049,down"),
+    write_lines(lines)
+    write_town(features, [
+      row(0, "45.0000360,-93.0001268"),
+      row(5, "45.0000270,-92.9997463"),
+      row(10, "45.0000360,-92.9993659"),
+      row(15, "45.0000450,-92.9994039"),
+      row(20, "45.0000360,-92.9994420"),
+      row(25, "45.0000270,-92.9993785"),
+      row(30, "45.0080985,-92.9992390"),
+      row(35, "45.0000450,-92.9989854"),
+      row(40, "45.0000360,-92.9986049"),
     ])
     expect output("--centerlines lines").rows() == ["0.0000 Main St west A 2.5 m", "A 9 1 0 4 0 0"]
   })
@@ -639,13 +638,14 @@ test "a raised run follows the lines too, and clears nothing" with scenarios {
     line("[-92.9974634,45],[-92.9974634,45.0022496]"),
   ]
   with_tool(() => {
-    write_streets(features, lines, [
-      (0, "45.0000270,-93.0001268,down"),
-      (15, "45.0000270,-92.9987317,down"),
-      (17, "45.0000270,-92.9985415,up"),
-      (40, "45.0007649,-92.9974254,up"),
-      (42, "45.0008998,-92.9974254,down"),
-      (57, "45.0018896,-92.9974254,down"),
+    write_lines(lines)
+    write_town(features, [
+      row(0, "45.0000270,-93.0001268"),
+      row(15, "45.0000270,-92.9987317"),
+      row(17, "45.0000270,-92.9985415", "up"),
+      row(40, "45.0007649,-92.9974254", "up"),
+      row(42, "45.0008998,-92.9974254"),
+      row(57, "45.0018896,-92.9974254"),
     ])
     expect output("--centerlines lines").rows()
       == ["0.0000 Main St 2 A 0.0 m", "0.0000 Oak Ave 1 A 0.0 m", "A 6 0 0 3 0 0"]
@@ -670,8 +670,9 @@ fn write_fork(north_rd: Text, more_lines: [Text]) {
     branch("44.99982"),
     line("[-92.9987317,45],[-92.9974634,45]"),
   ]
-  fixes = [(0, "45.0000180,-93.0008878,down"), (30, "45.0000180,-92.9978439,down")]
-  write_streets(features, lines + more_lines, fixes)
+  fixes = [row(0, "45.0000180,-93.0008878"), row(30, "45.0000180,-92.9978439")]
+  write_town(features, fixes)
+  write_lines(lines + more_lines)
 }
 
 test "of two branches that are about as long, neither is cleared" with scenarios {
@@ -700,7 +701,8 @@ fn write_shortcut(lines: [Text], seconds: Int) {
       + `[-92.9991436,45.0005885],[-92.9991705,45.0006076],[-92.9995881,45.0003113]]]}}`,
   ]
 
-  write_streets(features, lines, [(0, "45,-93,down"), (seconds, "45.0008998,-92.9987317,down")])
+  write_lines(lines)
+  write_town(features, [row(0, "45,-93"), row(seconds, "45.0008998,-92.9987317")])
 }
 
 test "a hop keeps its own track if the lines are too long for its time" with scenarios {
@@ -734,7 +736,8 @@ test "--snap is 10 m unless it's set" with scenarios {
     ("45.0000891", "--snap 1", "1 1 0"),
   )
   with_tool(() => {
-    write_streets([main_st], corner_lines, [(0, "45,-93,up"), (9, "{latitude},-92.9995,up")])
+    write_lines(corner_lines)
+    write_town([main_st], [row(0, "45,-93", "up"), row(9, "{latitude},-92.9995", "up")])
     expect output("--centerlines lines {option}").counts() == ["A 2 0 0 {hops}"]
   })
 }
@@ -789,18 +792,16 @@ const first_st: Text = on_45th("First St", "-92.9999366", "-92.9987951")
 const second_st: Text = on_45th("Second St", "-92.9974", "-92.9962586")
 
 // A truck that goes east at 10 m/s, past First St and then Second St, with a fix every 2 s.
-fn eastward(truck: Str, hour: Str, latitude: Str, blade: Str) -> List<Text> {
+fn eastward(start: Int, latitude: Str, blade: Str = "down", truck: Str = "A") -> List<Text> {
   longitudes = "-93.0002537 -93.0 -92.9997463 -92.9994927 -92.999239 -92.9989854 -92.9987317 "
     + "-92.9984781 -92.9982244 -92.9979707 -92.9977171 -92.9974634 -92.9972098 -92.9969561 "
     + "-92.9967025 -92.9964488 -92.9961952 -92.9959415"
   stops = longitudes.words().list()
-  List.filled_by(stops.size, at => {
-    "{truck},2027-01-07T{hour}:00:{(at * 2).zero_pad(2)}Z,{latitude},{stops[at]},{blade}"
-  })
+  List.filled_by(stops.size, at => row(start + at * 2, "{latitude},{stops[at]}", blade, truck))
 }
 
 fn write_two_streets(more_rows: [Text] = []) {
-  write_town([first_st, second_st], eastward("A", "04", "45.0", "down"), more_rows)
+  write_town([first_st, second_st], eastward(0, "45.0"), more_rows)
 }
 
 test "a pass from before --from doesn't count, in the list or on the map" with scenarios {
@@ -809,7 +810,7 @@ test "a pass from before --from doesn't count, in the list or on the map" with s
     (whole_day, since) = (output(), output("--from 2027-01-07T04:00:16Z"))
     expect whole_day.rows() == ["A 18 0 0"]
     expect since.rows() == ["0.0000 First St A 45.0 m", "A 10 0 0"]
-    write_town([first_st, second_st], eastward("A", "04", "45.0", "down")[8..])
+    write_town([first_st, second_st], eastward(0, "45.0")[8..])
     expect output().map == since.map and since.map != whole_day.map
   })
 }
@@ -826,10 +827,9 @@ test "the window includes both of its instants, at any offset" with scenarios {
 
 test "a stretch that ends after --until isn't cut at the edge" with scenarios {
   with_tool(() => {
-    write_streets(
+    write_town(
       [first_st, second_st],
-      [],
-      [(0, "45.0,-93.0006341,down"), (20, "45.0,-92.9980976,down"), (40, "45.0,-92.995561,down")],
+      [row(0, "45.0,-93.0006341"), row(20, "45.0,-92.9980976"), row(40, "45.0,-92.995561")],
     )
     expect output("--until 2027-01-07T04:00:39Z").rows() == ["0.0000 Second St A 55.0 m", "A 2 0 0"]
   })
@@ -837,8 +837,8 @@ test "a stretch that ends after --until isn't cut at the edge" with scenarios {
 
 test "a truck with no fix in the window has zeros, and is never the nearest" with scenarios {
   with_tool(() => {
-    write_two_streets(eastward("B", "05", "45.0002834", "up"))
-    write_file("trucks", "truck,blade_width\nA,3.7\nB,3.7\n")
+    write_two_streets(eastward(3600, "45.0002834", "up", "B"))
+    write_trucks(["A,3.7", "B,3.7"])
     expect output("--from 2027-01-07T04:30:00Z").rows()
       == ["0.0000 First St B 30.0 m", "0.0000 Second St B 30.0 m", "A 0 0 0", "B 18 0 0"]
   })
@@ -856,11 +856,15 @@ test "only the fixes in the window are matched to centerlines" with scenarios {
   third_ave = lane("Third Ave", "45.000045", "45.0008548", "-92.9962142", "-92.9961761")
   lines = [line("[-93.0006341,45],[-92.9961952,45],[-92.9961952,45.0013497]")]
   with_tool(() => {
-    write_streets([first_st, second_st, third_ave], lines, [
-      (0, "45.000027,-93.0002537,down"),
-      (17, "44.999973,-92.9980976,down"),
-      (44, "45.0010798,-92.9961571,down"),
-    ])
+    write_lines(lines)
+    write_town(
+      [first_st, second_st, third_ave],
+      [
+        row(0, "45.000027,-93.0002537"),
+        row(17, "44.999973,-92.9980976"),
+        row(44, "45.0010798,-92.9961571"),
+      ],
+    )
     expect output("--centerlines lines --from 2027-01-07T04:00:10Z").rows()
       == ["0.0000 First St A 55.0 m", "A 2 0 0 1 0 0"]
   })
@@ -902,7 +906,7 @@ test "an end of the window is read just as a fix's time is" with scenarios {
 
 test "a bad row stops the run, though it's outside the window" with scenarios {
   with_tool(() => {
-    write_two_streets(["A,2027-01-07T04:00:00Z,45.0,-93.0002537,half"])
+    write_two_streets([row(0, "45.0,-93.0002537", "half")])
     expect refusal("{storm} --from 2027-01-07T04:00:16Z")
       == (1, "plowmap: b: the blade must be down or up, 1 or 0, or true or false, on line 2")
   })
@@ -911,7 +915,7 @@ test "a bad row stops the run, though it's outside the window" with scenarios {
 test "a second --lanes or --from is refused, and doesn't replace the first" with scenarios {
   with_tool(() => {
     write_town([main_st], up_main_st())
-    write_file("side", `{"features":[` + side_st + `]}`)
+    write_file("side", geojson([side_st]))
     expect refusal("--lanes side {storm}") == (2, "plowmap: --lanes was given twice (see --help)")
     expect refusal("{storm} --from 2027-01-07T04:00:08Z --from 2027-01-07T04:00:00Z")
       == (2, "plowmap: --from was given twice (see --help)")
@@ -975,10 +979,7 @@ fn town_at(middle: Int) -> List<Text> {
 
 // A plows eastward along the lanes of `on_43rd`, with a fix every 4 s.
 fn plowing(west: Int, east: Int) -> List<Text> {
-  List.filled_by((east - west) / 4 + 1, at => {
-    time = "04:0{at * 4 / 60}:{(at * 4 % 60).zero_pad(2)}"
-    "A,2027-01-07T{time}Z,43.000015,{spelled(west + at * 4)},down"
-  })
+  List.filled_by((east - west) / 4 + 1, at => row(at * 4, "43.000015,{spelled(west + at * 4)}"))
 }
 
 test "a lane that has lost its minus sign spoils no other, first or last" with scenarios {
@@ -1030,7 +1031,7 @@ test "wherever lanes stray, the town's answers stay, and each stray has its own 
   town: List<Text> = if has_town { town_at(middle) } else { [] }
   with_tool(() => {
     write_town(with_strays(town, middle, strays), plowing(middle - 40, middle + 20))
-    write_file("lines", `{"features":[` + line_on_43rd(middle - 50, middle + 50) + `]}`)
+    write_lines([line_on_43rd(middle - 50, middle + 50)])
     found = output(if has_lines { "--centerlines lines" } else { "" })
     expect found.counts() == [if has_lines { "A 16 0 0 15 0 0" } else { "A 16 0 0" }]
     expect found.list()[strays.size..] == if has_town { ["0.5000 East A 0.0 m"] } else { [] }
@@ -1055,18 +1056,9 @@ test "wherever centerlines stray, no truck in the town is matched to them" (
 
   with_tool(() => {
     write_town(town_at(middle), plowing(middle - 40, middle + 20))
-    write_file("lines", `{"features":[` + lines.join(",") + `]}`)
+    write_lines(lines)
     expect output("--centerlines lines").rows() == ["0.5000 East A 0.0 m", "A 16 0 0 15 15 0"]
   })
-}
-
-// A lane with these corners, each a longitude and a latitude.
-fn outlined(name: Str, corners: [Str]) -> Text {
-  `{"id":"`
-    + name
-    + `","geometry":{"type":"Polygon","coordinates":[[[`
-    + corners.join("],[")
-    + `]]]}}`
 }
 
 // Four streets round a slanting block.
@@ -1099,26 +1091,25 @@ fn block_lines() -> List<Text> {
 
 test "the lanes' order doesn't settle a tie between spots" with scenarios {
   fixes = [
-    (0, "44.999996,-93.0000025,down"),
-    (10, "45.0004767,-93.0004636,down"),
-    (20, "45.0004416,-93.0004518,down"),
-    (30, "45.0000144,-92.9999682,down"),
-    (40, "45.0001775,-92.9997527,down"),
+    row(0, "44.999996,-93.0000025"),
+    row(10, "45.0004767,-93.0004636"),
+    row(20, "45.0004416,-93.0004518"),
+    row(30, "45.0000144,-92.9999682"),
+    row(40, "45.0001775,-92.9997527"),
   ]
 
   with_tool(() => {
-    write_streets(block, block_lines(), fixes)
+    write_lines(block_lines())
+    write_town(block, fixes)
     expected = output("--centerlines lines").rows().sorted()
-    write_streets(block.reversed(), block_lines(), fixes)
+    write_town(block.reversed(), fixes)
     expect output("--centerlines lines").rows().sorted() == expected
     expect output("--centerlines lines --threshold 0").rows().size == 1
   })
 }
 
 test "the lanes' order doesn't settle a tie between two fixes at one time" with scenarios {
-  rows: List<Text> = [
-    "A,2027-01-07T04:00:00Z,45.0005,-92.9999,up", "A,2027-01-07T04:00:00Z,45.0005,-92.9996,up",
-  ]
+  rows: List<Text> = [row(0, "45.0005,-92.9999", "up"), row(0, "45.0005,-92.9996", "up")]
   with_tool(() => {
     write_town([main_st, side_st], rows)
     expected = output().rows().sorted()
@@ -1134,15 +1125,13 @@ test "the lanes' order changes no share, nearest truck, distance or count" (seed
   for minute in 10..30 {
     place = "{450_000_000 + rng.below(7_500)}e-7,{-930_006_000 + rng.below(10_000)}e-7"
     blade = if rng.below(4) == 0 { "up" } else { "down" }
-    for truck in ["A", "B"] {
-      rows.push("{truck},2027-01-07T04:{minute}:00Z,{place},{blade}")
-    }
+    for truck in ["A", "B"] { rows.push(row(minute * 60, place, blade, truck)) }
   }
 
   var features = block + [main_st, side_st]
   option = each("", "--centerlines lines --snap 20")
   with_tool(() => {
-    write_streets([], block_lines(), [])
+    write_lines(block_lines())
     answers = List.filled_by(2, _ => {
       rng.shuffle(edit features)
       write_town(features, rows)
@@ -1176,22 +1165,22 @@ test "trucks that are parked in a slanting block have their own distances" with 
 
   with_tool(() => {
     write_town(features, [
-      "A,2027-01-07T04:00:00Z,45.000190407,-92.999788823,up",
-      "A,2027-01-07T04:00:01Z,45.000194906,-92.999777839,up",
-      "A,2027-01-07T04:00:02Z,45.000202699,-92.999784181,up",
-      "A,2027-01-07T04:00:03Z,45.0001937,-92.999806148,up",
-      "A,2027-01-07T04:00:04Z,45.000178115,-92.999793465,up",
-      "A,2027-01-07T04:00:05Z,45.000191612,-92.999760514,up",
-      "A,2027-01-07T04:00:06Z,45.000190407,-92.999788823,up",
-      "B,2027-01-07T04:00:00Z,45.00041375,-92.999750897,up",
-      "B,2027-01-07T04:00:01Z,45.000418249,-92.999739913,up",
-      "B,2027-01-07T04:00:02Z,45.000426042,-92.999746254,up",
-      "B,2027-01-07T04:00:03Z,45.000417044,-92.999768222,up",
-      "B,2027-01-07T04:00:04Z,45.000401458,-92.999755539,up",
-      "B,2027-01-07T04:00:05Z,45.000414955,-92.999722588,up",
-      "B,2027-01-07T04:00:06Z,45.00041375,-92.999750897,up",
+      row(0, "45.000190407,-92.999788823", "up"),
+      row(1, "45.000194906,-92.999777839", "up"),
+      row(2, "45.000202699,-92.999784181", "up"),
+      row(3, "45.0001937,-92.999806148", "up"),
+      row(4, "45.000178115,-92.999793465", "up"),
+      row(5, "45.000191612,-92.999760514", "up"),
+      row(6, "45.000190407,-92.999788823", "up"),
+      row(0, "45.00041375,-92.999750897", "up", "B"),
+      row(1, "45.000418249,-92.999739913", "up", "B"),
+      row(2, "45.000426042,-92.999746254", "up", "B"),
+      row(3, "45.000417044,-92.999768222", "up", "B"),
+      row(4, "45.000401458,-92.999755539", "up", "B"),
+      row(5, "45.000414955,-92.999722588", "up", "B"),
+      row(6, "45.00041375,-92.999750897", "up", "B"),
     ])
-    write_file("trucks", "truck,blade_width\nA,3.5\nB,3.5\n")
+    write_trucks(["A,3.5", "B,3.5"])
     expect output("--gps-error 0").rows() == [
       "0.0000 South St A 9.0 m",
       "0.0000 North St B 69.0 m",
@@ -1215,12 +1204,12 @@ test "a finely drawn lane that runs nearly due east has its own share" with scen
   rows = List.filled_by(16, at => {
     ahead = F64(8 * at - 10)
     place = "{(ahead * sin / 111_132 + 45).to_fixed(9)},{(ahead * cos / 78_847 - 93).to_fixed(9)}"
-    "A,2027-01-07T04:00:{at.zero_pad(2)}Z,{place},down"
+    row(at, place)
   })
 
   with_tool(() => {
-    write_town([outlined("Long Rd", corners.map(corner => corner[..]))], rows)
-    write_file("trucks", "truck,blade_width\nA,3\n")
+    write_town([outlined("Long Rd", corners)], rows)
+    write_trucks(["A,3"])
     expect output().rows() == ["0.8571 Long Rd A 0.0 m", "A 16 0 0"]
   })
 }

@@ -278,22 +278,23 @@ test "whatever fails, the map is the old one or the new one" with scenarios {
   })
 }
 
-test "a damaged file gives a report or a message, and never a crash" (
-  which: u8,
-  position: u16,
-  new_byte: u8?,
-) with scenarios {
-  originals: List<(Text, Text)> = [("lanes", lanes), ("trucks", trucks), ("a", fixes_of_a)]
-  (name, original) = originals[Int(which) % 3]
-  var damaged = copy original.bytes
-  index = Int(position) % damaged.size
-  if new_byte is some(byte) { damaged[index] = byte } else { damaged.truncate(index) }
-
+test "a damaged file gives a report or a message, and never a crash" (position: u16, new_byte: u8?)
+    with scenarios {
+  (name, options, message) = each(
+    ("lanes", "", "plowmap: lanes: "),
+    ("trucks", "", "plowmap: "),  // If a truck is lost, the message is about its fixes.
+    ("a", "", "plowmap: a: "),
+    ("lines", "--centerlines lines", "plowmap: lines: "),
+  )
   with_tool(() => {
+    if name == "lines" { write_corner() }
+    var damaged = read_file_bytes(name) else panic("it's one of the inputs")
+    index = Int(position) % damaged.size
+    if new_byte is some(byte) { damaged[index] = byte } else { damaged.truncate(index) }
+
     write_file(name, damaged)
-    result = run_command(storm)
-    expect result.exit_code == 0
-      or (result.exit_code == 1 and result.stderr.starts_with("plowmap: "))
+    result = run_command("{storm} {options}")
+    expect result.exit_code == 0 or (result.exit_code == 1 and result.stderr.starts_with(message))
   })
 }
 
@@ -769,22 +770,6 @@ test "bad centerlines stop the run, and the map never replaces them" with scenar
     expect read_file_bytes("map") is none
     expect refusal("{inputs} --centerlines lines --out ./lines")
       == (2, "plowmap: --out is one of the inputs")
-  })
-}
-
-test "damaged centerlines give a report or a message, and never a crash" (
-  position: u16,
-  new_byte: u8?,
-) with scenarios {
-  with_tool(() => {
-    write_corner()
-    var damaged = read_file_bytes("lines") else panic("it was just written")
-    index = Int(position) % damaged.size
-    if new_byte is some(byte) { damaged[index] = byte } else { damaged.truncate(index) }
-    write_file("lines", damaged)
-    result = run_command("{storm} --centerlines lines")
-    expect result.exit_code == 0
-      or (result.exit_code == 1 and result.stderr.starts_with("plowmap: lines: "))
   })
 }
 

@@ -1,55 +1,12 @@
 // These tests run the real main on a simulated machine.
 import random
 import server/scenarios { read_file, read_file_bytes, run_command, start_command, write_file }
+import ./command/running { Listed, inputs, output, refusal, storm }
+import ./command/streets { corner_lines, main_st, on_45th, side_st, up_main_st, write_corner }
+import ./command/writing {
+  geojson, lane, line, outlined, row, write_fixes, write_lines, write_town, write_trucks,
+}
 import ./fix { Blade }
-
-// A lane with these corners, each a longitude and a latitude.
-fn outlined(name: Str, corners: [Text]) -> Text {
-  `{"id":"`
-    + name
-    + `","geometry":{"type":"Polygon","coordinates":[[[`
-    + corners.join("],[")
-    + `]]]}}`
-}
-
-// A lane whose sides run east and north.
-fn lane(name: Str, south: Str, north: Str, west: Str = "0", east: Str = "0.001") -> Text {
-  `{"properties":{"name":"`
-    + name
-    + `"},"geometry":{"type":"Polygon","coordinates":`
-    + "[[[{west},{south}],[{east},{south}],[{east},{north}],[{west},{north}]]]"
-    + `}}`
-}
-
-fn line(positions: Str) -> Text {
-  `{"geometry":{"type":"LineString","coordinates":[` + positions + `]}}`
-}
-
-fn geojson(features: [Text]) -> Text { `{"features":[` + features.join(",") + `]}` }
-
-// The time is in seconds from 2027-01-07T04:00:00Z, and the place is a latitude and a longitude.
-fn row(second: Int, place: Str, blade: Str = "down", truck: Str = "A") -> Text {
-  "{truck},{Moment.from_seconds(1_799_294_400 + second)},{place},{blade}"
-}
-
-fn write_fixes(name: Str, rows: [Text]) {
-  write_file(name, "truck,time,lat,lon,blade\n" + rows.join("\n"))
-}
-
-fn write_lines(lines: [Text]) { write_file("lines", geojson(lines)) }
-
-// Each truck is its name and its blade's width, such as "A,3.7".
-fn write_trucks(rows: [Str]) {
-  write_file("trucks", "truck,blade_width\n{rows.join("\n")}\n")
-}
-
-// Writes the lanes, and the rows of the two files of fixes, for one truck with a blade of 3.7 m.
-fn write_town(features: [Text], first: [Text], second: [Text] = []) {
-  write_file("lanes", geojson(features))
-  write_trucks(["A,3.7"])
-  write_fixes("a", first)
-  write_fixes("b", second)
-}
 
 // On the equator, 0.0001° is 11.13 m east or 11.06 m north. So each lane is 111 m by 4.42 m.
 const lanes: Text = geojson([
@@ -78,67 +35,14 @@ const fixes_of_b = """
   B,2027-01-07T04:00:25Z,0.00102,0.001,up
   """
 
-const inputs = "--lanes lanes --trucks trucks a b"
-const storm: Text = "{inputs} --out map --width 60 --height 40"
-
-fn with_tool(scene: fn()) {
+// Runs the scene on a machine that has the tool, and the files above.
+pub fn with_tool(scene: fn()) {
   scenarios.run(
     main,
     autostart: false,
     files: [("lanes", lanes), ("trucks", trucks), ("a", fixes_of_a), ("b", fixes_of_b)],
     scene,
   )
-}
-
-// All that a command put out, if it succeeded.
-data Output { stdout: Text, stderr: Text, map: List<u8> }
-
-// Runs the usual command with these options added, and expects it to succeed.
-fn output(options: Str = "") -> Output {
-  result = run_command("{storm} {options}")
-  expect result.exit_code == 0
-  map = read_file_bytes("map") else panic("the map was saved")
-  Output { stdout: result.stdout, stderr: result.stderr, map }
-}
-
-// A row for each listed lane, such as "0.4000 Birch St B 0.0 m".
-fn Output.list(self) -> List<Text> { rows_of(@stdout.lines()) }
-
-// A row for each truck, such as "A 4 1 0" for its fixes, dropped fixes and gaps. With centerlines,
-// its hops, unmatched hops and doubtful hops follow.
-fn Output.counts(self) -> List<Text> {
-  lines = @stderr.lines()
-  rows_of(lines[..lines.size - 1])
-}
-
-// The list, and then the counts.
-fn Output.rows(self) -> List<Text> { @list() + @counts() }
-
-// Leaves out the headings and the padding.
-fn rows_of(lines: [Str]) -> List<Text> {
-  lines[min(1, lines.size)..].map(each => each.words().list().join(" "))
-}
-
-data Listed { share: F64, truck: Text, distance: F64 }
-
-// Reads the row of a lane that's listed with a truck.
-fn Output.listed(self, lane: Str) -> Listed {
-  for each in @list() {
-    (share, some(rest)) = each.cut_text(" {lane} ") else continue
-    [truck, distance, "m"] = rest.words().list() else panic("a truck is named")
-    return Listed { share: number(share), truck, distance: number(distance) }
-  }
-
-  panic("the lane is listed")
-}
-
-fn number(cell: Str) -> F64 { cell.to_float() else panic("the cell is a number") }
-
-// Runs a command that has to print no list, and returns its exit code and its message.
-fn refusal(arguments: Str) -> (Int, Text) {
-  result = run_command(arguments)
-  expect result.stdout == ""
-  (result.exit_code, result.stderr.lines().first() else "")
 }
 
 test "the morning's report" with scenarios {
@@ -304,15 +208,6 @@ test "a reader that goes away ends the tool with 141" with scenarios {
     process.close_output()
     expect process.wait_for_exit(1m) == 141
   })
-}
-
-// Two streets that run 100 m north, at 45°.
-const main_st: Text = lane("Main St", "45.00005", "45.00095", "-93.00002", "-92.99998")
-const side_st: Text = lane("Side St", "45.00005", "45.00095", "-92.99942", "-92.99938")
-
-// A row for each second from 04:00:00 to 04:00:10, as A plows all of Main St.
-fn up_main_st() -> List<Text> {
-  List.filled_by(11, at => row(at, "45.{at.zero_pad(4)},-93.00000"))
 }
 
 const spike: Text = row(5, "45.0005,-92.99940")
@@ -558,28 +453,6 @@ test "lanes are refused just if any two corners are over 2 degrees apart" (base:
       expect output().list().size == town.size
     }
   })
-}
-
-// A lane that's 3 m wide, along the 45th parallel.
-fn on_45th(name: Str, west: Str, east: Str) -> Text {
-  lane(name, "44.9999865", "45.0000135", west, east)
-}
-
-const corner_lines: List<Text> = [
-  line("[-93.0006341,45],[-92.9987317,45],[-92.9974634,45]"),
-  line("[-92.9987317,45],[-92.9987317,45.0013497]"),
-]
-
-fn write_corner(lines: [Text] = corner_lines) {
-  features = [
-    on_45th("Main St 1", "-92.9999366", "-92.9987951"),
-    on_45th("Main St 2", "-92.9986683", "-92.9975269"),
-    lane("Oak Ave", "45.000045", "45.0008548", "-92.9987507", "-92.9987127"),
-  ]
-
-  fixes = [row(0, "45.0000270,-93.0001268"), row(30, "45.0009898,-92.9987698")]
-  write_town(features, fixes)
-  write_lines(lines)
 }
 
 test "with centerlines, the track goes round a corner that the fixes cut" with scenarios {
@@ -1120,7 +993,7 @@ test "the lanes' order changes no share, nearest truck, distance or count" (seed
     answers = List.filled_by(2, _ => {
       rng.shuffle(edit features)
       write_town(features, rows)
-      write_file("trucks", trucks)
+      write_trucks(["A,5", "B,5"])
       output(option).rows().sorted()
     })
 

@@ -1,0 +1,50 @@
+// Writes the files that the command reads.
+import server/scenarios { write_file }
+
+// A lane with these corners, each a longitude and a latitude.
+pub fn outlined(name: Str, corners: [Text]) -> Text {
+  `{"id":"`
+    + name
+    + `","geometry":{"type":"Polygon","coordinates":[[[`
+    + corners.join("],[")
+    + `]]]}}`
+}
+
+// A lane whose sides run east and north.
+pub fn lane(name: Str, south: Str, north: Str, west: Str = "0", east: Str = "0.001") -> Text {
+  `{"properties":{"name":"`
+    + name
+    + `"},"geometry":{"type":"Polygon","coordinates":`
+    + "[[[{west},{south}],[{east},{south}],[{east},{north}],[{west},{north}]]]"
+    + `}}`
+}
+
+pub fn line(positions: Str) -> Text {
+  `{"geometry":{"type":"LineString","coordinates":[` + positions + `]}}`
+}
+
+pub fn geojson(features: [Text]) -> Text { `{"features":[` + features.join(",") + `]}` }
+
+// The time is in seconds from 2027-01-07T04:00:00Z, and the place is a latitude and a longitude.
+pub fn row(second: Int, place: Str, blade: Str = "down", truck: Str = "A") -> Text {
+  "{truck},{Moment.from_seconds(1_799_294_400 + second)},{place},{blade}"
+}
+
+pub fn write_fixes(name: Str, rows: [Text]) {
+  write_file(name, "truck,time,lat,lon,blade\n" + rows.join("\n"))
+}
+
+pub fn write_lines(lines: [Text]) { write_file("lines", geojson(lines)) }
+
+// Each truck is its name and its blade's width, such as "A,3.7".
+pub fn write_trucks(rows: [Str]) {
+  write_file("trucks", "truck,blade_width\n{rows.join("\n")}\n")
+}
+
+// Writes the lanes, and the rows of the two files of fixes, for one truck with a blade of 3.7 m.
+pub fn write_town(features: [Text], first: [Text], second: [Text] = []) {
+  write_file("lanes", geojson(features))
+  write_trucks(["A,3.7"])
+  write_fixes("a", first)
+  write_fixes("b", second)
+}

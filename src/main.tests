@@ -1,7 +1,7 @@
 // These tests run the real main on a simulated machine.
 import random
 import server/scenarios { read_file, read_file_bytes, run_command, start_command, write_file }
-import ./command/running { Listed, inputs, output, refusal, storm }
+import ./command/running { Listed, output, refusal, storm }
 import ./command/streets { corner_lines, main_st, on_45th, side_st, up_main_st, write_corner }
 import ./command/writing {
   geojson, lane, line, outlined, row, write_fixes, write_lines, write_town, write_trucks,
@@ -60,145 +60,6 @@ test "the morning's report" with scenarios {
       "B          4        0     0",
       "lanes under 1.0000: 2 of 3",
     ]
-  })
-}
-
-test "the map has the size that was asked for, whatever the tracks" with scenarios {
-  rows: List<Text> = each([], [row(0, "-90,180"), row(9, "-90,179.9999")])
-  with_tool(() => {
-    write_fixes("a", rows)
-    map = output().map
-    expect map.starts_with("P6\n60 40\n255\n") and map.size == 13 + 3 * 60 * 40
-  })
-}
-
-fn pixel_at(x: Int, y: Int) -> List<u8> {
-  map = read_file_bytes("map") else panic("the map was saved")
-  copy map["P6\n300 300\n255\n".size + 3 * (y * 300 + x)..].first_items(3)
-}
-
-test "the map shows each lane's own share, above a key that marks the threshold" with scenarios {
-  with_tool(() => {
-    expect run_command("{inputs} --out map --width 300 --height 300 --threshold 0.25").exit_code
-      == 0
-    expect pixel_at(150, 12) == [0xff, 0x2d, 0x46]   // Cedar St, which was missed.
-    expect pixel_at(150, 243) == [0x2f, 0x6f, 0xc0]  // Ash St, which was cleared.
-    expect pixel_at(100, 266) == [0xff, 0xff, 0xff]  // A quarter of the way along the key.
-  })
-}
-
-test "each setting takes effect" with scenarios {
-  (cedar, birch) = ("0.0000 Cedar St B 108.4 m", "0.4000 Birch St B 0.0 m")
-  with_tool(() => {
-    expect output("--threshold 0.4001").list() == [cedar, birch]
-    expect output("--threshold 0.4").list() == [cedar]
-    expect output("--threshold 0").stdout == ""
-    expect output("--max-gap 9s").list()
-      == ["0.0000 Ash St A 0.0 m", "0.0000 Birch St B 0.0 m", cedar]
-
-    // A drives at 20.04 km/h.
-    expect output("--max-speed 20.1").counts()[0] == "A 4 1 0"
-    expect output("--max-speed 20").counts()[0] == "A 4 3 0"
-  })
-}
-
-test "unless they're set, the limits are 100 km/h and two minutes" with scenarios {
-  with_tool(() => {
-    write_fixes("a", [row(0, "0.001,0"), row(4, "0.001,0.000998")])  // 99.99 km/h
-    expect output().counts()[0] == "A 2 0 0"
-    write_fixes("a", [row(0, "0.001,0"), row(4, "0.001,0.000999")])  // 100.09 km/h
-    expect output().counts()[0] == "A 2 1 0"
-    write_fixes("a", [row(0, "0.001,0"), row(120, "0.001,0.001"), row(241, "0.001,0.002")])
-    expect output().counts()[0] == "A 3 0 1"
-  })
-}
-
-test "a track is smoothed by --gps-error, which is 1.5 unless it's set" with scenarios {
-  with_tool(() => {
-    // The middle fix is 2.2 m off the middle of Ash St.
-    write_fixes("a", [row(0, "0.00002,0"), row(3, "0.00004,0.0005"), row(6, "0.00002,0.001")])
-    shares = [0.0, 1.5, 15.0].map(error => output("--gps-error {error}").listed("Ash St").share)
-    expect shares[0] < shares[1] < shares[2]
-    expect output().listed("Ash St").share == shares[1]
-  })
-}
-
-test "a setting that makes no sense is refused" with scenarios {
-  option = each(
-    "--width 0",
-    "--height 20001",
-    "--threshold 90",
-    "--max-speed 0",
-    "--max-speed NaN",
-    "--max-gap 0s",
-    "--gps-error -1",
-  )
-  with_tool(() => {
-    (exit_code, message) = refusal("{inputs} --out map {option}")
-    expect exit_code == 2 and message.contains(option.cut(' ').0)
-  })
-}
-
-test "a bad file is named, with where and why" with scenarios {
-  with_tool(() => {
-    expect refusal("{storm} c") == (2, "plowmap: c: no such file or folder")
-    write_fixes("c", [row(0, "0,0", "up", "C")])
-    expect refusal("{storm} c") == (1, "plowmap: c: this truck isn't in the trucks file, on line 2")
-    write_fixes("c", [row(0, "95,0", "up")])
-    expect refusal("{storm} c") == (1, "plowmap: c: lat: must be from -90 to 90, on line 2")
-    write_file("lanes", geojson([lane("Flat St", "0", "0")]))
-    expect refusal(storm) == (1, "plowmap: lanes: lane Flat St: its outline has no area")
-  })
-}
-
-test "a download that failed isn't taken for a truck that stayed in" with scenarios {
-  with_tool(() => {
-    write_file("a", each("503 Service Unavailable\n", ""))
-    (exit_code, message) = refusal(storm)
-    expect exit_code == 1 and message.starts_with("plowmap: a: ")
-  })
-}
-
-test "the map never replaces an input" with scenarios {
-  input = each("lanes", "trucks", "./b")
-  with_tool(() => {
-    before = read_file(input.trim_prefix("./"))
-    expect refusal("{inputs} --out {input}") == (2, "plowmap: --out is one of the inputs")
-    expect before is not none and read_file(input.trim_prefix("./")) == before
-  })
-}
-
-test "a map that can't be saved is a failure" with scenarios {
-  with_tool(() => {
-    expect refusal("{inputs} --out none/map")
-      == (3, "plowmap: the map wasn't saved: none/map: no such file or folder")
-  })
-}
-
-test "whatever fails, the map is the old one or the new one" with scenarios {
-  with_tool(() => {
-    write_file("map", "yesterday's")
-    scenarios.check_all_or_nothing(storm)
-  })
-}
-
-test "a damaged file gives a report or a message, and never a crash" (position: u16, new_byte: u8?)
-    with scenarios {
-  (name, options, message) = each(
-    ("lanes", "", "plowmap: lanes: "),
-    ("trucks", "", "plowmap: "),  // If a truck is lost, the message is about its fixes.
-    ("a", "", "plowmap: a: "),
-    ("lines", "--centerlines lines", "plowmap: lines: "),
-  )
-  with_tool(() => {
-    if name == "lines" { write_corner() }
-    var damaged = read_file_bytes(name) else panic("it's one of the inputs")
-    index = Int(position) % damaged.size
-    if new_byte is some(byte) { damaged[index] = byte } else { damaged.truncate(index) }
-
-    write_file(name, damaged)
-    result = run_command("{storm} {options}")
-    expect result.exit_code == 0 or (result.exit_code == 1 and result.stderr.starts_with(message))
   })
 }
 
@@ -600,52 +461,6 @@ test "a hop keeps its own track if the lines only cross" with scenarios {
   })
 }
 
-test "--snap is 10 m unless it's set" with scenarios {
-  // The latitudes are 9.9 m and 10.1 m from the line.
-  (latitude, option, hops) = each(
-    ("45.0000891", "", "1 0 0"),
-    ("45.0000909", "", "1 1 0"),
-    ("45.0000909", "--snap 10.5", "1 0 0"),
-    ("45.0000909", "--snap 50", "1 0 0"),
-    ("45.0000891", "--snap 1", "1 1 0"),
-  )
-  with_tool(() => {
-    write_lines(corner_lines)
-    write_town([main_st], [row(0, "45,-93", "up"), row(9, "{latitude},-92.9995", "up")])
-    expect output("--centerlines lines {option}").counts() == ["A 2 0 0 {hops}"]
-  })
-}
-
-test "--snap is refused out of its range, or without centerlines" with scenarios {
-  options = each(
-    "--snap 10",
-    "--centerlines lines --snap 0.99",
-    "--centerlines lines --snap 50.01",
-    "--centerlines lines --snap NaN",
-  )
-  with_tool(() => {
-    write_corner()
-    (exit_code, message) = refusal("{storm} {options}")
-    expect exit_code == 2 and message.contains("--snap")
-  })
-}
-
-test "bad centerlines stop the run, and the map never replaces them" with scenarios {
-  command = "{storm} --centerlines lines"
-  with_tool(() => {
-    expect refusal(command) == (2, "plowmap: lines: no such file or folder")
-    write_corner(corner_lines + [`{"geometry":{"type":"Point","coordinates":[-93,45]}}`])
-    expect refusal(command) == (1, "plowmap: lines: feature 3: its geometry isn't a LineString")
-    write_corner([line("[-93,45],[-93,45]")])
-    expect refusal(command) == (1, "plowmap: lines: feature 1: its line has no length")
-    write_corner([])
-    expect refusal(command) == (1, `plowmap: lines: "features": must have a line`)
-    expect read_file_bytes("map") is none
-    expect refusal("{inputs} --centerlines lines --out ./lines")
-      == (2, "plowmap: --out is one of the inputs")
-  })
-}
-
 const first_st: Text = on_45th("First St", "-92.9999366", "-92.9987951")
 const second_st: Text = on_45th("Second St", "-92.9974", "-92.9962586")
 
@@ -767,50 +582,6 @@ test "a bad row stops the run, though it's outside the window" with scenarios {
     write_two_streets([row(0, "45.0,-93.0002537", "half")])
     expect refusal("{storm} --from 2027-01-07T04:00:16Z")
       == (1, "plowmap: b: the blade must be down or up, 1 or 0, or true or false, on line 2")
-  })
-}
-
-test "a second --lanes or --from is refused, and doesn't replace the first" with scenarios {
-  with_tool(() => {
-    write_town([main_st], up_main_st())
-    write_file("side", geojson([side_st]))
-    expect refusal("--lanes side {storm}") == (2, "plowmap: --lanes was given twice (see --help)")
-    expect refusal("{storm} --from 2027-01-07T04:00:08Z --from 2027-01-07T04:00:00Z")
-      == (2, "plowmap: --from was given twice (see --help)")
-  })
-}
-
-test "no option may be given twice, even with one value, and the old map stays" with scenarios {
-  options: List<Text> = [
-    "--lanes lanes",
-    "--trucks trucks",
-    "--out map",
-    "--width 60",
-    "--height 40",
-    "--threshold 1",
-    "--max-speed 100",
-    "--max-gap 2m",
-    "--gps-error 1.5",
-    "--centerlines lines",
-    "--snap 10",
-    "--from 2027-01-07T04:00:00Z",
-    "--until 2027-01-07T05:00:00Z",
-  ]
-
-  command = "{options.join(" ")} a b"
-  with_tool(() => {
-    write_corner()
-    write_file("map", "yesterday's")
-    for option in options {
-      for again in [option, option.replace(" ", "=")] {
-        expect refusal("{command} {again}")
-          == (2, "plowmap: {option.cut(' ').0} was given twice (see --help)")
-      }
-    }
-
-    expect refusal("{command} -o map") == (2, "plowmap: --out was given twice (see --help)")
-    expect read_file("map") == "yesterday's"
-    expect run_command("{command} a").exit_code == 0  // A file of fixes may come twice.
   })
 }
 

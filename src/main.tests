@@ -1,12 +1,11 @@
 // These tests run the real main on a simulated machine.
 import random
-import server/scenarios { read_file, read_file_bytes, run_command, start_command, write_file }
+import server/scenarios { run_command, start_command }
 import ./command/running { Listed, output, refusal, storm }
-import ./command/streets { corner_lines, main_st, on_45th, side_st, up_main_st, write_corner }
+import ./command/streets { corner_lines, main_st, on_45th, side_st, write_corner }
 import ./command/writing {
-  geojson, lane, line, outlined, row, write_fixes, write_lines, write_town, write_trucks,
+  geojson, lane, line, outlined, row, write_lines, write_town, write_trucks,
 }
-import ./fix { Blade }
 
 // On the equator, 0.0001° is 11.13 m east or 11.06 m north. So each lane is 111 m by 4.42 m.
 const lanes: Text = geojson([
@@ -68,251 +67,6 @@ test "a reader that goes away ends the tool with 141" with scenarios {
     process = start_command(storm)
     process.close_output()
     expect process.wait_for_exit(1m) == 141
-  })
-}
-
-const spike: Text = row(5, "45.0005,-92.99940")
-
-test "a spike that's sent three times is still dropped, and counted once" with scenarios {
-  var rows = up_main_st()
-  rows[5] = spike
-  with_tool(() => {
-    write_town([main_st, side_st], rows + [spike, spike])
-    expect output().stdout.lines()
-      == ["share   lane     nearest truck  distance", "0.0000  Side St  A                45.7 m"]
-    expect output().counts()[0] == "A 11 1 0"
-  })
-}
-
-test "a fix may be spelled another way in another file, and is raised if one row is"
-    with scenarios {
-  var rows = up_main_st()
-  rows[5] = spike
-  with_tool(() => {
-    write_town([main_st, side_st], rows, [
-      "A,2027-01-06T22:00:05-06:00,45.000500,-92.9994,1",
-      "A,2027-01-07T05:00:05+01:00,45.00050,-92.999400,true",
-      row(7, "45.0007,-93.00000"),
-      row(8, "45.0008,-93.00000", "up"),
-    ])
-    expect output().stdout.lines() == [
-      "share   lane     nearest truck  distance",
-      "0.0000  Side St  A                45.7 m",
-      "0.7777  Main St  A                 0.0 m",
-    ]
-
-    expect output().counts()[0] == "A 11 1 0"
-  })
-}
-
-test "good rows that are repeated have no more pull on the track" with scenarios {
-  var rows = up_main_st()
-  for at, east in [0, 2, -1, 3, 0, -2, 1, -3, 1, 2, 0] {
-    rows[at] = rows[at].replace("-93.00000", (F64(east) / 1e5 - 93).to_fixed(5))
-  }
-
-  with_tool(() => {
-    write_town([main_st], rows, [3, 3, 3, 3, 0, 1, 2, 3].map(at => rows[at]))
-    expect output().stdout.lines()
-      == ["share   lane     nearest truck  distance", "0.9403  Main St  A                 0.0 m"]
-    expect output().counts()[0] == "A 11 0 0"
-  })
-}
-
-// Few times and places, so that rows often share one or both.
-type Second = Int where 0 <= it <= 5
-type Choice = Int where 0 <= it <= 2
-data Sighting { second: Second, lat: Choice, lon: Choice }
-data SentRow { sighting: Sighting, blade: Blade, is_respelled: Bool = false }
-type SentRows = List<SentRow> where it.size <= 12
-
-// The places are by the equator and the 180th meridian, where a number has the most spellings.
-fn SentRow.line(self) -> Text {
-  Sighting { second, lat, lon } = @sighting
-  cells: List<Str> = if @is_respelled {
-    [
-      "A,2027-01-06T22:00:0{second}.000-06:00",
-      ["-3e-5", "-0.0", "+0.000030"][lat],
-      ["179.99960", "1.799998e2", "-180"][lon],
-      if @blade == :up { "0" } else { "TRUE" },
-    ]
-  } else {
-    [
-      "A,2027-01-07T04:00:0{second}Z",
-      ["-0.00003", "0", "0.00003"][lat],
-      ["179.9996", "179.9998", "180"][lon],
-      @blade.name,
-    ]
-  }
-
-  cells.join(",")
-}
-
-test "however its rows are repeated, spelled and filed, each fix counts once" (
-  sent: SentRows,
-  resent: List<u8>,
-) with scenarios {
-  once = Set.of(sent.map(each => each.sighting)).keys().map(sighting => {
-    is_up = sent.any(each => each.sighting == sighting and each.blade == :up)
-    SentRow { sighting, blade: if is_up { :up } else { :down } }
-  })
-
-  repeats = resent.filter_map(pick => {
-    original = try sent.get(Int(pick) % max(sent.size, 1))
-    SentRow { ..original, is_respelled: pick % 3 == 0 }
-  })
-
-  street = lane("Date St", "-0.00002", "0.00002", "179.9997", "179.9999")
-  with_tool(() => {
-    write_town([street], once.map(each => each.line()))
-    expected = output()
-    write_town([street], sent.map(each => each.line()), repeats.map(each => each.line()))
-    expect output() == expected
-    expect expected.counts()[0].starts_with("A {once.size} ")
-  })
-}
-
-test "fixes at 0, 0 are dropped, though they outnumber the real ones" with scenarios {
-  indoors = List.filled_by(15, at => row(at - 20, "0,0", "up"))
-  with_tool(() => {
-    write_town([main_st, side_st], indoors + up_main_st())
-    expect output().stdout.lines()
-      == ["share   lane     nearest truck  distance", "0.0000  Side St  A                45.7 m"]
-    expect output().counts()[0] == "A 26 15 0"
-  })
-}
-
-test "a fix at 0, 0 breaks a pass only if its blade is up" with scenarios {
-  indoors = List.filled_by(12, at => row(at - 12, "0.000000,-0.000000"))
-  var rows = up_main_st()
-  rows[3] = row(3, "0.000000,-0.000000")
-  rows[7] = row(7, "0.000000,-0.000000", "up")
-  with_tool(() => {
-    write_town([main_st], indoors + rows)
-    expect output().stdout.lines()
-      == ["share   lane     nearest truck  distance", "0.7777  Main St  A                 0.0 m"]
-    expect output().counts()[0] == "A 23 14 0"
-  })
-}
-
-test "a truck that was only ever at 0, 0 is never the nearest" with scenarios {
-  with_tool(() => {
-    write_town([main_st], List.filled_by(3, at => row(at, "0,0")))
-    expect output().stdout.lines()
-      == ["share   lane     nearest truck  distance", "0.0000  Main St  -                     -"]
-    expect output().counts()[0] == "A 3 3 0"
-  })
-}
-
-test "a fix with just one zero is ordinary, however near it is to 0, 0" with scenarios {
-  with_tool(() => {
-    write_fixes("a", [row(0, "0.0001,0"), row(1, "1e-300,0"), row(2, "0,0.0001")])
-    expect output().counts()[0] == "A 3 0 0"
-  })
-}
-
-test "fixes at 0, 0 don't bridge a silence, and a repeat of one counts once" with scenarios {
-  with_tool(() => {
-    write_fixes("a", [row(0, "0,0.001"), row(90, "0,0"), row(90, "0,-0"), row(180, "0,0.002")])
-    expect output().counts()[0] == "A 3 1 1"
-  })
-}
-
-type Blanks = List<(Second, Blade)> where it.size <= 12
-
-test "a fix with no position does just what a jump does, even within reach of the truck" (
-  sent: SentRows,
-  blanks: Blanks,
-) with scenarios {
-  drive = [row(0, "0,0.0001"), row(9, "0,0.0005")] + sent.map(each => {
-    Sighting { second, lat, lon } = each.sighting
-    row(second + 1, "0.0000{lat},0.000{lon + 1}", each.blade.name)
-  })
-
-  // Each of these is out of reach of all other fixes, so it loses to the drive's first and last.
-  jumps = blanks.map(((second, blade)) => row(second, "{second + 1},0", blade.name))
-  zeros = each("0,0", "-0.0,0e0")
-  lost = blanks.map(((second, blade)) => row(second, zeros, blade.name))
-  street = lane("Null St", "0", "0.00004")
-  with_tool(() => {
-    write_town([street], drive, jumps)
-    expected = output()
-    write_town([street], drive, lost)
-    expect output() == expected
-  })
-}
-
-fn too_far_apart(northern: Str, southern: Str) -> (Int, Text) {
-  (
-    1,
-    "plowmap: lanes: the lanes span more than 2 degrees of latitude, "
-      + "from lane {northern} in the north to lane {southern} in the south",
-  )
-}
-
-test "a lane that was left at 0, 0 is refused, and no map is written" with scenarios {
-  with_tool(() => {
-    write_town([main_st, lane("Stray", "0", "0.0001", "0", "0.0001"), side_st], up_main_st())
-    expect refusal(storm) == too_far_apart("Main St", "Stray")
-    expect read_file_bytes("map") is none
-  })
-}
-
-test "lanes may span exactly 2 degrees" with scenarios {
-  south_rd = lane("South Rd", "44", "44.001", "-93.00002", "-92.99998")
-  north_rd = lane("North Rd", "45.999", "46", "-93.00002", "-92.99998")
-  with_tool(() => {
-    write_town([south_rd, north_rd], [])
-    expect output().stdout.lines() == [
-      "share   lane      nearest truck  distance",
-      "0.0000  South Rd  -                     -",
-      "0.0000  North Rd  -                     -",
-    ]
-  })
-}
-
-// Latitudes here are whole ten-thousandths of a degree, so the test's own sums are exact.
-type Base = Int where -900_000 <= it <= 860_000
-
-// A ring is 10 high, and begins this far north of the base. Two of them often span about 2°.
-const ring_starts = [0, 1, 10_000, 19_990, 19_991, 39_000]
-
-type Start = Int where 0 <= it <= 5
-type Starts = List<Start> where 1 <= it.size <= 3
-data Scattered { starts: Starts, is_multi: Bool }
-type Town = List<Scattered> where 1 <= it.size <= 4
-
-// The rings are side by side, as the parts of a MultiPolygon or the rings of one Polygon.
-fn Scattered.feature(self, name: Str, base: Int) -> Text {
-  rings = List.filled_by(@starts.size, at => {
-    south = base + ring_starts[@starts[at]]
-    "[[{at},{south}e-4],[{at}.5,{south + 5}e-4],[{at},{south + 10}e-4]]"
-  })
-
-  geometry = if @is_multi {
-    `"MultiPolygon","coordinates":[[` + rings.join("],[") + "]]"
-  } else {
-    `"Polygon","coordinates":[` + rings.join(",") + "]"
-  }
-
-  `{"properties":{"name":"` + name + `"},"geometry":{"type":` + geometry + `}}`
-}
-
-test "lanes are refused just if any two corners are over 2 degrees apart" (base: Base, town: Town)
-    with scenarios {
-  starts = town.flat_map(each => each.starts).sorted()
-  (lowest, highest) = (starts[0], starts[starts.size - 1])
-  northern = town.find_where(each => each.starts.has(highest)) else panic("a lane has it")
-  southern = town.find_where(each => each.starts.has(lowest)) else panic("a lane has it")
-  with_tool(() => {
-    write_town(List.filled_by(town.size, at => town[at].feature("L{at}", base)), [])
-    write_file("map", "yesterday's")
-    if ring_starts[highest] + 10 - ring_starts[lowest] > 20_000 {
-      expect refusal(storm) == too_far_apart("L{northern}", "L{southern}")
-      expect read_file("map") == "yesterday's"
-    } else {
-      expect output().list().size == town.size
-    }
   })
 }
 

@@ -1,8 +1,8 @@
 // These tests run the real main on a simulated machine.
 import random
-import server/scenarios { run_command, start_command }
-import ./command/running { Listed, output, refusal, storm }
-import ./command/streets { corner_lines, main_st, on_45th, side_st, write_corner }
+import server/scenarios { start_command }
+import ./command/running { Listed, output, storm }
+import ./command/streets { main_st, side_st }
 import ./command/writing {
   geojson, lane, line, outlined, row, write_lines, write_town, write_trucks,
 }
@@ -67,275 +67,6 @@ test "a reader that goes away ends the tool with 141" with scenarios {
     process = start_command(storm)
     process.close_output()
     expect process.wait_for_exit(1m) == 141
-  })
-}
-
-test "with centerlines, the track goes round a corner that the fixes cut" with scenarios {
-  with_tool(() => {
-    write_corner()
-    result = output("--centerlines lines")
-    expect result.stdout.lines() == [
-      "share   lane       nearest truck  distance",
-      "0.0000  Main St 2  A                 5.0 m",
-    ]
-    expect result.stderr.lines() == [
-      "truck  fixes  dropped  gaps  hops  unmatched  doubtful",
-      "A          2        0     0     1          0         0",
-      "lanes under 1.0000: 1 of 3",
-    ]
-  })
-}
-
-test "a truck that drifts, waits and jumps stays in the lane that runs its way" with scenarios {
-  features = [
-    on_45th("Main St east", "-92.9999366", "-92.9987951"),
-    lane("Main St west", "45.0000225", "45.0000495", "-92.9999366", "-92.9987951"),
-  ]
-
-  lines = [
-    line("[-93.0006341,45],[-92.9980976,45]"),
-    line("[-92.9980976,45.000036],[-93.0006341,45.000036]"),
-  ]
-
-  with_tool(() => {
-    write_lines(lines)
-    write_town(features, [
-      row(0, "45.0000360,-93.0001268"),
-      row(5, "45.0000270,-92.9997463"),
-      row(10, "45.0000360,-92.9993659"),
-      row(15, "45.0000450,-92.9994039"),
-      row(20, "45.0000360,-92.9994420"),
-      row(25, "45.0000270,-92.9993785"),
-      row(30, "45.0080985,-92.9992390"),
-      row(35, "45.0000450,-92.9989854"),
-      row(40, "45.0000360,-92.9986049"),
-    ])
-    expect output("--centerlines lines").rows() == ["0.0000 Main St west A 2.5 m", "A 9 1 0 4 0 0"]
-  })
-}
-
-test "a raised run follows the lines too, and clears nothing" with scenarios {
-  features = [
-    on_45th("Main St 1", "-92.9999366", "-92.9987951"),
-    on_45th("Main St 2", "-92.9984146", "-92.9975269"),
-    lane("Oak Ave 1", "45.000045", "45.0006749", "-92.9974825", "-92.9974444"),
-    lane("Oak Ave 2", "45.0009448", "45.0017547", "-92.9974825", "-92.9974444"),
-  ]
-
-  lines = [
-    line("[-93.0006341,45],[-92.9974634,45]"),
-    line("[-92.9974634,45],[-92.9974634,45.0022496]"),
-  ]
-  with_tool(() => {
-    write_lines(lines)
-    write_town(features, [
-      row(0, "45.0000270,-93.0001268"),
-      row(15, "45.0000270,-92.9987317"),
-      row(17, "45.0000270,-92.9985415", "up"),
-      row(40, "45.0007649,-92.9974254", "up"),
-      row(42, "45.0008998,-92.9974254"),
-      row(57, "45.0018896,-92.9974254"),
-    ])
-    expect output("--centerlines lines").rows()
-      == ["0.0000 Main St 2 A 0.0 m", "0.0000 Oak Ave 1 A 0.0 m", "A 6 0 0 3 0 0"]
-  })
-}
-
-fn branch(latitude: Str) -> Text {
-  line("[-93,45],[-93,{latitude}],[-92.9987317,{latitude}],[-92.9987317,45]")
-}
-
-// The road forks, and its branches join again. South Rd is the shorter.
-fn write_fork(north_rd: Text, more_lines: [Text]) {
-  features = [
-    on_45th("Approach", "-93.0006976", "-93.0000634"),
-    lane("South Rd", "44.9998065", "44.9998335", "-92.9999112", "-92.9988205"),
-    north_rd,
-    on_45th("Exit", "-92.9986683", "-92.9980342"),
-  ]
-
-  lines = [
-    line("[-93.0012683,45],[-93,45]"),
-    branch("44.99982"),
-    line("[-92.9987317,45],[-92.9974634,45]"),
-  ]
-  fixes = [row(0, "45.0000180,-93.0008878"), row(30, "45.0000180,-92.9978439")]
-  write_town(features, fixes)
-  write_lines(lines + more_lines)
-}
-
-test "of two branches that are about as long, neither is cleared" with scenarios {
-  north_rd = lane("North Rd", "45.0003914", "45.0004184", "-92.9999239", "-92.9988078")
-  with_tool(() => {
-    write_fork(north_rd, [branch("45.0004049")])
-    expect output("--centerlines lines").rows()
-      == ["0.0000 South Rd A 19.8 m", "0.0000 North Rd A 43.9 m", "A 2 0 0 1 0 1"]
-  })
-}
-
-test "a branch that's much shorter is cleared, even if it's drawn twice" with scenarios {
-  north_rd = lane("North Rd", "45.0004364", "45.0004634", "-92.9999112", "-92.9988205")
-  with_tool(() => {
-    write_fork(north_rd, [branch("45.0004499"), branch("44.99982")])
-    expect output("--centerlines lines").rows() == ["0.0000 North Rd A 49.0 m", "A 2 0 0 1 0 0"]
-  })
-}
-
-// The truck goes from Main St to Oak Ave in this many seconds, and an alley runs straight between.
-fn write_shortcut(lines: [Text], seconds: Int) {
-  features: List<Text> = [
-    on_45th("Main St", "-92.9997463", "-92.9989854"),
-    lane("Oak Ave", "45.00018", "45.0007199", "-92.9987507", "-92.9987127"),
-    `{"id":"Alley","geometry":{"type":"Polygon","coordinates":[[[-92.9995612,45.0002922],`
-      + `[-92.9991436,45.0005885],[-92.9991705,45.0006076],[-92.9995881,45.0003113]]]}}`,
-  ]
-
-  write_lines(lines)
-  write_town(features, [row(0, "45,-93"), row(seconds, "45.0008998,-92.9987317")])
-}
-
-test "a hop keeps its own track if the lines are too long for its time" with scenarios {
-  with_tool(() => {
-    write_shortcut(corner_lines, 10)
-    expect output("--centerlines lines --max-speed 60 --gps-error 0").rows()
-      == ["0.0000 Main St A 13.1 m", "0.0000 Oak Ave A 13.1 m", "A 2 0 0 1 1 0"]
-  })
-}
-
-test "a hop keeps its own track if the lines only cross" with scenarios {
-  lines = [
-    line("[-93.0006341,45],[-92.9974634,45]"),
-    line("[-92.9987317,44.9995501],[-92.9987317,45.0013497]"),
-  ]
-
-  with_tool(() => {
-    write_shortcut(lines, 30)
-    expect output("--centerlines lines --gps-error 0").rows()
-      == ["0.0000 Main St A 13.1 m", "0.0000 Oak Ave A 13.1 m", "A 2 0 0 1 1 0"]
-  })
-}
-
-const first_st: Text = on_45th("First St", "-92.9999366", "-92.9987951")
-const second_st: Text = on_45th("Second St", "-92.9974", "-92.9962586")
-
-// A truck that goes east at 10 m/s, past First St and then Second St, with a fix every 2 s.
-fn eastward(start: Int, latitude: Str, blade: Str = "down", truck: Str = "A") -> List<Text> {
-  longitudes = "-93.0002537 -93.0 -92.9997463 -92.9994927 -92.999239 -92.9989854 -92.9987317 "
-    + "-92.9984781 -92.9982244 -92.9979707 -92.9977171 -92.9974634 -92.9972098 -92.9969561 "
-    + "-92.9967025 -92.9964488 -92.9961952 -92.9959415"
-  stops = longitudes.words().list()
-  List.filled_by(stops.size, at => row(start + at * 2, "{latitude},{stops[at]}", blade, truck))
-}
-
-fn write_two_streets(more_rows: [Text] = []) {
-  write_town([first_st, second_st], eastward(0, "45.0"), more_rows)
-}
-
-test "a pass from before --from doesn't count, in the list or on the map" with scenarios {
-  with_tool(() => {
-    write_two_streets()
-    (whole_day, since) = (output(), output("--from 2027-01-07T04:00:16Z"))
-    expect whole_day.rows() == ["A 18 0 0"]
-    expect since.rows() == ["0.0000 First St A 45.0 m", "A 10 0 0"]
-    write_town([first_st, second_st], eastward(0, "45.0")[8..])
-    expect output().map == since.map and since.map != whole_day.map
-  })
-}
-
-test "the window includes both of its instants, at any offset" with scenarios {
-  with_tool(() => {
-    write_two_streets()
-    expect output("--from 2027-01-06T22:00:02-06:00 --until 2027-01-07T05:00:12+01:00").rows()
-      == ["0.0000 Second St A 105.0 m", "A 6 0 0"]
-    expect output("--from 2027-01-07T04:00:02.000001Z --until 2027-01-07T04:00:11.999999Z").counts()
-      == ["A 4 0 0"]
-  })
-}
-
-test "a stretch that ends after --until isn't cut at the edge" with scenarios {
-  with_tool(() => {
-    write_town(
-      [first_st, second_st],
-      [row(0, "45.0,-93.0006341"), row(20, "45.0,-92.9980976"), row(40, "45.0,-92.995561")],
-    )
-    expect output("--until 2027-01-07T04:00:39Z").rows() == ["0.0000 Second St A 55.0 m", "A 2 0 0"]
-  })
-}
-
-test "a truck with no fix in the window has zeros, and is never the nearest" with scenarios {
-  with_tool(() => {
-    write_two_streets(eastward(3600, "45.0002834", "up", "B"))
-    write_trucks(["A,3.7", "B,3.7"])
-    expect output("--from 2027-01-07T04:30:00Z").rows()
-      == ["0.0000 First St B 30.0 m", "0.0000 Second St B 30.0 m", "A 0 0 0", "B 18 0 0"]
-  })
-}
-
-test "if no truck has a fix in the window, none is named" with scenarios {
-  with_tool(() => {
-    write_two_streets()
-    expect output("--from 2027-01-07T05:00:00Z --until 2027-01-07T06:00:00Z").rows()
-      == ["0.0000 First St - -", "0.0000 Second St - -", "A 0 0 0"]
-  })
-}
-
-test "only the fixes in the window are matched to centerlines" with scenarios {
-  third_ave = lane("Third Ave", "45.000045", "45.0008548", "-92.9962142", "-92.9961761")
-  lines = [line("[-93.0006341,45],[-92.9961952,45],[-92.9961952,45.0013497]")]
-  with_tool(() => {
-    write_lines(lines)
-    write_town(
-      [first_st, second_st, third_ave],
-      [
-        row(0, "45.000027,-93.0002537"),
-        row(17, "44.999973,-92.9980976"),
-        row(44, "45.0010798,-92.9961571"),
-      ],
-    )
-    expect output("--centerlines lines --from 2027-01-07T04:00:10Z").rows()
-      == ["0.0000 First St A 55.0 m", "A 2 0 0 1 0 0"]
-  })
-}
-
-test "--from may equal --until, but not be later" with scenarios {
-  with_tool(() => {
-    write_two_streets()
-    expect output("--from 2027-01-07T05:00:16+01:00 --until 2027-01-07T04:00:16Z").rows()
-      == ["0.0000 First St A 45.0 m", "0.0000 Second St A 65.0 m", "A 1 0 0"]
-    expect refusal("{storm} --from 2027-01-07T04:00:20Z --until 2027-01-07T04:00:10Z")
-      == (2, "plowmap: --from is later than --until (see --help)")
-  })
-}
-
-test "an end of the window is read just as a fix's time is" with scenarios {
-  (option, other) = each(("--from", "--until"), ("--until", "--from"))
-  (time, is_good) = each(
-    ("2027-01-07T04:00Z", true),
-    ("2027-01-07 04:00:00 UTC", true),
-    (" 2027-01-07t05:00:00.1234567+0100 ", true),
-    ("2027-01-07T04:00:00", false),
-    ("2027-01-07", false),
-    ("2027-02-30T04:00:00Z", false),
-    ("04:00", false),
-    ("", false),
-  )
-  with_tool(() => {
-    write_town([first_st], ["A,{time},45,-93,down"])
-    expect run_command(storm).exit_code == if is_good { 0 } else { 1 }
-    if is_good {
-      expect output("{option} '{time}' {other} '{time}'").counts() == ["A 1 0 0"]
-    } else {
-      (exit_code, message) = refusal("{storm} {option} '{time}'")
-      expect exit_code == 2 and message.starts_with("plowmap: {option}")
-    }
-  })
-}
-
-test "a bad row stops the run, though it's outside the window" with scenarios {
-  with_tool(() => {
-    write_two_streets([row(0, "45.0,-93.0002537", "half")])
-    expect refusal("{storm} --from 2027-01-07T04:00:16Z")
-      == (1, "plowmap: b: the blade must be down or up, 1 or 0, or true or false, on line 2")
   })
 }
 

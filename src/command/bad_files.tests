@@ -2,8 +2,8 @@
 import server/scenarios { read_file_bytes, run_command, write_file }
 import ../main { with_tool }
 import ./running { inputs, refusal, storm }
-import ./streets { corner_lines, write_corner }
-import ./writing { geojson, lane, line, row, write_fixes }
+import ./streets { corner_lines, hundred_meters, write_corner }
+import ./writing { feature, geojson, lane, line, outlined, row, write_fixes, write_town }
 
 test "a bad file is named, with where and why" with scenarios {
   with_tool(() => {
@@ -14,6 +14,25 @@ test "a bad file is named, with where and why" with scenarios {
     expect refusal("{storm} c") == (1, "plowmap: c: lat: must be from -90 to 90, on line 2")
     write_file("lanes", geojson([lane("Flat St", "0", "0")]))
     expect refusal(storm) == (1, "plowmap: lanes: lane Flat St: its outline has no area")
+  })
+}
+
+test "an outline that crosses itself is refused, and no map is written" with scenarios {
+  // Both sides run east, with a corner every 10 m, so the edges that join their ends cross.
+  sides = [45.0001799665, 45.0002114607].map(start => List.filled_by(11, at => {
+    "{(F64(at) * 0.00012682817 - 93).to_fixed(10)},{(start + F64(at) * 1.79967e-7).to_fixed(10)}"
+  }))
+
+  with_tool(() => {
+    write_town(
+      [
+        hundred_meters("Main St", "45", "45.0000359933"),
+        outlined("Twisted Rd", sides[0] + sides[1]),
+      ],
+      [row(0, "45.0000179967,-93"), row(10, "45.0000179967,-92.9987317183")],
+    )
+    expect refusal(storm) == (1, "plowmap: lanes: lane Twisted Rd: its outline crosses itself")
+    expect read_file_bytes("map") is none
   })
 }
 
@@ -29,7 +48,7 @@ test "bad centerlines stop the run, and the map never replaces them" with scenar
   command = "{storm} --centerlines lines"
   with_tool(() => {
     expect refusal(command) == (2, "plowmap: lines: no such file or folder")
-    write_corner(corner_lines + [`{"geometry":{"type":"Point","coordinates":[-93,45]}}`])
+    write_corner(corner_lines + [feature("", "Point", "[-93,45]")])
     expect refusal(command) == (1, "plowmap: lines: feature 3: its geometry isn't a LineString")
     write_corner([line("[-93,45],[-93,45]")])
     expect refusal(command) == (1, "plowmap: lines: feature 1: its line has no length")

@@ -1,9 +1,9 @@
 // With --centerlines, the track follows the lines.
-import server/scenarios
+import server/scenarios { write_file }
 import ../main { with_tool }
 import ./running { output }
-import ./streets { corner_lines, on_45th, write_corner }
-import ./writing { lane, line, row, write_lines, write_town }
+import ./streets { corner_lines, hundred_meters, on_45th, write_corner }
+import ./writing { geojson, lane, line, outlined, row, write_lines, write_town, write_trucks }
 
 test "with centerlines, the track goes round a corner that the fixes cut" with scenarios {
   with_tool(() => {
@@ -121,8 +121,10 @@ fn write_shortcut(lines: [Text], seconds: Int) {
   features: List<Text> = [
     on_45th("Main St", "-92.9997463", "-92.9989854"),
     lane("Oak Ave", "45.00018", "45.0007199", "-92.9987507", "-92.9987127"),
-    `{"id":"Alley","geometry":{"type":"Polygon","coordinates":[[[-92.9995612,45.0002922],`
-      + `[-92.9991436,45.0005885],[-92.9991705,45.0006076],[-92.9995881,45.0003113]]]}}`,
+    outlined("Alley", [
+      "-92.9995612,45.0002922", "-92.9991436,45.0005885", "-92.9991705,45.0006076",
+      "-92.9995881,45.0003113",
+    ]),
   ]
 
   write_lines(lines)
@@ -147,5 +149,44 @@ test "a hop keeps its own track if the lines only cross" with scenarios {
     write_shortcut(lines, 30)
     expect output("--centerlines lines --gps-error 0").rows()
       == ["0.0000 Main St A 13.1 m", "0.0000 Oak Ave A 13.1 m", "A 2 0 0 1 1 0"]
+  })
+}
+
+test "lines join on the 180th meridian, and files may begin with a byte order mark" with scenarios {
+  features = [
+    lane("East St", "51.999987", "52.000013", "-179.9998", "-179.9987"),
+    lane("West St", "51.999987", "52.000013", "179.9987", "179.9998"),
+    lane("Line Ave", "52.0002", "52.001", "179.99998", "-179.99998"),
+  ]
+
+  lines = [line("[179.998,52],[180,52],[-179.998,52]"), line("[-180,52],[-180,52.002]")]
+  with_tool(() => {
+    write_town(features, [row(0, "52.00002,179.9985"), row(30, "52.0012,-179.99997")])
+    write_file("lanes", "\u{feff}" + geojson(features))
+    write_file("lines", "\u{feff}" + geojson(lines))
+    expect output("--centerlines lines").rows() == ["0.0000 East St A 13.7 m", "A 2 0 0 1 0 0"]
+  })
+}
+
+test "a run of one fix is at its nearest spot, or stays put if it has none" with scenarios {
+  features = [
+    hundred_meters("Near St", "45.0001799665", "45.0002159598"),
+    hundred_meters("Far St", "45.0020696151", "45.0021056084"),
+  ]
+
+  with_tool(() => {
+    // A is 5 m from the first line and 3 m from the second, and B is 15 m from the third.
+    write_lines([
+      line("[-92.9987317183,44.9999280134],[-93,44.9999280134]"),
+      line("[-93,45],[-92.9987317183,45]"),
+      line("[-93,45.0017996653],[-92.9987317183,45.0017996653]"),
+    ])
+    write_town(features, [
+      row(0, "44.999973005,-92.9993658591"),
+      row(0, "45.0019346402,-92.9993658591", truck: "B"),
+    ])
+    write_trucks(["A,3.7", "B,3.7"])
+    expect output("--centerlines lines").rows()
+      == ["0.0000 Near St A 20.0 m", "0.0000 Far St B 15.0 m", "A 1 0 0 0 0 0", "B 1 0 0 0 0 0"]
   })
 }

@@ -2,7 +2,31 @@
 import server/scenarios
 import ../main { with_tool }
 import ./running { output }
-import ./writing { outlined, row, write_town, write_trucks }
+import ./writing { lane, outlined, row, write_town, write_trucks }
+
+test "a tie goes to the truck that drove farthest in the lane, and then to the first name"
+    with scenarios {
+  features = [
+    lane("Main St", "45", "45.0000359933", "-93", "-92.9988585464"),
+    lane("Elm St", "45.0008998326", "45.0009358259", "-93", "-92.9988585464"),
+  ]
+
+  with_tool(() => {
+    // D and C pass 10 m to each side of Elm St. B drives along Main St, and A crosses it.
+    write_town(features, [
+      row(0, "45.0008098494,-93", "down", "D"),
+      row(10, "45.0008098494,-92.9988585464", "down", "D"),
+      row(0, "45.0010258092,-93", "up", "C"),
+      row(10, "45.0010258092,-92.9988585464", "up", "C"),
+      row(0, "45.0000179967,-93.0001268282", "up", "B"),
+      row(10, "45.0000179967,-92.9996195155", "up", "B"),
+      row(0, "44.9998200335,-92.9993658591", "down", "A"),
+      row(10, "45.0001799665,-92.9993658591", "down", "A"),
+    ])
+    write_trucks(["D,3", "C,3", "B,3", "A,3"])
+    expect output().list() == ["0.0000 Elm St C 10.0 m", "0.0333 Main St B 0.0 m"]
+  })
+}
 
 test "trucks that are parked in a slanting block have their own distances" with scenarios {
   features = [

@@ -3,7 +3,7 @@ import server/scenarios { read_file, read_file_bytes, write_file }
 import ../main { with_tool }
 import ./running { output, refusal, storm }
 import ./streets { main_st, side_st, up_main_st }
-import ./writing { lane, write_town }
+import ./writing { feature, lane, named, write_town }
 
 fn too_far_apart(northern: Str, southern: Str) -> (Int, Text) {
   (
@@ -52,13 +52,11 @@ fn Scattered.feature(self, name: Str, base: Int) -> Text {
     "[[{at},{south}e-4],[{at}.5,{south + 5}e-4],[{at},{south + 10}e-4]]"
   })
 
-  geometry = if @is_multi {
-    `"MultiPolygon","coordinates":[[` + rings.join("],[") + "]]"
+  if @is_multi {
+    feature(named(name), "MultiPolygon", "[[{rings.join("],[")}]]")
   } else {
-    `"Polygon","coordinates":[` + rings.join(",") + "]"
+    feature(named(name), "Polygon", "[{rings.join(",")}]")
   }
-
-  `{"properties":{"name":"` + name + `"},"geometry":{"type":` + geometry + `}}`
 }
 
 test "lanes are refused just if any two corners are over 2 degrees apart" (base: Base, town: Town)

@@ -15,6 +15,11 @@ pub fn on_45th(name: Str, west: Str, east: Str) -> Text {
   lane(name, "44.9999865", "45.0000135", west, east)
 }
 
+// A lane near the 45th parallel that runs 100 m east from 93° west.
+pub fn hundred_meters(name: Str, south: Str, north: Str) -> Text {
+  lane(name, south, north, "-93", "-92.9987317183")
+}
+
 pub const corner_lines: List<Text> = [
   line("[-93.0006341,45],[-92.9987317,45],[-92.9974634,45]"),
   line("[-92.9987317,45],[-92.9987317,45.0013497]"),

@@ -1,27 +1,28 @@
 // Writes the files that the command reads.
 import server/scenarios { write_file }
 
+// `members` are any that come before the geometry, each with a comma after it.
+pub fn feature(members: Str, kind: Str, coordinates: Str) -> Text {
+  `{` + members + `"geometry":{"type":"` + kind + `","coordinates":` + coordinates + `}}`
+}
+
+pub fn named(name: Str) -> Text { `"properties":{"name":"` + name + `"},` }
+
+// A ring whose sides run east and north.
+pub fn ring(south: Str, north: Str, west: Str, east: Str) -> Text {
+  "[[{west},{south}],[{east},{south}],[{east},{north}],[{west},{north}]]"
+}
+
 // A lane with these corners, each a longitude and a latitude.
 pub fn outlined(name: Str, corners: [Text]) -> Text {
-  `{"id":"`
-    + name
-    + `","geometry":{"type":"Polygon","coordinates":[[[`
-    + corners.join("],[")
-    + `]]]}}`
+  feature(`"id":"` + name + `",`, "Polygon", "[[[{corners.join("],[")}]]]")
 }
 
-// A lane whose sides run east and north.
 pub fn lane(name: Str, south: Str, north: Str, west: Str = "0", east: Str = "0.001") -> Text {
-  `{"properties":{"name":"`
-    + name
-    + `"},"geometry":{"type":"Polygon","coordinates":`
-    + "[[[{west},{south}],[{east},{south}],[{east},{north}],[{west},{north}]]]"
-    + `}}`
+  feature(named(name), "Polygon", "[{ring(south, north, west, east)}]")
 }
 
-pub fn line(positions: Str) -> Text {
-  `{"geometry":{"type":"LineString","coordinates":[` + positions + `]}}`
-}
+pub fn line(positions: Str) -> Text { feature("", "LineString", "[{positions}]") }
 
 pub fn geojson(features: [Text]) -> Text { `{"features":[` + features.join(",") + `]}` }
 

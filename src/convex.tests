@@ -1,9 +1,5 @@
 import ./plane { point }
-
-fn rectangle(west: F64, south: F64, east: F64, north: F64) -> Convex {
-  Convex.of([point(west, south), point(west, north), point(east, north), point(east, south)])
-    else panic("the rectangle has an area")
-}
+import ./samples { rectangle }
 
 // Few values, so that corners and edges often coincide.
 type Step = Int where 0 <= it <= 5

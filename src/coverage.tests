@@ -1,10 +1,7 @@
 import random
 import ./fix { Blade }
 import ./plane { point }
-import ./samples { lane_of, truck_of }
-
-// 100 m long and 4 m wide.
-fn street() -> Lane { lane_of([(0, 0), (100, 0), (100, 4), (0, 4)]) }
+import ./samples { lane_of, street, truck_of }
 
 fn pass(blade_width: F64, north: F64) -> Truck {
   truck_of("a", blade_width, [(-10, north, :down), (40, north, :down), (110, north, :down)])

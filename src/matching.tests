@@ -45,7 +45,7 @@ test "a waypoint with no spot leaves just its own two hops unmatched" {
     == [false, true, true, false]
 }
 
-// The length of the hop's way, as the ticket defines it.
+// The length of the hop's way, as README.md defines it.
 fn plain_way(town: Town, from: Fix, to: Fix, ends: [PlainSpot?], max_speed: F64) -> F64? {
   length = length_of(try town.paths(try ends[0], try ends[1]).first())
   seconds = F64(to.time.seconds() - from.time.seconds())

@@ -1,11 +1,9 @@
 import random
 import ./fix { Blade }
 import ./plane { EastNorth }
-import ./samples { lane_of, truck_of }
+import ./samples { lane_of, street, truck_of }
 
 fn nearest_to(lane: Lane, trucks: [Truck]) -> Approach? { nearest_truck(lane, trucks, 4e7) }
-
-fn street() -> Lane { lane_of([(0, 0), (100, 0), (100, 4), (0, 4)]) }
 
 fn drives(name: Str, from: (F64, F64), to: (F64, F64)) -> Truck {
   truck_of(name, 3, [(from.0, from.1, :up), (to.0, to.1, :up)])

@@ -1,4 +1,4 @@
-// A slow model of the centerlines, from the ticket's words. It tries every path.
+// A slow model of the centerlines, from README.md's words. It tries every path.
 import random
 import ./centerlines { Centerlines, Spot }
 import ./plane { EastNorth, Segment, point }

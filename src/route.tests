@@ -1,5 +1,6 @@
 import random
 import ./plane { EastNorth, Segment, point, zero }
+import ./samples { rectangle }
 
 fn random_walk(size: Int, seed: u64) -> List<Stretch> {
   var rng = random.new(seed), from = zero, stretches = List<Stretch>()
@@ -12,18 +13,9 @@ fn random_walk(size: Int, seed: u64) -> List<Stretch> {
   stretches
 }
 
-fn upright(corner: EastNorth, opposite: EastNorth) -> Convex {
-  Convex.of([
-    corner,
-    point(opposite.east, corner.north),
-    opposite,
-    point(corner.east, opposite.north),
-  ]) else panic("the rectangle has an area")
-}
-
 test "a search visits just the stretches in reach" (size: u8, seed: u64, east: i8, reach: u8) {
   stretches = random_walk(size, seed)
-  area = upright(point(F64(east), 0), point(0.5, 10))
+  area = rectangle(F64(east), 0, 0.5, 10)
   var found = List<Stretch>()
   Route.of(stretches).each_near(area, F64(reach), (index, stretch) => {
     expect stretches[index] == stretch
@@ -37,7 +29,7 @@ test "a search visits just the stretches in reach" (size: u8, seed: u64, east: i
 
 test "a search that closes in finds the nearest, and looks at few" {
   stretches = random_walk(5000, 1)
-  area = upright(point(3000, 3000), point(3001, 3001))
+  area = rectangle(3000, 3000, 3001, 3001)
   var nearest = F64.infinity(), visits = 0
   Route.of(stretches).search(area, nearest, (_, stretch) => {
     visits += 1

@@ -1,6 +1,7 @@
 // Helpers that several modules' tests share.
 import ./centerlines { Centerlines }
 import ./city { Lane, Truck }
+import ./convex { Convex }
 import ./fix { Blade, Fix }
 import ./plane { point }
 import ./route { Route }
@@ -10,9 +11,17 @@ pub fn fix_at(second: Int, east: F64, north: F64, blade: Blade = :down) -> Fix {
   Fix { time: Moment.epoch() + 1s * second, position: point(east, north), blade }
 }
 
+pub fn rectangle(west: F64, south: F64, east: F64, north: F64) -> Convex {
+  Convex.of([point(west, south), point(west, north), point(east, north), point(east, south)])
+    else panic("the rectangle has an area")
+}
+
 pub fn lane_of(corners: [(F64, F64)]) -> Lane {
   Lane.of("lane", [[corners.map(((east, north)) => point(east, north))]])
 }
+
+// 100 m long and 4 m wide.
+pub fn street() -> Lane { lane_of([(0, 0), (100, 0), (100, 4), (0, 4)]) }
 
 // A truck that reports every ten seconds, and whose track isn't smoothed.
 pub fn truck_of(name: Str, blade_width: F64, stops: [(F64, F64, Blade)]) -> Truck {

@@ -5,26 +5,18 @@ The trucks turn at random, but keep out of every fifth street's westbound lanes.
 one drove has to be cleared, and no other may be touched. Set TRUCKS=100 SIDE=113 for 50,000 lanes.
 INTERVAL is the seconds between fixes, and PIECES is how many pieces each lane's line is drawn with.
 """
-import json
 import math
 import os
 import random
-import subprocess
+
+from harness import CITY, DAY, plowmap, write_fixes, write_trucks
 
 TRUCKS = int(os.environ.get("TRUCKS", 8))
 SIDE = int(os.environ.get("SIDE", 40))
 INTERVAL = int(os.environ.get("INTERVAL", 10))
 PIECES = int(os.environ.get("PIECES", 4))
-BLOCK, SPEED, DAY, NOISE = 100, 8, 86_400, 2
-ANGLE = 0.3  # The grid is turned, so that no lane runs due east.
+BLOCK, SPEED, NOISE = 100, 8, 2
 EAST, NORTH, WEST, SOUTH = HEADINGS = [(1, 0), (0, 1), (-1, 0), (0, -1)]
-
-
-def place(x, y):
-    east = x * math.cos(ANGLE) - y * math.sin(ANGLE)
-    north = x * math.sin(ANGLE) + y * math.cos(ANGLE)
-    return [round(-73.6 + east / 78_200, 7), round(45.5 + north / 111_140, 7)]
-
 
 # A lane is the corner that it leaves, and its heading.
 LANES = {
@@ -47,64 +39,47 @@ def turns(lane):
     return [each for each in onward if each in LANES]
 
 
-def write_features(name, features):
-    with open(name, "w") as file:
-        file.write(json.dumps({"type": "FeatureCollection", "features": features}))
-
-
 def write_city():
-    lanes, lines = [], []
+    lanes, lines = {}, []
     for lane, name in LANES.items():
-        ring = [on(lane, 0, 1.75), on(lane, 1, 1.75), on(lane, 1, -1.75), on(lane, 0, -1.75)]
-        lanes.append({"id": name, "geometry": {"type": "Polygon", "coordinates": [[place(*p) for p in ring]]}})
+        lanes[name] = [on(lane, 0, 1.75), on(lane, 1, 1.75), on(lane, 1, -1.75), on(lane, 0, -1.75)]
         lines.append([on(lane, k / PIECES) for k in range(PIECES + 1)])
         lines += [[on(lane, 1), on(onward, 0)] for onward in turns(lane)]
-    write_features("lanes.geojson", lanes)
-    write_features("lines.geojson", [
-        {"geometry": {"type": "LineString", "coordinates": [place(*p) for p in line]}} for line in lines
-    ])
+    CITY.write_lanes(lanes)
+    CITY.write_centerlines(lines)
 
 
 def is_open(lane):
     return lane[2] != WEST or lane[1] % 5 != 2 or lane[1] == SIDE - 1
 
 
-def write_fixes(truck):
-    """Returns the lanes that the truck drove, in order."""
+def write_day(truck):
+    """Writes the truck's fixes, and returns the lanes that it drove, in order."""
     driven = [random.choice([lane for lane in LANES if is_open(lane)])]
-    corners, meters = [on(driven[0], 0), on(driven[0], 1)], 0
-    with open(f"T{truck}.csv", "w") as file:
-        file.write("truck,time,lat,lon,blade\n")
-        for second in range(0, DAY, INTERVAL):
-            while meters > (length := math.dist(corners[0], corners[1])):
-                meters -= length
-                corners.pop(0)
-                if len(corners) == 1:
-                    driven.append(random.choice([lane for lane in turns(driven[-1]) if is_open(lane)]))
-                    corners += [on(driven[-1], 0), on(driven[-1], 1)]
-            exact = [a + (b - a) * meters / length for a, b in zip(corners[0], corners[1])]
-            lon, lat = place(*(each + random.gauss(0, NOISE) for each in exact))
-            clock = f"{second // 3600:02}:{second // 60 % 60:02}:{second % 60:02}"
-            file.write(f"T{truck},2027-01-07T{clock}Z,{lat},{lon},down\n")
-            meters += SPEED * INTERVAL
+    corners, meters, fixes = [on(driven[0], 0), on(driven[0], 1)], 0, []
+    for second in range(0, DAY, INTERVAL):
+        while meters > (length := math.dist(corners[0], corners[1])):
+            meters -= length
+            corners.pop(0)
+            if len(corners) == 1:
+                driven.append(random.choice([lane for lane in turns(driven[-1]) if is_open(lane)]))
+                corners += [on(driven[-1], 0), on(driven[-1], 1)]
+        x, y = [a + (b - a) * meters / length + random.gauss(0, NOISE) for a, b in zip(corners[0], corners[1])]
+        fixes.append((second, x, y, "down"))
+        meters += SPEED * INTERVAL
+    write_fixes(f"T{truck}.csv", CITY.rows(truck, fixes))
     return driven
 
 
 random.seed(1)
 write_city()
-with open("trucks.csv", "w") as file:
-    file.write("truck,blade_width\n" + "".join(f"T{truck},3.7\n" for truck in range(TRUCKS)))
-days = [write_fixes(truck) for truck in range(TRUCKS)]
+write_trucks(TRUCKS, 3.7)
+days = [write_day(truck) for truck in range(TRUCKS)]
 
-run = subprocess.run(
-    [os.environ["PROGRAM"], "--lanes", "lanes.geojson", "--centerlines", "lines.geojson",
-     "--trucks", "trucks.csv", "--out", "map.ppm"] + [f"T{truck}.csv" for truck in range(TRUCKS)],
-    capture_output=True, text=True,
-)
-assert run.returncode == 0, run.stderr
+run = plowmap("--centerlines", "lines.geojson", *(f"T{truck}.csv" for truck in range(TRUCKS)))
 
 # A day begins and ends partway along a lane, so the answer for those isn't known.
-shares = {row[1]: row[0] for row in map(str.split, run.stdout.splitlines()[1:])}
+shares = {lane: share for share, lane, *_ in run.listed}
 cleared = {lane for driven in days for lane in driven[1:-1]}
 unknown = {lane for driven in days for lane in (driven[0], driven[-1])} - cleared
 wrong = [
@@ -113,5 +88,4 @@ wrong = [
 ]
 assert not wrong, f"{len(wrong)} of {len(LANES)} lanes are wrong: {wrong[:20]}\n{run.stderr[:500]}"
 
-counts = [line.split()[1:] for line in run.stderr.splitlines()[1:-1]]
-assert len(counts) == TRUCKS and all(row[:3] == [str(DAY // INTERVAL), "0", "0"] for row in counts), run.stderr
+assert [row[1:4] for row in run.counts] == [[str(DAY // INTERVAL), "0", "0"]] * TRUCKS, run.stderr

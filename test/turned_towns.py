@@ -4,12 +4,11 @@
 Times are of the processor, and are compared with the first way's, so that a slow machine passes too.
 Set SCALE=1 for the towns' full size.
 """
-import json
 import math
 import os
 import random
-import resource
-import subprocess
+
+from harness import Site, plowmap, write_fixes, write_trucks
 
 SCALE = float(os.environ.get("SCALE", 0.2))
 SLOWDOWN = 10  # Boxes fit a slanting track badly, so the long lanes take about four times as long at 30°.
@@ -47,44 +46,24 @@ def long_lanes():
 
 def write_town(lanes, trucks, degrees):
     """Puts the town by the equator, where the lanes' middle latitude hardly changes the scale."""
-    cos, sin = math.cos(math.radians(degrees)), math.sin(math.radians(degrees))
-
-    def place(x, y):
-        return [round(-93 + (x * cos - y * sin) / 111_319.49, 9), round((x * sin + y * cos) / 110_574.28, 9)]
-
-    with open("lanes.geojson", "w") as file:
-        file.write(json.dumps({"features": [
-            {"geometry": {"type": "Polygon", "coordinates": [[place(*corner) for corner in ring]]}}
-            for ring in lanes
-        ]}))
-    with open("trucks.csv", "w") as file:
-        file.write("truck,blade_width\n" + "".join(f"T{k},3.5\n" for k in range(len(trucks))))
-    with open("fixes.csv", "w") as file:
-        file.write("truck,time,lat,lon,blade\n")
-        for k, fixes in enumerate(trucks):
-            for second, x, y, blade in fixes:
-                lon, lat = place(x, y)
-                clock = f"{second // 3600:02}:{second // 60 % 60:02}:{second % 60:02}"
-                file.write(f"T{k},2027-01-07T{clock}Z,{lat},{lon},{blade}\n")
+    site = Site(origin=(-93, 0), meters_per_degree=(111_319.49, 110_574.28), radians=math.radians(degrees), decimals=9)
+    site.write_lanes(dict(enumerate(lanes)))
+    write_trucks(len(trucks), 3.5)
+    write_fixes("fixes.csv", (row for truck, fixes in enumerate(trucks) for row in site.rows(truck, fixes)))
 
 
-def plowmap():
+def survey():
     """Returns each listed lane's share and distance, the trucks' counts, and the seconds that it took."""
-    before = resource.getrusage(resource.RUSAGE_CHILDREN).ru_utime
-    run = subprocess.run(
-        [os.environ["PROGRAM"], "--lanes", "lanes.geojson", "--trucks", "trucks.csv", "--out", "map.ppm", "fixes.csv"],
-        capture_output=True, text=True,
-    )
-    assert run.returncode == 0, run.stderr
-    listed = {row[1]: (float(row[0]), float(row[3])) for row in map(str.split, run.stdout.splitlines()[1:])}
-    return listed, run.stderr.splitlines()[:-1], resource.getrusage(resource.RUSAGE_CHILDREN).ru_utime - before
+    run = plowmap("fixes.csv")
+    listed = {lane: (float(share), float(meters)) for share, lane, _, meters, _ in run.listed}
+    return listed, run.counts, run.seconds
 
 
 def check(name, town, angles):
     runs = []
     for degrees in angles:
         write_town(*town, degrees)
-        runs.append(plowmap())
+        runs.append(survey())
         (expected, expected_counts, usual), (listed, counts, seconds) = runs[0], runs[-1]
         report = f"{name}, turned by {degrees}°: {seconds:.1f} s, against {usual:.1f} s"
         print(report)

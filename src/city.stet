@@ -1,6 +1,7 @@
 // The lanes to clear, and the trucks that were out.
 import ./convex { Convex }
-import ./outline { Ring }
+import ./outline
+import ./plane { Ring }
 import ./route { Route }
 
 // `rings` are the outline as it was given, and `pieces` fill it without overlapping.

@@ -30,14 +30,10 @@ pub fn Convex.of(points: [EastNorth]) -> Convex? {
     corners.push(each)
   }
 
-  var doubled = 0.0
-  for i in 2..corners.size {
-    doubled += (corners[i - 1] - corners[0]).cross(corners[i] - corners[0])
-  }
-
-  area = doubled.abs() / 2
+  signed_area = plane.signed_area(corners)
+  area = signed_area.abs()
   if area < sliver_area { return none }
-  if doubled < 0 { corners.reverse() }
+  if signed_area < 0 { corners.reverse() }
   bounds = Bounds.around(corners)
   Convex { corners, bounds, area }
 }

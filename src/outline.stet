@@ -1,10 +1,7 @@
 // Splits a lane's outline, which may bend and have holes, into convex pieces.
 import ./convex { Convex }
-import ./plane { EastNorth, point }
+import ./plane { EastNorth, Ring, point }
 import ./slicing
-
-// The corners of a closed line, in either direction. The first may be repeated at the end.
-pub type Ring = List<EastNorth>
 
 pub data CrossesItself {}
 
@@ -32,7 +29,7 @@ pub fn pieces(rings: [Ring]) -> List<Convex> {
 // This goes north from one corner's level to the next. Between two levels, the edges pair up from
 // west to east, with the inside between each pair. A trapezoid grows for as long as its pair lasts.
 fn slice_northward(rings: [Ring]) -> List<Convex> {
-  edges = rising_edges(rings.sorted_by(ring => -area_within(ring)))
+  edges = rising_edges(rings.sorted_by(ring => -plane.signed_area(ring).abs()))
   levels = levels_of(rings)
 
   var trapezoids = List<Convex>()
@@ -73,12 +70,6 @@ pub fn levels_of(rings: [Ring]) -> List<F64> {
   levels.sort_by(level => level)
   levels.dedup()
   levels
-}
-
-fn area_within(ring: Ring) -> F64 {
-  var doubled = 0.0
-  for i in 2..ring.size { doubled += (ring[i - 1] - ring[0]).cross(ring[i] - ring[0]) }
-  doubled.abs() / 2
 }
 
 // Returns the edges in the order of their southern ends.

@@ -1,4 +1,4 @@
-// Points, boxes and segments on the flat ground of one city. All lengths are in meters.
+// Points, rings, boxes and segments on the flat ground of one city. All lengths are in meters.
 
 // A position, an offset or a velocity.
 pub data EastNorth { east: F64, north: F64 }
@@ -23,6 +23,19 @@ pub fn EastNorth.turned_left(self) -> EastNorth { point(-@north, @east) }
 pub fn EastNorth.direction(self) -> EastNorth? {
   length = @length()
   if length > 0 { self / length } else { none }
+}
+
+// The corners of a closed line, in either direction. The first may be repeated at the end.
+pub type Ring = List<EastNorth>
+
+// The area within a ring, which is negative if its corners run clockwise.
+pub fn signed_area(corners: [EastNorth]) -> F64 {
+  var doubled = 0.0
+  for i in 2..corners.size {
+    doubled += (corners[i - 1] - corners[0]).cross(corners[i] - corners[0])
+  }
+
+  doubled / 2
 }
 
 // A rectangle whose sides run east and north.

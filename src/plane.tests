@@ -4,6 +4,12 @@ test "a vector's direction has length one, unless there's none" {
   expect point(1, 0).turned_left() == point(0, 1)
 }
 
+test "a ring's area is negative if it runs clockwise, and it needn't be closed" {
+  corners: Ring = [point(1, 1), point(5, 1), point(5, 4)]
+  expect signed_area(corners) == 6 and signed_area(corners + [corners[0]]) == 6
+  expect signed_area(corners.reversed()) == -6 and signed_area([]) == 0
+}
+
 test "boxes are as far apart as their nearest points" {
   box = Bounds.around([point(2, 0), point(0, 2), point(1, 1)])
   expect box == Bounds { low: zero, high: point(2, 2) }

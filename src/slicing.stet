@@ -2,8 +2,8 @@
 //
 // Every slice is later cut by every swath that it touches. A long lane that's sliced along its
 // length has a long sliver for each corner, and all of them touch most of its swaths.
-import ./outline { Ring }
-import ./plane { EastNorth, point }
+import ./outline
+import ./plane { EastNorth, Ring, point }
 
 pub const north = EastNorth { east: 0, north: 1 }
 

@@ -4,7 +4,7 @@ import parallel
 import unicode
 import ./city { Lane, NoArea }
 import ./globe { Latitude, Longitude, Place, Projection }
-import ./outline { CrossesItself }
+import ./slicing { CrossesItself }
 
 // The projection is the one that the lanes were flattened by, so the fixes need it too.
 pub data LaneFile { lanes: List<Lane>, projection: Projection }

@@ -1,143 +1,104 @@
-// Splits a lane's outline, which may bend and have holes, into convex pieces.
+// Splits a lane's outline, which may bend and have holes, into convex pieces. It turns the outline
+// whichever way makes for short slices, has it sliced, and turns the slices back.
+//
+// Every slice is later cut by every swath that it touches. A long lane that's sliced along its
+// length has a long sliver for each corner, and all of them touch most of its swaths.
 import ./convex { Convex }
 import ./plane { EastNorth, Ring, point }
-import ./slicing
+import ./slicing { slice_northward }
 
-pub data CrossesItself {}
+const due_north = EastNorth { east: 0, north: 1 }
 
-// Edges that should only touch may cross by about this many square meters, through rounding.
-const crossing_tolerance = 1e-3
+// A lane that bends may have legs that rule out several of these.
+const headings: List<EastNorth> = [
+  (0, 1),
+  (1, 0),
+  (1, 1),
+  (-1, 1),
+  (1, 2),
+  (-1, 2),
+  (2, 1),
+  (-2, 1),
+].map(((x, y)) => point(F64(x), F64(y)) / F64(x * x + y * y).sqrt())
 
-// An edge that isn't level. `turn` is 1 if its ring goes north along it, and -1 if south.
-data Edge { bottom: EastNorth, top: EastNorth, ring: Size, turn: Int }
+// With no more corners than this, there are too few slices to be worth the choice.
+const few_corners = 16
 
-// How a ring goes round some ground, and the next larger ring that does.
-data Nesting { turns: Int, within: Size? }
+// However short a slice is, it's as much work as this many meters of a long one.
+const slice_overhead = 8.0
+
+// The meters of work for each corner that are good enough to stop looking.
+const fair_work = 16.0
+
+const sampled_levels = 16
 
 // Returns trapezoids that fill the first ring, apart from the holes that the other rings mark.
 pub fn pieces(rings: [Ring]) -> List<Convex> {
-  heading = slicing.heading_for(rings)
-  if heading == slicing.north { return slice_northward(rings) }
+  heading = heading_for(rings)
+  if heading == due_north { return slice_northward(rings) }
 
   // What the tolerance lets by depends on the heading, and the choice of one mustn't refuse a lane.
-  turned = slice_northward(slicing.facing(heading, rings)) catch _ { return slice_northward(rings) }
-  turned.filter_map(
-    piece => Convex.of(piece.corners.map(corner => slicing.turned_back(corner, heading)))
-  )
+  turned = slice_northward(facing(heading, rings)) catch _ { return slice_northward(rings) }
+  turned.filter_map(piece => Convex.of(piece.corners.map(corner => turned_back(corner, heading))))
 }
 
-// This goes north from one corner's level to the next. Between two levels, the edges pair up from
-// west to east, with the inside between each pair. A trapezoid grows for as long as its pair lasts.
-fn slice_northward(rings: [Ring]) -> List<Convex> {
-  edges = rising_edges(rings.sorted_by(ring => -plane.signed_area(ring).abs()))
-  levels = levels_of(rings)
+// Returns a vector of length 1, which is `due_north` unless that would make long slices.
+fn heading_for(rings: [Ring]) -> EastNorth {
+  corners = rings.sum(ring => ring.size)
+  if corners <= few_corners { return due_north }
 
-  var trapezoids = List<Convex>()
-  var active = List<Size>(), next_edge = 0
-  var growing = Map<(Size, Size), F64>()  // The level at which each pair of edges began.
-  var nestings = Map<Size, Nesting>()
-  for index, level in levels {
-    active.retain(edge => edges[edge].top.north > level)
-    while next_edge < edges.size and edges[next_edge].bottom.north <= level {
-      active.push(next_edge)
-      next_edge += 1
-    }
-
-    if levels.get(index + 1) is some(above) {
-      sort_west_to_east(edit active, edges, level, above)
-      check_nesting(edit nestings, active.map(edge => edges[edge]), level, above)
-    }
-
-    var continuing = Map<(Size, Size), F64>()
-    for sides in active.chunks(2) {
-      pair = (sides[0], sides[1])
-      continuing[pair] = growing.swap_remove(pair) else level
-    }
-
-    for (west, east), south in growing {
-      if trapezoid(edges[west], edges[east], south, level) is some(piece) { trapezoids.push(piece) }
-    }
-
-    growing = continuing
+  var best = due_north, least = F64.infinity()
+  for heading in headings {
+    work = work_going_north(facing(heading, rings))
+    if work < least { (best, least) = (heading, work) }
+    if work <= fair_work * F64(corners) { break }
   }
 
-  trapezoids
+  best
 }
 
-// How far north the corners are, from the southernmost, and without repeats.
-pub fn levels_of(rings: [Ring]) -> List<F64> {
-  var levels = rings.flat_map(ring => ring.map(corner => corner.north))
-  levels.sort_by(level => level)
-  levels.dedup()
-  levels
+// Turns the rings so that `heading` points north.
+fn facing(heading: EastNorth, rings: [Ring]) -> List<Ring> {
+  rings.map(ring => ring.map(corner => point(corner.cross(heading), corner.dot(heading))))
 }
 
-// Returns the edges in the order of their southern ends.
-fn rising_edges(rings: [Ring]) -> List<Edge> {
-  var edges = List<Edge>()
-  for ring, corners in rings {
-    for index, from in corners {
-      to = corners[(index + 1) % corners.size]
-      if from.north < to.north { edges.push(Edge { bottom: from, top: to, ring, turn: 1 }) }
-      if from.north > to.north { edges.push(Edge { bottom: to, top: from, ring, turn: -1 }) }
+// Undoes `facing`, for one position.
+fn turned_back(position: EastNorth, heading: EastNorth) -> EastNorth {
+  heading * position.north - heading.turned_left() * position.east
+}
+
+// Estimates the slices' total length, with their overhead, from those at a few of the levels.
+fn work_going_north(rings: [Ring]) -> F64 {
+  levels = slicing.levels_of(rings)
+  bands = levels.size - 1
+  samples = min(bands, sampled_levels)
+
+  var work = 0.0
+  for sample in 0..samples {
+    band = (2 * sample + 1) * bands / (2 * samples)
+    for sides in crossings(rings, (levels[band] + levels[band + 1]) / 2).chunks(2) {
+      work += (sides[1] - sides[0] + slice_overhead) * F64(bands) / F64(samples)
     }
   }
 
-  edges.sort_by(edge => edge.bottom.north)
-  edges
+  work
 }
 
-// Fails if the edges are in one order at the southern level and in another at the northern.
-fn sort_west_to_east(edit active: List<Size>, edges: [Edge], south: F64, north: F64) {
-  active.sort_by(edge => east_at(edges[edge], south) + east_at(edges[edge], north))
-  for index in 1..active.size {
-    (west, east) = (edges[active[index - 1]], edges[active[index]])
-    for level in [south, north] {
-      overlap = east_at(west, level) - east_at(east, level)
-      if overlap * (north - south) > crossing_tolerance { fail CrossesItself {} }
-    }
-  }
-}
-
-// Edges that cross right on a level are in order on both sides of it. It shows in the ground
-// between them, since a ring that crosses nothing has the same nesting all over, and goes round
-// just once. The edges are from west to east, and their rings are numbered from the largest down.
-fn check_nesting(edit seen: Map<Size, Nesting>, edges: [Edge], south: F64, north: F64) {
-  middle = (south + north) / 2
-  var turns = Map<Size, Int>()  // For each ring that goes round the ground east of an edge.
-  for index in 1..edges.size {
-    (west, east) = (edges[index - 1], edges[index])
-    turns.get_or_insert(west.ring, 0) += west.turn
-    turns.retain((_, count) => count != 0)
-
-    area = (east_at(east, middle) - east_at(west, middle)) * (north - south)
-    if area <= crossing_tolerance { continue }
-
-    var within: Size? = none
-    for entry in turns.entry_list().sorted_by(entry => entry.key) {
-      nesting = Nesting { turns: entry.value, within }
-      if nesting.turns.abs() > 1 or seen.get_or_insert(entry.key, nesting) != nesting {
-        fail CrossesItself {}
+// Where the rings cross the level, from west to east. There's an even number.
+fn crossings(rings: [Ring], level: F64) -> List<F64> {
+  var found = List<F64>()
+  for ring in rings {
+    var from = ring[ring.size - 1]
+    for to in ring {
+      if (from.north <= level) != (to.north <= level) {
+        found.push(
+          from.east + (to.east - from.east) * (level - from.north) / (to.north - from.north)
+        )
       }
 
-      within = entry.key
+      from = to
     }
   }
-}
 
-fn east_at(edge: Edge, level: F64) -> F64 {
-  offset = edge.top - edge.bottom
-  edge.bottom.east + offset.east * ((level - edge.bottom.north) / offset.north)
-}
-
-fn trapezoid(west: Edge, east: Edge, south: F64, north: F64) -> Convex? {
-  (southwest, northwest) = (east_at(west, south), east_at(west, north))
-
-  // Edges that cross within the tolerance are taken to meet, which keeps the shape convex.
-  Convex.of([
-    point(southwest, south),
-    point(max(east_at(east, south), southwest), south),
-    point(max(east_at(east, north), northwest), north),
-    point(northwest, north),
-  ])
+  found.sorted_by(east => east)
 }

@@ -1,5 +1,6 @@
 import math { tau }
 import random
+import ./slicing { CrossesItself }
 
 fn ring(corners: [(F64, F64)]) -> Ring { corners.map(((east, north)) => point(east, north)) }
 

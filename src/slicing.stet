@@ -1,92 +1,130 @@
-// Chooses which way to go through an outline, when it's sliced at the level of each corner.
-//
-// Every slice is later cut by every swath that it touches. A long lane that's sliced along its
-// length has a long sliver for each corner, and all of them touch most of its swaths.
-import ./outline
+// Slices an outline into trapezoids, at the level of each of its corners.
+import ./convex { Convex }
 import ./plane { EastNorth, Ring, point }
 
-pub const north = EastNorth { east: 0, north: 1 }
+pub data CrossesItself {}
 
-// A lane that bends may have legs that rule out several of these.
-const headings: List<EastNorth> = [
-  (0, 1),
-  (1, 0),
-  (1, 1),
-  (-1, 1),
-  (1, 2),
-  (-1, 2),
-  (2, 1),
-  (-2, 1),
-].map(((x, y)) => point(F64(x), F64(y)) / F64(x * x + y * y).sqrt())
+// Edges that should only touch may cross by about this many square meters, through rounding.
+const crossing_tolerance = 1e-3
 
-// With no more corners than this, there are too few slices to be worth the choice.
-const few_corners = 16
+// An edge that isn't level. `turn` is 1 if its ring goes north along it, and -1 if south.
+data Edge { bottom: EastNorth, top: EastNorth, ring: Size, turn: Int }
 
-// However short a slice is, it's as much work as this many meters of a long one.
-const slice_overhead = 8.0
+// How a ring goes round some ground, and the next larger ring that does.
+data Nesting { turns: Int, within: Size? }
 
-// The meters of work for each corner that are good enough to stop looking.
-const fair_work = 16.0
+// This goes north from one corner's level to the next. Between two levels, the edges pair up from
+// west to east, with the inside between each pair. A trapezoid grows for as long as its pair lasts.
+pub fn slice_northward(rings: [Ring]) -> List<Convex> {
+  edges = rising_edges(rings.sorted_by(ring => -plane.signed_area(ring).abs()))
+  levels = levels_of(rings)
 
-const sampled_levels = 16
+  var trapezoids = List<Convex>()
+  var active = List<Size>(), next_edge = 0
+  var growing = Map<(Size, Size), F64>()  // The level at which each pair of edges began.
+  var nestings = Map<Size, Nesting>()
+  for index, level in levels {
+    active.retain(edge => edges[edge].top.north > level)
+    while next_edge < edges.size and edges[next_edge].bottom.north <= level {
+      active.push(next_edge)
+      next_edge += 1
+    }
 
-// Returns a vector of length 1, which is `north` unless that would make long slices.
-pub fn heading_for(rings: [Ring]) -> EastNorth {
-  corners = rings.sum(ring => ring.size)
-  if corners <= few_corners { return north }
+    if levels.get(index + 1) is some(above) {
+      sort_west_to_east(edit active, edges, level, above)
+      check_nesting(edit nestings, active.map(edge => edges[edge]), level, above)
+    }
 
-  var best = north, least = F64.infinity()
-  for heading in headings {
-    work = work_going_north(facing(heading, rings))
-    if work < least { (best, least) = (heading, work) }
-    if work <= fair_work * F64(corners) { break }
+    var continuing = Map<(Size, Size), F64>()
+    for sides in active.chunks(2) {
+      pair = (sides[0], sides[1])
+      continuing[pair] = growing.swap_remove(pair) else level
+    }
+
+    for (west, east), south in growing {
+      if trapezoid(edges[west], edges[east], south, level) is some(piece) { trapezoids.push(piece) }
+    }
+
+    growing = continuing
   }
 
-  best
+  trapezoids
 }
 
-// Turns the rings so that `heading` points north.
-pub fn facing(heading: EastNorth, rings: [Ring]) -> List<Ring> {
-  rings.map(ring => ring.map(corner => point(corner.cross(heading), corner.dot(heading))))
+// How far north the corners are, from the southernmost, and without repeats.
+pub fn levels_of(rings: [Ring]) -> List<F64> {
+  var levels = rings.flat_map(ring => ring.map(corner => corner.north))
+  levels.sort_by(level => level)
+  levels.dedup()
+  levels
 }
 
-// Undoes `facing`, for one position.
-pub fn turned_back(position: EastNorth, heading: EastNorth) -> EastNorth {
-  heading * position.north - heading.turned_left() * position.east
-}
-
-// Estimates the slices' total length, with their overhead, from those at a few of the levels.
-fn work_going_north(rings: [Ring]) -> F64 {
-  levels = outline.levels_of(rings)
-  bands = levels.size - 1
-  samples = min(bands, sampled_levels)
-
-  var work = 0.0
-  for sample in 0..samples {
-    band = (2 * sample + 1) * bands / (2 * samples)
-    for sides in crossings(rings, (levels[band] + levels[band + 1]) / 2).chunks(2) {
-      work += (sides[1] - sides[0] + slice_overhead) * F64(bands) / F64(samples)
+// Returns the edges in the order of their southern ends.
+fn rising_edges(rings: [Ring]) -> List<Edge> {
+  var edges = List<Edge>()
+  for ring, corners in rings {
+    for index, from in corners {
+      to = corners[(index + 1) % corners.size]
+      if from.north < to.north { edges.push(Edge { bottom: from, top: to, ring, turn: 1 }) }
+      if from.north > to.north { edges.push(Edge { bottom: to, top: from, ring, turn: -1 }) }
     }
   }
 
-  work
+  edges.sort_by(edge => edge.bottom.north)
+  edges
 }
 
-// Where the rings cross the level, from west to east. There's an even number.
-fn crossings(rings: [Ring], level: F64) -> List<F64> {
-  var found = List<F64>()
-  for ring in rings {
-    var from = ring[ring.size - 1]
-    for to in ring {
-      if (from.north <= level) != (to.north <= level) {
-        found.push(
-          from.east + (to.east - from.east) * (level - from.north) / (to.north - from.north)
-        )
+// Fails if the edges are in one order at the southern level and in another at the northern.
+fn sort_west_to_east(edit active: List<Size>, edges: [Edge], south: F64, north: F64) {
+  active.sort_by(edge => east_at(edges[edge], south) + east_at(edges[edge], north))
+  for index in 1..active.size {
+    (west, east) = (edges[active[index - 1]], edges[active[index]])
+    for level in [south, north] {
+      overlap = east_at(west, level) - east_at(east, level)
+      if overlap * (north - south) > crossing_tolerance { fail CrossesItself {} }
+    }
+  }
+}
+
+// Edges that cross right on a level are in order on both sides of it. It shows in the ground
+// between them, since a ring that crosses nothing has the same nesting all over, and goes round
+// just once. The edges are from west to east, and their rings are numbered from the largest down.
+fn check_nesting(edit seen: Map<Size, Nesting>, edges: [Edge], south: F64, north: F64) {
+  middle = (south + north) / 2
+  var turns = Map<Size, Int>()  // For each ring that goes round the ground east of an edge.
+  for index in 1..edges.size {
+    (west, east) = (edges[index - 1], edges[index])
+    turns.get_or_insert(west.ring, 0) += west.turn
+    turns.retain((_, count) => count != 0)
+
+    area = (east_at(east, middle) - east_at(west, middle)) * (north - south)
+    if area <= crossing_tolerance { continue }
+
+    var within: Size? = none
+    for entry in turns.entry_list().sorted_by(entry => entry.key) {
+      nesting = Nesting { turns: entry.value, within }
+      if nesting.turns.abs() > 1 or seen.get_or_insert(entry.key, nesting) != nesting {
+        fail CrossesItself {}
       }
 
-      from = to
+      within = entry.key
     }
   }
+}
 
-  found.sorted_by(east => east)
+fn east_at(edge: Edge, level: F64) -> F64 {
+  offset = edge.top - edge.bottom
+  edge.bottom.east + offset.east * ((level - edge.bottom.north) / offset.north)
+}
+
+fn trapezoid(west: Edge, east: Edge, south: F64, north: F64) -> Convex? {
+  (southwest, northwest) = (east_at(west, south), east_at(west, north))
+
+  // Edges that cross within the tolerance are taken to meet, which keeps the shape convex.
+  Convex.of([
+    point(southwest, south),
+    point(max(east_at(east, south), southwest), south),
+    point(max(east_at(east, north), northwest), north),
+    point(northwest, north),
+  ])
 }

@@ -72,7 +72,7 @@ pub fn Survey.listing(self, threshold: Share) -> Text {
   } else {
     any unicode.format_table(rows, _) returned text {
       result == text and rows.size == short.size + 1 and every k, entry in short {
-        report.is_row_for(
+        report.is_lane_row(
           rows[k + 1],
           @shares[entry.lane],
           @lanes[entry.lane],
@@ -87,7 +87,7 @@ pub fn Survey.listing(self, threshold: Share) -> Text {
     listed,
     entry => nearest.nearest_truck(@lanes[entry.lane], @trucks, @circumference),
   )
-  report.table_of(listed, approaches, @lanes)
+  report.table_of_lanes(listed, approaches, @lanes)
 }
 
 // What was left out of each truck's track, and then how many lanes fell short.
@@ -99,41 +99,11 @@ pub fn Survey.summary(self, threshold: Share) -> Text {
           + "lanes under {threshold}: {report.shortfalls(@shares, threshold).size} of {@lanes.size}"
       and rows.size == @trucks.size + 1
       and every k, each in @counts {
-        is_row_for(rows[k + 1], @trucks[k].name, each, @has_centerlines)
+        report.is_truck_row(rows[k + 1], @trucks[k].name, each, @has_centerlines)
       }
   }
 
-  var headings: List<Text> = ["truck", "fixes", "dropped", "gaps"]
-  if @has_centerlines { headings.append(["hops", "unmatched", "doubtful"]) }
-
-  var rows: List<List<Text>> = [headings]
-  for index, each in @counts {
-    invariant rows.size == index + 1 and every k, done in @counts[..index] {
-      is_row_for(rows[k + 1], @trucks[k].name, done, @has_centerlines)
-    }
-
-    var row: List<Text> = [@trucks[index].name, "{each.fixes}", "{each.dropped}", "{each.gaps}"]
-    if @has_centerlines {
-      row.append(["{each.hops.all}", "{each.hops.unmatched}", "{each.hops.doubtful}"])
-    }
-
-    rows.push(row)
-  }
-
-  short = @shares.count(share => share < threshold)
-  unicode.format_table(rows, [:left, :right, :right, :right, :right, :right, :right])
-    + "lanes under {threshold}: {short} of {@lanes.size}"
-}
-
-spec fn is_row_for(row: [Text], truck: Text, counts: Counts, has_centerlines: Bool) -> Bool {
-  row.size == (if has_centerlines { 7 } else { 4 })
-    and row[0] == truck
-    and row[1] == "{counts.fixes}"
-    and row[2] == "{counts.dropped}"
-    and row[3] == "{counts.gaps}"
-    and if has_centerlines {
-      row[4] == "{counts.hops.all}"
-        and row[5] == "{counts.hops.unmatched}"
-        and row[6] == "{counts.hops.doubtful}"
-    }
+  listed = @shares.count(share => share < threshold)
+  report.table_of_trucks(@trucks, @counts, @has_centerlines)
+    + report.last_line(threshold, listed, @lanes.size)
 }

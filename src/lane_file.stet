@@ -3,7 +3,8 @@ import json { Node }
 import parallel
 import unicode
 import ./city { Lane, NoArea }
-import ./globe { Latitude, Longitude, Place, Projection }
+import ./geojson
+import ./globe { Place, Projection }
 import ./slicing { CrossesItself }
 
 // The projection is the one that the lanes were flattened by, so the fixes need it too.
@@ -29,7 +30,7 @@ type Polygon = List<List<Place>>
 data Feature { name: Text?, polygons: List<Polygon> }
 
 pub fn parse(source: [u8]) -> LaneFile {
-  document = json.parse(source.strip_prefix("\u{feff}") else source)
+  document = geojson.parse(source)
   features = document.at("features").list(min_items: 1, f: feature_of)
   names = names_of(features)
   check_span(features, names)
@@ -123,13 +124,5 @@ fn label_of(node: Node) -> Text? {
 }
 
 fn polygon_of(rings: Node) -> Polygon {
-  rings.list(min_items: 1, f: ring => ring.list(min_items: 3, f: place_of))
-}
-
-pub fn place_of(position: Node) -> Place {
-  longitude = Longitude.of(position.item(0).float())
-    else fail position.item(0).error("must be a longitude, from -180 to 180")
-  latitude = Latitude.of(position.item(1).float())
-    else fail position.item(1).error("must be a latitude, from -90 to 90")
-  Place { latitude, longitude }
+  rings.list(min_items: 1, f: ring => ring.list(min_items: 3, f: geojson.place_as_spelled))
 }

@@ -1,8 +1,7 @@
 // Reads the centerlines from a GeoJSON FeatureCollection of LineStrings (RFC 7946).
-import json
 import ./centerlines { Centerlines }
+import ./geojson
 import ./globe { Place, Projection }
-import ./lane_file
 
 // The projection is the lanes' own, but clear of the lines too, so the fixes need this one.
 pub data LineFile { lines: Centerlines, projection: Projection }
@@ -16,7 +15,7 @@ pub table LineProblem | message: Str {
 }
 
 pub fn parse(source: [u8], of_lanes: Projection) -> LineFile {
-  document = json.parse(source.strip_prefix("\u{feff}") else source)
+  document = geojson.parse(source)
   var lines = List<List<Place>>()
   for feature in document.at("features").items() {
     number = lines.size + 1
@@ -25,11 +24,7 @@ pub fn parse(source: [u8], of_lanes: Projection) -> LineFile {
       fail BadLine { number, problem: :wrong_geometry }
     }
 
-    line = geometry.at("coordinates").list(f: position => {
-      place = lane_file.place_of(position)
-      Place.of(place.latitude, place.longitude)
-    })
-
+    line = geometry.at("coordinates").list(f: geojson.place_of)
     if line.all(place => of_lanes.flatten(place) == of_lanes.flatten(line[0])) {
       fail BadLine { number, problem: :no_length }
     }

@@ -1,3 +1,5 @@
+import json
+
 fn feature(coordinates: Str, kind: Str = "LineString") -> Text {
   `{"geometry":{"type":"` + kind + `","coordinates":` + coordinates + `}}`
 }

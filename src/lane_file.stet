@@ -4,11 +4,11 @@ import parallel
 import unicode
 import ./city { Lane, NoArea }
 import ./geojson
-import ./globe { Place, Projection }
+import ./globe { Polygon }
+import ./ground { Ground }
 import ./slicing { CrossesItself }
 
-// The projection is the one that the lanes were flattened by, so the fixes need it too.
-pub data LaneFile { lanes: List<Lane>, projection: Projection }
+pub data LaneFile { lanes: List<Lane>, ground: Ground }
 
 pub data BadLane { name: Text, problem: LaneProblem }
 
@@ -26,7 +26,6 @@ const rounding = 2e-14
 // The names of the lanes that have the northernmost and the southernmost corner.
 pub data TooFarApart { northern: Text, southern: Text }
 
-type Polygon = List<List<Place>>
 data Feature { name: Text?, polygons: List<Polygon> }
 
 pub fn parse(source: [u8]) -> LaneFile {
@@ -34,15 +33,11 @@ pub fn parse(source: [u8]) -> LaneFile {
   features = document.at("features").list(min_items: 1, f: feature_of)
   names = names_of(features)
   check_span(features, names)
-  projection = projection_for(features)
+  (ground, outlines) = Ground.lay_lanes(features.map(feature => feature.polygons))
 
   // Of several bad lanes, this fails with the first.
   lanes = parallel.filled_by(names.size, index => {
-    polygons = features[index].polygons.map(polygon => {
-      polygon.map(ring => ring.map(place => projection.flatten(place)))
-    })
-
-    Lane.of(names[index], polygons) catch e {
+    Lane.of(names[index], outlines[index]) catch e {
       problem: LaneProblem = match e {
         CrossesItself(_) => :crosses_itself
         NoArea(_) => :no_area
@@ -52,13 +47,7 @@ pub fn parse(source: [u8]) -> LaneFile {
     }
   })
 
-  LaneFile { lanes, projection }
-}
-
-fn projection_for(features: [Feature]) -> Projection {
-  first_rings = features.map(feature => feature.polygons.flat_map(polygon => polygon[0]))
-  later_rings = features.flat_map(feature => feature.polygons.flat_map(polygon => polygon[1..]))
-  Projection.around(first_rings).clear_of(later_rings.flat_map(ring => ring))
+  LaneFile { lanes, ground }
 }
 
 // Every ring counts, since a later one may be more of the lane. The first lane wins a tie.

@@ -125,7 +125,7 @@ type South = Int where 440 <= it < 460
 type Spots = List<(West, South)> where 1 <= it.size <= 6
 
 // All that's worked out later comes from these two, so not even rounding can depend on the order.
-test "in any order, the lanes and the projection are the same to the last bit" (
+test "in any order, the lanes and the ground are the same to the last bit" (
   spots: Spots,
   seed: u64,
 ) {
@@ -138,6 +138,6 @@ test "in any order, the lanes and the projection are the same to the last bit" (
   first = file_of(features)
   rng.shuffle(edit features)
   second = file_of(features)
-  expect second.projection == first.projection
+  expect second.ground == first.ground
   expect second.lanes.sorted_by(lane => lane.name) == first.lanes
 }

@@ -5,10 +5,9 @@ fn feature(coordinates: Str, kind: Str = "LineString") -> Text {
 }
 
 fn lines_of(features: [Text]) -> Centerlines {
-  parse(
-    "\u{feff}" + `{"type":"FeatureCollection","features":[` + features.join(",") + `]}`,
-    Projection.around([[Place { latitude: 0, longitude: 179.9 }]]),
-  ).lines
+  var ground = Ground.lay_lanes([[[[Place { latitude: 0, longitude: 179.9 }]]]]).0
+  collection = `{"type":"FeatureCollection","features":[` + features.join(",") + `]}`
+  parse("\u{feff}" + collection, edit ground)
 }
 
 // What's wrong with a file in which this feature follows a good one.

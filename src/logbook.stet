@@ -1,10 +1,8 @@
 // Turns a truck's rows into its fixes. Loggers resend rows and exports overlap, so several rows may
 // be one fix.
 import ./fix { Blade, Fix }
-import ./globe { Place, Projection }
-
-// What a receiver logs when it has no position, as it does indoors.
-const nowhere = Place { latitude: 0, longitude: 0 }
+import ./globe { Place, nowhere }
+import ./ground { Ground }
 
 // One row of a file.
 pub data Entry { time: Moment, place: Place, blade: Blade }
@@ -12,28 +10,24 @@ pub data Entry { time: Moment, place: Place, blade: Blade }
 // What the files say of one truck. The entries are in the order that they were read.
 pub data Logbook { blade_width: F64, entries: List<Entry> = [] }
 
-pub fn Logbook.fixes(self, projection: Projection) -> List<Fix> {
+pub fn Logbook.fixes(self, ground: Ground) -> List<Fix> {
   // Each row that's left is one fix, which is lost just if both of its numbers are zero.
   spec rows = without_repeats(@entries)
   claim result.size == rows.size and every k, row in rows {
     result[k].time == row.time
       and result[k].blade == row.blade
-      and identical(result[k].position, @ground(projection).flatten(row.place))
+      and identical(result[k].position, ground.lay_fixes(rows.map(each => each.place))[k])
       and result[k].is_lost == (row.place.latitude == 0 and row.place.longitude == 0)
   }
 
-  ground = @ground(projection)
-  without_repeats(@entries).map(entry => Fix {
-    time: entry.time,
-    position: ground.flatten(entry.place),
-    blade: entry.blade,
-    is_lost: entry.place == nowhere,
+  entries = without_repeats(@entries)
+  positions = ground.lay_fixes(entries.map(entry => entry.place))
+  List.filled_by(entries.size, k => Fix {
+    time: entries[k].time,
+    position: positions[k],
+    blade: entries[k].blade,
+    is_lost: entries[k].place == nowhere,
   })
-}
-
-// A truck may be on the far side of the world from the lanes, and its track mustn't be cut there.
-fn Logbook.ground(self, projection: Projection) -> Projection {
-  projection.clear_of(@entries.map(entry => entry.place).filter(place => place != nowhere))
 }
 
 fn without_repeats(entries: [Entry]) -> List<Entry> {

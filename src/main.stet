@@ -5,11 +5,12 @@ import io
 import json
 import system
 import ./canvas { Side }
+import ./centerlines { Centerlines }
 import ./coverage { Share }
 import ./fleet { BadRow, Fleet }
-import ./globe { Projection }
-import ./lane_file { BadLane, TooFarApart }
-import ./line_file { BadLine, LineFile }
+import ./ground { Ground }
+import ./lane_file { BadLane, LaneFile, TooFarApart }
+import ./line_file { BadLine }
 import ./matching { Streets }
 import ./picture
 import ./survey { Survey }
@@ -72,8 +73,8 @@ fn is_in_order(from: Time?, until: Time?) -> Bool {
 
 const default_snap = 10.0
 
-fn Options.settings(self, take drawn: LineFile?) -> Settings {
-  streets: Streets? = if take drawn is some(LineFile { lines, .. }) {
+fn Options.settings(self, take drawn: Centerlines?) -> Settings {
+  streets: Streets? = if take drawn is some(lines) {
     Streets { lines, snap: @snap else default_snap }
   } else {
     none
@@ -97,7 +98,7 @@ fn read_text(file: cli.File) -> Text {
   bytes.into_text() else fail Failure.bad_input("{file.text()}: it isn't UTF-8 text")
 }
 
-fn read_lanes(file: cli.File) -> lane_file.LaneFile {
+fn read_lanes(file: cli.File) -> LaneFile {
   text = read_text(file)
   lane_file.parse(text) catch e {
     problem = match e {
@@ -111,9 +112,9 @@ fn read_lanes(file: cli.File) -> lane_file.LaneFile {
   }
 }
 
-fn read_centerlines(file: cli.File, projection: Projection) -> LineFile {
+fn read_centerlines(file: cli.File, edit ground: Ground) -> Centerlines {
   text = read_text(file)
-  line_file.parse(text, projection) catch e {
+  line_file.parse(text, edit ground) catch e {
     problem = match e {
       json.Error(error) => "{error}"
       BadLine(line) => "feature {line.number}: {line.problem.message}"
@@ -140,12 +141,11 @@ fn read_csv<T: Owned>(
 }
 
 fn read_survey(options: Options) -> Survey {
-  lane_file.LaneFile { lanes, projection: of_lanes } = read_lanes(options.lanes)
-  drawn = options.centerlines.map(file => read_centerlines(file, of_lanes))
-  projection = drawn?.projection else of_lanes
+  var city = read_lanes(options.lanes)
+  drawn = options.centerlines.map(file => read_centerlines(file, edit city.ground))
   var trucks = read_csv(options.trucks, text => Fleet.parse(text))
   for file in options.fixes { read_csv(file, text => trucks.add_fixes(text)) }
-  Survey.of(lanes, trucks, projection, options.settings(drawn))
+  Survey.of(take city.lanes, trucks, city.ground, options.settings(drawn))
 }
 
 fn refuse_to_overwrite(out: cli.File, input: cli.File) {

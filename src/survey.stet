@@ -4,7 +4,7 @@ import unicode
 import ./city { Lane, Truck }
 import ./coverage { Share }
 import ./fleet { Fleet }
-import ./globe { Projection }
+import ./ground { Ground }
 import ./nearest
 import ./report
 import ./route { Route }
@@ -24,7 +24,7 @@ pub type Survey {
 pub fn Survey.of(
   take lanes: List<Lane>,
   fleet: Fleet,
-  projection: Projection,
+  ground: Ground,
   settings: Settings,
 ) -> Survey {
   claim identical(result.lanes, old lanes)
@@ -38,13 +38,13 @@ pub fn Survey.of(
   claim every index, truck in result.trucks {
     fleet.logbooks.get(truck.name) is some(logbook)
       and identical(truck.blade_width, logbook.blade_width)
-      and identical(truck.route.stretches, Track.of(logbook.fixes(projection), settings).stretches)
-      and result.counts[index] == Track.of(logbook.fixes(projection), settings).counts
+      and identical(truck.route.stretches, Track.of(logbook.fixes(ground), settings).stretches)
+      and result.counts[index] == Track.of(logbook.fixes(ground), settings).counts
   }
 
   driven = parallel.map(fleet.logbooks.keys(), name => {
     logbook = fleet.logbooks.get(name) else panic("the name is one of the keys")
-    Track { stretches, counts } = Track.of(logbook.fixes(projection), settings)
+    Track { stretches, counts } = Track.of(logbook.fixes(ground), settings)
     (Truck { name, blade_width: logbook.blade_width, route: Route.of(stretches) }, counts)
   })
 
@@ -54,14 +54,7 @@ pub fn Survey.of(
 
   shares = parallel.map(lanes, lane => coverage.share(lane, trucks))
   has_centerlines = settings.streets is not none
-  Survey {
-    lanes,
-    shares,
-    trucks,
-    counts,
-    has_centerlines,
-    circumference: projection.circumference(),
-  }
+  Survey { lanes, shares, trucks, counts, has_centerlines, circumference: ground.circumference() }
 }
 
 pub fn Survey.listing(self, threshold: Share) -> Text {

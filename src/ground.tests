@@ -1,4 +1,6 @@
-fn offset(from: Place, to: Place) -> EastNorth { Projection.around([[from]]).flatten(to) }
+import ./globe { Longitude }
+
+fn offset(from: Place, to: Place) -> EastNorth { Ground.around([[from]]).flatten(to) }
 
 test "a degree has its published length" {
   at_45 = offset(Place { latitude: 45, longitude: -73 }, Place { latitude: 46, longitude: -74 })
@@ -10,7 +12,7 @@ test "a degree has its published length" {
 
 test "the scale is that of the middle latitude" {
   places = [44.0, 46.0, 44.5].map(latitude => Place { latitude, longitude: 0 })
-  expect Projection.around([places])
+  expect Ground.around([places])
     .flatten(Place { latitude: 45, longitude: 1 }).east
     .is_near(78_847, 1)
 }
@@ -31,9 +33,27 @@ test "moving the cut moves none of the places that it was clear of" (
   lines: List<Place>,
   fixes: List<Place>,
 ) {
-  of_lanes = Projection.around([lanes + [first]])
+  of_lanes = Ground.around([lanes + [first]])
   of_lines = of_lanes.clear_of(lines)
   of_fixes = of_lines.clear_of(fixes)
   expect (lanes + [first]).all(place => of_lines.flatten(place) == of_lanes.flatten(place))
   expect (lanes + lines).all(place => of_fixes.flatten(place) == of_lines.flatten(place))
+}
+
+fn on_equator(longitudes: [Longitude]) -> List<Place> {
+  longitudes.map(longitude => Place { latitude: 0, longitude })
+}
+
+test "a later ring, a centerline or a track isn't torn, even where the cut was" {
+  (town, far_side) = (on_equator([10]), on_equator([-170.001, -169.999]))
+  (with_ring, lanes) = Ground.lay_lanes([[[town, far_side]]])
+  var with_line = Ground.around([town])
+  lines = with_line.lay_centerlines([far_side])
+  for laid in [lanes[0][0][1], lines[0], Ground.around([town]).lay_fixes(far_side)] {
+    expect laid[0].distance_to(laid[1]).is_near(222.6, 0.1)
+  }
+
+  // A truck that drives there later is in the same place as they are.
+  expect with_ring.lay_fixes(far_side[1..]) == lanes[0][0][1][1..]
+  expect with_line.lay_fixes(far_side[1..]) == lines[0][1..]
 }

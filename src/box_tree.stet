@@ -31,41 +31,55 @@ pub fn BoxTree.least_distance_to(self, area: Bounds) -> F64 {
   if @levels.last() is some(root) { root[0].distance_to(area) } else { F64.infinity() }
 }
 
+// The box at levels[level][index], none of whose items is nearer than `distance`.
+data Branch { level: Int, index: Int, distance: F64 }
+
 // Visits each item of the leaves that are within `reach` meters of something, trying the nearer
 // boxes first. `least_distance` takes a box and the reach so far, and says how near its items may
-// be. `visit` takes an item's index and the reach so far, and returns the reach to go on with.
+// be. `visit` takes an item's index and the reach so far, and returns the reach to go on with, or
+// none to stop.
 pub fn BoxTree.search(
   self,
   reach: F64,
   least_distance: fn(Bounds, F64) -> F64,
-  visit: fn(Size, F64) -> F64,
+  visit: fn(Size, F64) -> F64?,
 ) {
   root = @levels.last() else return
   to_root = least_distance(root[0], reach)
   if to_root > reach { return }
 
   // This is a loop, since the prover can't follow what `visit` changes through a recursion.
-  var limit = reach, waiting = List<(Int, Int, F64)>()
+  var limit = reach, waiting = List<Branch>()
   waiting.reserve(@levels.size)
-  waiting.push((@levels.size - 1, 0, to_root))
-  while waiting.pop() is some((depth, index, distance)) {
-    if distance > limit { continue }
+  waiting.push(Branch { level: @levels.size - 1, index: 0, distance: to_root })
+  while waiting.pop() is some(Branch { level, index, distance }) {
+    if distance > limit { continue }  // The reach may have shrunk while it waited.
 
-    if depth == 0 {
+    if level == 0 {
       start = index * items_per_leaf
-      for at in start..min(start + items_per_leaf, @item_count) { limit = visit(at, limit) }
-    } else {
-      below = @levels[depth - 1]
-      (first, second) = (2 * index, 2 * index + 1)
-      to_first = least_distance(below[first], limit)
-      if to_first <= limit { waiting.push((depth - 1, first, to_first)) }
-      if second < below.size {
-        to_second = least_distance(below[second], limit)
-        if to_second > limit { continue }
-
-        waiting.push((depth - 1, second, to_second))
-        if to_first < to_second { waiting.swap(waiting.size - 2, waiting.size - 1) }
+      for at in start..min(start + items_per_leaf, @item_count) {
+        limit = visit(at, limit) else return
       }
+    } else {
+      // The last one to be pushed is searched first. If that's the nearer, what's found in it will
+      // often put the other out of reach.
+      (farther, nearer) = @branches_below(level, index, box => least_distance(box, limit))
+      if farther is some(branch) and branch.distance <= limit { waiting.push(branch) }
+      if nearer.distance <= limit { waiting.push(nearer) }
     }
   }
+}
+
+// Returns the farther and the nearer. The last box of a level may have only one below it.
+fn BoxTree.branches_below(
+  self,
+  level: Int,
+  index: Int,
+  distance_to: fn(Bounds) -> F64,
+) -> (Branch?, Branch) {
+  below = @levels[level - 1]
+  first = Branch { level: level - 1, index: 2 * index, distance: distance_to(below[2 * index]) }
+  box = below.get(first.index + 1) else return (none, first)
+  second = Branch { ..first, index: first.index + 1, distance: distance_to(box) }
+  if first.distance < second.distance { (second, first) } else { (first, second) }
 }

@@ -24,8 +24,8 @@ pub fn Route.comes_within(self, area: Bounds, reach: F64) -> Bool {
     reach,
     (box, _) => box.distance_to(area),
     (index, _) => {
-      is_found = is_found or @stretches[index].path.bounds().distance_to(area) <= reach
-      if is_found { -1 } else { reach }  // No box is within -1, so that ends the search.
+      is_found = @stretches[index].path.bounds().distance_to(area) <= reach
+      if is_found { none } else { reach }
     },
   )
 

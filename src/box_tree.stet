@@ -8,22 +8,16 @@ const items_per_leaf = 8
 pub type BoxTree { item_count: Size, levels: List<List<Bounds>> }
 
 pub fn BoxTree.of<T>(items: [T], bounds_of: fn(T) -> Bounds) -> BoxTree {
-  var level = items.chunks(items_per_leaf).map(leaf => union(leaf.map(bounds_of)))
+  var level = items.chunks(items_per_leaf).map(leaf => Bounds.around_all(leaf.map(bounds_of)))
   var levels = List<List<Bounds>>()
   while level.size > 1 {
-    above = level.chunks(2).map(union)
+    above = level.chunks(2).map(pair => Bounds.around_all(pair))
     levels.push(level)
     level = above
   }
 
   if level.size == 1 { levels.push(level) }
   BoxTree { item_count: items.size, levels }
-}
-
-fn union(boxes: [Bounds]) -> Bounds {
-  var all = boxes[0]
-  for each in boxes { all = all.union(each) }
-  all
 }
 
 // No item is nearer to the area than this.

@@ -1,4 +1,5 @@
 import ./plane { point }
+import ./samples { area_of }
 
 // Few values, so that parts often overlap, touch or are the same.
 type Meter = Int where 0 <= it <= 5
@@ -23,5 +24,5 @@ test "ground that a lane's parts share is in the lane once" (plots: Plots) {
   }
 
   lane = Lane.of("lane", plots.map(plot => [plot.ring()]))
-  expect lane.pieces.sum(piece => piece.area).is_near(F64(squares.size), 1e-9)
+  expect area_of(lane).is_near(F64(squares.size), 1e-9)
 }

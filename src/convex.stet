@@ -42,14 +42,6 @@ fn is_same(a: EastNorth, b: EastNorth) -> Bool {
   (a - b).dot(a - b) < shortest_edge * shortest_edge
 }
 
-pub fn bounds_of(pieces: [Convex]) -> Bounds {
-  require pieces.size > 0
-
-  var bounds = pieces[0].bounds
-  for piece in pieces { bounds = bounds.union(piece.bounds) }
-  bounds
-}
-
 pub fn Convex.moved(self, offset: EastNorth) -> Convex {
   corners = @corners.map(corner => corner + offset)
   Convex { corners, bounds: @bounds.moved(offset), area: @area }

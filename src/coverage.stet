@@ -14,12 +14,11 @@ pub fn share(lane: Lane, trucks: [Truck]) -> Share {
   claim if never_lowered(trucks) { result == 0 }
 
   var tally = Tally {}
-  for group in lane.pieces.chunks(city.pieces_per_group) {
+  for patch in lane.patches {
     invariant if never_lowered(trucks) { tally.cleared == 0 }
 
-    area = convex.bounds_of(group)
-    is_near = trucks.map(truck => truck.route.comes_within(area, truck.blade_width / 2))
-    for piece in group { tally.add(piece, swaths_over(piece, trucks, is_near)) }
+    is_near = trucks.map(truck => truck.route.comes_within(patch.bounds, truck.blade_width / 2))
+    for piece in patch.pieces { tally.add(piece, swaths_over(piece, trucks, is_near)) }
   }
 
   tally.share()

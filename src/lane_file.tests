@@ -1,4 +1,5 @@
 import random
+import ./samples { area_of }
 
 // About 111 m on a side.
 const square = `[[0,0],[0.001,0],[0.001,0.001],[0,0.001],[0,0]]`
@@ -81,7 +82,7 @@ test "holes are taken out of a lane, and its parts are added up" {
     feature("", "MultiPolygon", "[[{square}],[{square.replace("0.001", "-0.001")}]]"),
   ])
 
-  areas = lanes.map(lane => lane.pieces.sum(piece => piece.area))
+  areas = lanes.map(area_of)
   expect areas[0].is_near(111.319 * 110.574, 1)
   expect areas[1].is_near(areas[0] * 0.9, 1e-6) and areas[2].is_near(areas[0] * 2, 1e-6)
 }

@@ -1,6 +1,7 @@
 // Finds the truck that came nearest to a lane, with its blade up or down.
 import ./city { Lane, Truck }
 import ./convex { Convex, Span }
+import ./patch { Patch }
 import ./plane { point, zero }
 
 // `distance` is from the lane's edge to the middle of the track. It's 0 for a truck that was in the
@@ -14,16 +15,16 @@ const millimeter = 0.001
 //
 // The ground repeats every `circumference` meters, so a truck may be nearer round the other way.
 pub fn nearest_truck(lane: Lane, trucks: [Truck], circumference: F64) -> Approach? {
-  bounds = convex.bounds_of(lane.pieces)
+  bounds = lane.bounds()
   var approaches = List<Approach>(), reach = F64.infinity()
   for lap in [zero, point(circumference, 0), point(-circumference, 0)] {
     least_distances = trucks.map(truck => truck.route.least_distance_to(bounds.moved(lap)))
     if least_distances.all(distance => distance > reach) { continue }
 
-    pieces = lane.pieces.map(piece => piece.moved(lap))
-    for index, exact in close_in(edit reach, pieces, trucks, least_distances) {
+    patches = lane.patches.map(patch => patch.moved(lap))
+    for index, exact in close_in(edit reach, patches, trucks, least_distances) {
       (truck, distance) = (trucks[index], exact.round_to(3))
-      length_inside = if distance == 0 { length_driven(pieces, truck).round_to(3) } else { 0.0 }
+      length_inside = if distance == 0 { length_driven(patches, truck).round_to(3) } else { 0.0 }
       approaches.push(Approach { truck: truck.name, distance, length_inside })
     }
   }
@@ -35,22 +36,23 @@ pub fn nearest_truck(lane: Lane, trucks: [Truck], circumference: F64) -> Approac
 // Those that end up within reach are all there, and exact. No truck is under its least distance.
 fn close_in(
   edit reach: F64,
-  pieces: [Convex],
+  patches: [Patch],
   trucks: [Truck],
   least_distances: [F64],
 ) -> Map<Size, F64> {
-  // Measuring a far truck is slow. If the likeliest go first, and each group of pieces is tried
+  // Measuring a far truck is slow. If the likeliest go first, and each patch is tried
   // with every truck before the next is, the rest are ruled out at once.
   order = List.filled_by(trucks.size, at => at).sorted_by(at => least_distances[at])
   var distances = Map<Size, F64>()
-  for group in pieces.chunks(city.pieces_per_group) {
-    area = convex.bounds_of(group)
+  for patch in patches {
     for index in order {
       if least_distances[index] > reach { break }
       if distances.get(index) == 0.0 { continue }
-      if group.size > 1 and not trucks[index].route.comes_within(area, reach) { continue }
+      if patch.pieces.size > 1 and not trucks[index].route.comes_within(patch.bounds, reach) {
+        continue
+      }
 
-      exact = distance_within(reach, group, trucks[index]) else continue
+      exact = distance_within(reach, patch.pieces, trucks[index]) else continue
       reach = min(reach, exact + millimeter)  // A later truck may still tie with this one.
       distances[index] = min(exact, distances.get(index) else exact)
     }
@@ -74,9 +76,9 @@ fn distance_within(reach: F64, pieces: [Convex], truck: Truck) -> F64? {
 }
 
 // A stretch may run along the seam between two pieces, so its spans can overlap.
-fn length_driven(pieces: [Convex], truck: Truck) -> F64 {
+fn length_driven(patches: [Patch], truck: Truck) -> F64 {
   var by_stretch = Map<Size, List<Span>>()
-  for piece in pieces {
+  for piece in patches.flat_map(patch => patch.pieces) {
     truck.route.each_near(piece, millimeter, (index, stretch) => {
       if piece.span_of(stretch.path) is some(span) {
         by_stretch.get_or_insert(index, []).push(span)

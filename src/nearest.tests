@@ -100,7 +100,7 @@ test "a truck is found beside any part of a lane with many pieces" {
   sides = [0.0, 4.0].map(east => List.filled_by(101, at => (east + F64(at % 2), F64(at) * 2)))
   (lane, north) = (lane_of(sides[0] + sides[1].reversed()), F64(each(0..50)) * 4)
   trucks = [drives("a", (-9, 0), (-9, 200)), drives("b", (-8, north), (-8, north))]
-  expect lane.pieces.size > 2 * city.pieces_per_group
+  expect lane.patches.size > 2
   expect nearest_to(lane, trucks) == Approach { truck: "b", distance: 8, length_inside: 0 }
 }
 

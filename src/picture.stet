@@ -59,8 +59,9 @@ pub fn ppm(
 
 fn paint_lane(edit map: Canvas, view: View, lane: Lane, share: Share) {
   color = palette.color_of(F64(share))
-  for piece in lane.pieces {
-    if Convex.of(piece.corners.map(corner => view.place(corner))) is some(shape) {
+  for patch in lane.patches {
+    for piece in patch.pieces {
+      shape = Convex.of(piece.corners.map(corner => view.place(corner))) else continue
       map.fill(shape, pixel_of(color))
     }
   }

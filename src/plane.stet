@@ -49,6 +49,14 @@ pub fn Bounds.around(points: [EastNorth]) -> Bounds {
   bounds
 }
 
+pub fn Bounds.around_all(boxes: [Bounds]) -> Bounds {
+  require boxes.size > 0
+
+  var bounds = boxes[0]
+  for box in boxes { bounds = bounds.union(box) }
+  bounds
+}
+
 pub fn Bounds.union(self, other: Bounds) -> Bounds {
   Bounds {
     low: point(min(@low.east, other.low.east), min(@low.north, other.low.north)),

@@ -20,6 +20,10 @@ pub fn lane_of(corners: [(F64, F64)]) -> Lane {
   Lane.of("lane", [[corners.map(((east, north)) => point(east, north))]])
 }
 
+pub fn area_of(lane: Lane) -> F64 {
+  lane.patches.sum(patch => patch.pieces.sum(piece => piece.area))
+}
+
 // 100 m long and 4 m wide.
 pub fn street() -> Lane { lane_of([(0, 0), (100, 0), (100, 4), (0, 4)]) }
 

@@ -20,10 +20,8 @@ pub fn BoxTree.of<T>(items: [T], bounds_of: fn(T) -> Bounds) -> BoxTree {
   BoxTree { item_count: items.size, levels }
 }
 
-// No item is nearer to the area than this.
-pub fn BoxTree.least_distance_to(self, area: Bounds) -> F64 {
-  if @levels.last() is some(root) { root[0].distance_to(area) } else { F64.infinity() }
-}
+// The box around all of the items, if there are any.
+pub fn BoxTree.bounds(self) -> Bounds? { (try @levels.last())[0] }
 
 // The box at levels[level][index], none of whose items is nearer than `distance`.
 data Branch { level: Int, index: Int, distance: F64 }
@@ -38,8 +36,8 @@ pub fn BoxTree.search(
   least_distance: fn(Bounds, F64) -> F64,
   visit: fn(Size, F64) -> F64?,
 ) {
-  root = @levels.last() else return
-  to_root = least_distance(root[0], reach)
+  root = @bounds() else return
+  to_root = least_distance(root, reach)
   if to_root > reach { return }
 
   // This is a loop, since the prover can't follow what `visit` changes through a recursion.

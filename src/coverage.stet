@@ -2,6 +2,7 @@
 // so the answer doesn't depend on the size of the map.
 import ./city { Lane, Truck }
 import ./convex { Convex }
+import ./patch { Patch }
 import ./sweep
 
 pub type Fraction = Decimal(4)
@@ -17,26 +18,25 @@ pub fn share(lane: Lane, trucks: [Truck]) -> Share {
   for patch in lane.patches {
     invariant if never_lowered(trucks) { tally.cleared == 0 }
 
-    is_near = trucks.map(truck => truck.route.comes_within(patch.bounds, truck.blade_width / 2))
-    for piece in patch.pieces { tally.add(piece, swaths_over(piece, trucks, is_near)) }
+    for at, swaths in swaths_over(patch, trucks) { tally.add(patch.pieces[at], swaths) }
   }
 
   tally.share()
 }
 
-// `is_near` says of each truck whether to look at it.
-fn swaths_over(piece: Convex, trucks: [Truck], is_near: [Bool]) -> List<Convex> {
-  claim every swath in result {
-    any truck in trucks { is_swept_by(swath, truck) }
+// Returns, for each of the patch's pieces, the swaths that overlap it.
+fn swaths_over(patch: Patch, trucks: [Truck]) -> List<List<Convex>> {
+  claim every swaths in result {
+    every swath in swaths {
+      any truck in trucks { is_swept_by(swath, truck) }
+    }
   }
 
-  var found = List<Convex>()
-  for index, truck in trucks {
-    if not is_near[index] { continue }
-
-    truck.route.each_near(piece, truck.blade_width / 2, (_, stretch) => {
-      for swath in take sweep.swaths(stretch, truck.blade_width) {
-        if swath.overlaps(piece) { found.push(swath) }
+  var found = List.filled(patch.pieces.size, List<Convex>())
+  for truck in trucks {
+    truck.route.each_near(patch, truck.blade_width / 2, (at, index) => {
+      for swath in take sweep.swaths(truck.route.stretches[index], truck.blade_width) {
+        if swath.overlaps(patch.pieces[at]) { found[at].push(swath) }
       }
     })
   }

@@ -1,6 +1,6 @@
 // Finds the truck that came nearest to a lane, with its blade up or down.
 import ./city { Lane, Truck }
-import ./convex { Convex, Span }
+import ./convex { Span }
 import ./patch { Patch }
 import ./plane { point, zero }
 
@@ -18,7 +18,8 @@ pub fn nearest_truck(lane: Lane, trucks: [Truck], circumference: F64) -> Approac
   bounds = lane.bounds()
   var approaches = List<Approach>(), reach = F64.infinity()
   for lap in [zero, point(circumference, 0), point(-circumference, 0)] {
-    least_distances = trucks.map(truck => truck.route.least_distance_to(bounds.moved(lap)))
+    least_distances =
+      trucks.map(truck => truck.route.bounds?.distance_to(bounds.moved(lap)) else F64.infinity())
     if least_distances.all(distance => distance > reach) { continue }
 
     patches = lane.patches.map(patch => patch.moved(lap))
@@ -48,11 +49,8 @@ fn close_in(
     for index in order {
       if least_distances[index] > reach { break }
       if distances.get(index) == 0.0 { continue }
-      if patch.pieces.size > 1 and not trucks[index].route.comes_within(patch.bounds, reach) {
-        continue
-      }
 
-      exact = distance_within(reach, patch.pieces, trucks[index]) else continue
+      exact = trucks[index].route.distance_within(patch, reach) else continue
       reach = min(reach, exact + millimeter)  // A later truck may still tie with this one.
       distances[index] = min(exact, distances.get(index) else exact)
     }
@@ -61,26 +59,12 @@ fn close_in(
   distances
 }
 
-// Returns none if the truck never came within `reach`.
-fn distance_within(reach: F64, pieces: [Convex], truck: Truck) -> F64? {
-  var least: F64? = none
-  for piece in pieces {
-    truck.route.search(piece, least else reach, (_, stretch) => {
-      distance = piece.distance_to(stretch.path)
-      if distance <= (least else reach) { least = distance }
-      least else reach
-    })
-  }
-
-  least
-}
-
 // A stretch may run along the seam between two pieces, so its spans can overlap.
 fn length_driven(patches: [Patch], truck: Truck) -> F64 {
   var by_stretch = Map<Size, List<Span>>()
-  for piece in patches.flat_map(patch => patch.pieces) {
-    truck.route.each_near(piece, millimeter, (index, stretch) => {
-      if piece.span_of(stretch.path) is some(span) {
+  for patch in patches {
+    truck.route.each_near(patch, millimeter, (at, index) => {
+      if patch.pieces[at].span_of(truck.route.stretches[index].path) is some(span) {
         by_stretch.get_or_insert(index, []).push(span)
       }
     })

@@ -1,4 +1,5 @@
 import random
+import ./patch { patches_of }
 import ./plane { EastNorth, Segment, point, zero }
 import ./samples { rectangle }
 
@@ -13,27 +14,47 @@ fn random_walk(size: Int, seed: u64) -> List<Stretch> {
   stretches
 }
 
+// The indexes of the stretches that are visited.
+fn near(stretches: [Stretch], piece: Convex, reach: F64) -> List<Size> {
+  var found = List<Size>()
+  Route.of(stretches).each_near(patches_of([piece])[0], reach, (_, index) => found.push(index))
+  found
+}
+
 test "a search visits just the stretches in reach" (size: u8, seed: u64, east: i8, reach: u8) {
   stretches = random_walk(size, seed)
   area = rectangle(F64(east), 0, 0.5, 10)
-  var found = List<Stretch>()
-  Route.of(stretches).each_near(area, F64(reach), (index, stretch) => {
-    expect stretches[index] == stretch
-    found.push(stretch)
-  })
-
+  found = near(stretches, area, F64(reach)).map(index => stretches[index])
   expected = stretches.filter(each => each.path.bounds().distance_to(area.bounds) <= F64(reach))
   expect found.size == expected.size and expected.all(each => found.has(each))
   expect Route.of(stretches).comes_within(area.bounds, F64(reach)) == (expected.size > 0)
+}
+
+test "a patch has just the stretches and the distance that its pieces have" (
+  size: u8,
+  seed: u64,
+  east: i8,
+  reach: u8,
+) {
+  stretches = random_walk(size, seed)
+  pieces = List.filled_by(3, at => rectangle(F64(east), F64(at * 20), 0.5, F64(at * 20 + 10)))
+  (route, patch) = (Route.of(stretches), patches_of(pieces)[0])
+  var found = List.filled(3, List<Size>())
+  route.each_near(patch, F64(reach), (at, index) => found[at].push(index))
+  expect found == pieces.map(piece => near(stretches, piece, F64(reach)))
+
+  distances = pieces.flat_map(piece => stretches.map(each => piece.distance_to(each.path)))
+  expect route.distance_within(patch, F64(reach))?.round_to(6)
+    == distances.filter(each => each <= F64(reach)).min_by(each => each)?.round_to(6)
 }
 
 test "a search that closes in finds the nearest, and looks at few" {
   stretches = random_walk(5000, 1)
   area = rectangle(3000, 3000, 3001, 3001)
   var nearest = F64.infinity(), visits = 0
-  Route.of(stretches).search(area, nearest, (_, stretch) => {
+  Route.of(stretches).search(area, nearest, index => {
     visits += 1
-    nearest = min(nearest, stretch.path.bounds().distance_to(area.bounds))
+    nearest = min(nearest, stretches[index].path.bounds().distance_to(area.bounds))
     nearest
   })
 
@@ -78,9 +99,9 @@ test "however a lane is turned, few of a parked truck's stretches are measured" 
 ) {
   (lane, stretches) = (layout.lane(), layout.parked(seed))
   var nearest = F64.infinity(), visits = 0
-  Route.of(stretches).search(lane, nearest, (_, stretch) => {
+  Route.of(stretches).search(lane, nearest, index => {
     visits += 1
-    nearest = min(nearest, lane.distance_to(stretch.path))
+    nearest = min(nearest, lane.distance_to(stretches[index].path))
     nearest
   })
 
@@ -92,9 +113,7 @@ test "however a lane is turned, a truck that's parked clear of it isn't looked a
   layout: Layout,
   seed: u64,
 ) {
-  var visits = 0
-  Route.of(layout.parked(seed)).each_near(layout.lane(), 2, (_, _) => { visits += 1 })
-  expect visits == 0
+  expect near(layout.parked(seed), layout.lane(), 2).is_empty()
 }
 
 test "however a lane is turned, no stretch in reach is missed" (
@@ -104,8 +123,7 @@ test "however a lane is turned, no stretch in reach is missed" (
   reach: u8,
 ) {
   (lane, stretches) = (layout.lane(), random_walk(size, seed))
-  var found = Set<Size>()
-  Route.of(stretches).each_near(lane, F64(reach) / 4, (index, _) => { found.add(index) })
+  found = near(stretches, lane, F64(reach) / 4)
   for index, stretch in stretches {
     if lane.distance_to(stretch.path) < F64(reach) / 4 - 1e-9 { expect found.has(index) }
   }

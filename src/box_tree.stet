@@ -53,25 +53,21 @@ pub fn BoxTree.search(
         limit = visit(at, limit) else return
       }
     } else {
-      // The last one to be pushed is searched first. If that's the nearer, what's found in it will
-      // often put the other out of reach.
-      (farther, nearer) = @branches_below(level, index, box => least_distance(box, limit))
-      if farther is some(branch) and branch.distance <= limit { waiting.push(branch) }
-      if nearer.distance <= limit { waiting.push(nearer) }
+      below = @levels[level - 1]
+      (first, second) = (2 * index, 2 * index + 1)
+      to_first = least_distance(below[first], limit)
+      if to_first <= limit {
+        waiting.push(Branch { level: level - 1, index: first, distance: to_first })
+      }
+
+      if second >= below.size { continue }
+      to_second = least_distance(below[second], limit)
+      if to_second > limit { continue }
+      waiting.push(Branch { level: level - 1, index: second, distance: to_second })
+
+      // The last in the list is searched next. That should be the nearer of the two, since what's
+      // found in it often puts the other out of reach.
+      if to_first < to_second { waiting.swap(waiting.size - 2, waiting.size - 1) }
     }
   }
-}
-
-// Returns the farther and the nearer. The last box of a level may have only one below it.
-fn BoxTree.branches_below(
-  self,
-  level: Int,
-  index: Int,
-  distance_to: fn(Bounds) -> F64,
-) -> (Branch?, Branch) {
-  below = @levels[level - 1]
-  first = Branch { level: level - 1, index: 2 * index, distance: distance_to(below[2 * index]) }
-  box = below.get(first.index + 1) else return (none, first)
-  second = Branch { ..first, index: first.index + 1, distance: distance_to(box) }
-  if first.distance < second.distance { (second, first) } else { (first, second) }
 }

@@ -2,7 +2,7 @@
 import ./city { Lane, Truck }
 import ./convex { Span }
 import ./patch { Patch }
-import ./plane { point, zero }
+import ./plane { Bounds, point, zero }
 
 // `distance` is from the lane's edge to the middle of the track. It's 0 for a truck that was in the
 // lane, and then `length_inside` is how far it drove there. Both are in meters, to the millimeter.
@@ -16,47 +16,69 @@ const millimeter = 0.001
 // The ground repeats every `circumference` meters, so a truck may be nearer round the other way.
 pub fn nearest_truck(lane: Lane, trucks: [Truck], circumference: F64) -> Approach? {
   bounds = lane.bounds()
-  var approaches = List<Approach>(), reach = F64.infinity()
+  var approaches = List<Approach>(), to_beat = F64.infinity()
   for lap in [zero, point(circumference, 0), point(-circumference, 0)] {
-    least_distances =
-      trucks.map(truck => truck.route.bounds?.distance_to(bounds.moved(lap)) else F64.infinity())
-    if least_distances.all(distance => distance > reach) { continue }
+    candidates = candidates_for(bounds.moved(lap), trucks, to_beat)
+    if candidates.is_empty() { continue }
 
     patches = lane.patches.map(patch => patch.moved(lap))
-    for index, exact in close_in(edit reach, patches, trucks, least_distances) {
-      (truck, distance) = (trucks[index], exact.round_to(3))
+    Leaders { distance, indexes } = leaders_among(candidates, patches, trucks, to_beat)
+    for index in indexes {
+      truck = trucks[index]
       length_inside = if distance == 0 { length_driven(patches, truck).round_to(3) } else { 0.0 }
       approaches.push(Approach { truck: truck.name, distance, length_inside })
     }
+
+    to_beat = distance
   }
 
   approaches.min_by(each => (each.distance, -each.length_inside, each.truck[..]))
 }
 
-// Shortens `reach` to just beyond the nearest truck, and returns distances by the trucks' indexes.
-// Those that end up within reach are all there, and exact. No truck is under its least distance.
-fn close_in(
-  edit reach: F64,
+// How far to look for a truck that beats this distance, or ties with it once it's rounded.
+fn reach_for(to_beat: F64) -> F64 { to_beat + millimeter }
+
+// A truck, by its index, and a distance that no part of its track is under.
+data Candidate { index: Size, least_distance: F64 }
+
+// The trucks that may have come as near as `to_beat` to the area, with the likeliest first.
+fn candidates_for(area: Bounds, trucks: [Truck], to_beat: F64) -> List<Candidate> {
+  var candidates = List<Candidate>()
+  for index, truck in trucks {
+    least_distance = truck.route.bounds?.distance_to(area) else continue
+    if least_distance <= reach_for(to_beat) { candidates.push(Candidate { index, least_distance }) }
+  }
+
+  candidates.sort_by(candidate => candidate.least_distance)
+  candidates
+}
+
+// The least distance so far, to the millimeter, and the indexes of all the trucks that have it.
+data Leaders { distance: F64, indexes: List<Size> = [] }
+
+// If no candidate comes as near as `to_beat`, the result has that distance and no trucks.
+fn leaders_among(
+  candidates: [Candidate],
   patches: [Patch],
   trucks: [Truck],
-  least_distances: [F64],
-) -> Map<Size, F64> {
-  // Measuring a far truck is slow. If the likeliest go first, and each patch is tried
-  // with every truck before the next is, the rest are ruled out at once.
-  order = List.filled_by(trucks.size, at => at).sorted_by(at => least_distances[at])
-  var distances = Map<Size, F64>()
+  to_beat: F64,
+) -> Leaders {
+  // Measuring a far truck is slow. If the likeliest go first, and each patch is tried with every
+  // truck before the next is, the rest are ruled out at once.
+  var leaders = Leaders { distance: to_beat }
   for patch in patches {
-    for index in order {
-      if least_distances[index] > reach { break }
-      if distances.get(index) == 0.0 { continue }
+    for Candidate { index, least_distance } in candidates {
+      reach = reach_for(leaders.distance)
+      if least_distance > reach { break }
+      if leaders.distance == 0 and leaders.indexes.has(index) { continue }  // It can't do better.
 
-      exact = trucks[index].route.distance_within(patch, reach) else continue
-      reach = min(reach, exact + millimeter)  // A later truck may still tie with this one.
-      distances[index] = min(exact, distances.get(index) else exact)
+      distance = trucks[index].route.distance_within(patch, reach)?.round_to(3) else continue
+      if distance < leaders.distance { leaders = Leaders { distance } }
+      if distance == leaders.distance { leaders.indexes.push_unique(index) }
     }
   }
 
-  distances
+  leaders
 }
 
 // A stretch may run along the seam between two pieces, so its spans can overlap.

@@ -7,7 +7,7 @@ import ./runs { Run }
 import ./smoothing
 import ./window { Window }
 
-part following
+part following, proofs/following, proofs/track
 
 // The speed is in meters per second, and the error in meters. With `streets`, the track follows
 // them.
@@ -46,7 +46,7 @@ pub fn Track.of(unsorted: [Fix], settings: Settings) -> Track {
       any run in all_runs {
         run.is_inside(settings.window)
           and run.is_lowered_throughout(unsorted)
-          and stretch.lies_along(run, settings)
+          and stretch.is_plowable_in_run(run, settings)
       }
     }
   }
@@ -56,7 +56,7 @@ pub fn Track.of(unsorted: [Fix], settings: Settings) -> Track {
   }
 
   // Plowed or not, a stretch is between points that were smoothed or matched from kept fixes alone.
-  claim every stretch in result.stretches { stretch.is_among(all_runs, settings) }
+  claim every stretch in result.stretches { stretch.comes_from_day(all_runs, settings) }
 
   // With no window, no fix is left out for its time.
   claim if settings.window == Window {} {
@@ -117,8 +117,8 @@ fn add_run(edit stretches: List<Stretch>, run: Run, settings: Settings) -> List<
   claim (old stretches).size <= stretches.size
     and identical(stretches[..(old stretches).size], old stretches)
   claim every stretch in stretches[(old stretches).size..] {
-    stretch.belongs_to(run, settings)
-      or ((old stretches).last() is some(last) and stretch.joins(last, run, settings))
+    stretch.comes_from_run(run, settings)
+      or ((old stretches).last() is some(last) and stretch.steps_between(last, run, settings))
   }
 
   // Each run is placed by itself, so where the truck went with its blade up can't bend a pass.
@@ -148,7 +148,7 @@ fn drive(run: Run, settings: Settings) -> Drive {
   proved require run.is_fit_to_smooth(settings.max_speed, settings.max_gap)
 
   claim result.stretches.size > 0
-  claim every stretch in result.stretches { stretch.belongs_to(run, settings) }
+  claim every stretch in result.stretches { stretch.comes_from_run(run, settings) }
 
   // Without centerlines, it's the smoothed track and nothing else.
   claim if settings.streets is none {
@@ -207,6 +207,8 @@ fn ends_near(points: [EastNorth], position: EastNorth) -> Bool {
   points.last() is some(last) and (position - last).length() < shortest_move
 }
 
+// What the claims on `Track.of` are written in. Their own helpers are in proofs/.
+
 spec fn plowed(stretches: [Stretch]) -> [Stretch] {
   stretches.filter(stretch => stretch.blade == :down)
 }
@@ -215,54 +217,20 @@ spec fn plowed_in(run: Run, settings: Settings) -> [Stretch] {
   if run.blade == :down { plowed(drive(run, settings).stretches) } else { [] }
 }
 
-// If it's plowed, it lies along a lowered run. If not, it may lead from one run to another.
-spec fn Stretch.is_among(self, day: [Run], settings: Settings) -> Bool {
+// If it's plowed, it's plowable in a lowered run. If not, it may lead from one run to another.
+spec fn Stretch.comes_from_day(self, day: [Run], settings: Settings) -> Bool {
   if @blade == :down {
-    any run in day { run.blade == :down and @lies_along(run, settings) }
+    any run in day { run.blade == :down and @is_plowable_in_run(run, settings) }
   } else {
-    (any run in day { is_placed_by(@path.from, run, settings) })
-      and any run in day { is_placed_by(@path.to, run, settings) }
+    (any run in day { is_point_of_run(@path.from, run, settings) })
+      and any run in day { is_point_of_run(@path.to, run, settings) }
   }
 }
 
-spec fn Stretch.joins(self, last: Stretch, next: Run, settings: Settings) -> Bool {
-  @blade == :up and identical(@path.from, last.path.to) and is_placed_by(@path.to, next, settings)
-}
-
-// Only a run that follows centerlines has stretches of its own whose blade isn't the run's.
-spec fn Stretch.belongs_to(self, run: Run, settings: Settings) -> Bool {
-  is_placed_by(@path.from, run, settings)
-    and is_placed_by(@path.to, run, settings)
-    and ((@blade == run.blade and @lies_along(run, settings))
-      or (@blade == :up and settings.streets is not none))
-}
-
-spec fn is_placed_by(position: EastNorth, run: Run, settings: Settings) -> Bool {
-  opaque
-  is_known(position, hops_of(run, settings), smoothing.smooth(run.fixes, settings.gps_error))
-    or (settings.streets is some(streets)
-      and run.fixes.size == 1
-      and identical(position, streets.snapped(run.fixes[0].position)))
-}
-
-spec fn Stretch.lies_along(self, run: Run, settings: Settings) -> Bool {
+// It lies along the run's smoothed track. With centerlines, it lies along the run's hops instead.
+spec fn Stretch.is_plowable_in_run(self, run: Run, settings: Settings) -> Bool {
   opaque
   smoothed = smoothing.smooth(run.fixes, settings.gps_error)
   if settings.streets is none { return @is_between(smoothed) }
-  @keeps_to(hops_of(run, settings), smoothed)
-}
-
-// `came_from` counts too, since it shapes the ground that's swept at a bend.
-spec fn Stretch.is_between(self, points: [EastNorth]) -> Bool {
-  is_one_of(@path.from, points)
-    and is_one_of(@path.to, points)
-    and if @came_from is some(before) { is_one_of(before, points) }
-}
-
-spec fn is_one_of(position: EastNorth, points: [EastNorth]) -> Bool {
-  any each in points { identical(each, position) }
-}
-
-proof fn sizes_add_up(day: [Run]) {
-  claim day.flat_map(run => run.fixes).size == day.sum(run => run.fixes.size)
+  @is_plowable_in_hops(hops_of(run, settings), smoothed)
 }

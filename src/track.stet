@@ -34,16 +34,16 @@ pub data Track { stretches: List<Stretch>, counts: Counts }
 // The fixes may be in any order.
 pub fn Track.of(unsorted: [Fix], settings: Settings) -> Track {
   spec sorted = in_order(unsorted)
-  spec all_runs = runs.of(unsorted, settings.max_speed, settings.max_gap, settings.window)
+  spec day = runs.of(unsorted, settings.max_speed, settings.max_gap, settings.window)
 
   // The plowed stretches are those of the lowered runs, so one that joins two runs is raised.
-  claim identical(plowed(result.stretches), all_runs.flat_map(run => plowed_in(run, settings)))
+  claim identical(plowed(result.stretches), day.flat_map(run => plowed_in(run, settings)))
 
   // Each lies within one run, which is all in the window, and during which no fix at all had the
   // blade up.
   claim every stretch in result.stretches {
     if stretch.blade == :down {
-      any run in all_runs {
+      any run in day {
         run.is_inside(settings.window)
           and run.is_lowered_throughout(unsorted)
           and stretch.is_plowable_in_run(run, settings)
@@ -56,26 +56,36 @@ pub fn Track.of(unsorted: [Fix], settings: Settings) -> Track {
   }
 
   // Plowed or not, a stretch is between points that were smoothed or matched from kept fixes alone.
-  claim every stretch in result.stretches { stretch.comes_from_day(all_runs, settings) }
+  claim every stretch in result.stretches { stretch.comes_from_day(day, settings) }
 
   // With no window, no fix is left out for its time.
   claim if settings.window == Window {} {
     result.counts.fixes == unsorted.size
       and identical(
-        all_runs.flat_map(run => run.fixes),
+        day.flat_map(run => run.fixes),
         jumps.plausible(sorted, settings.max_speed).map(index => sorted[index]),
       )
   }
 
   // Each fix in the window is either in a run or counted as dropped.
   claim result.counts.fixes == unsorted.count(fix => settings.window.has(fix.time))
-  claim result.counts.dropped == result.counts.fixes - all_runs.flat_map(run => run.fixes).size
+  claim result.counts.dropped == result.counts.fixes - day.flat_map(run => run.fixes).size
   claim result.counts.dropped
     == result.counts.fixes - jumps.plausible(sorted, settings.max_speed)
       .count(index => settings.window.has(sorted[index].time))
-  claim result.counts.gaps == all_runs.count(run => run.follows_gap)
+  claim result.counts.gaps == day.count(run => run.follows_gap)
 
-  day = runs.of(unsorted, settings.max_speed, settings.max_gap, settings.window)
+  Track.along(
+    runs.of(unsorted, settings.max_speed, settings.max_gap, settings.window),
+    unsorted.count(fix => settings.window.has(fix.time)),
+    settings,
+  )
+}
+
+// `day` has all of the truck's runs. `fixes` is how many it had in the window, dropped or not.
+fn Track.along(day: [Run], fixes: Size, settings: Settings) -> Track {
+  proved require every run in day { run.is_fit_to_smooth(settings.max_speed, settings.max_gap) }
+
   proof sizes_add_up(day)
 
   var stretches = List<Stretch>(), hop_counts = HopCounts {}
@@ -89,7 +99,6 @@ pub fn Track.of(unsorted: [Fix], settings: Settings) -> Track {
     hop_counts.doubtful += hops.count(hop => hop.is_doubtful())
   }
 
-  fixes = unsorted.count(fix => settings.window.has(fix.time))
   dropped = fixes - day.sum(run => run.fixes.size)
   gaps = day.count(run => run.follows_gap)
   Track { stretches, counts: Counts { fixes, dropped, gaps, hops: hop_counts } }
@@ -158,12 +167,15 @@ fn drive(run: Run, settings: Settings) -> Drive {
   (smoothed, hops) = (smoothing.smooth(run.fixes, settings.gps_error), hops_of(run, settings))
   stretches: List<Stretch> = match settings.streets {
     none => through(smoothed, run.blade)
-    some(streets) if hops.is_empty() => [standing_at(streets.snapped(run.fixes[0].position))]
+    some(streets) if run.fixes.size == 1 => [lone_fix(run.fixes[0], streets)]
     some(_) => follow(hops, smoothed, run.blade)
   }
 
   Drive { stretches, hops }
 }
+
+// A run of one fix has no hop to follow, but it's still a track, so its truck can be the nearest.
+fn lone_fix(fix: Fix, streets: Streets) -> Stretch { standing_at(streets.snapped(fix.position)) }
 
 fn through(smoothed: [EastNorth], blade: Blade) -> List<Stretch> {
   claim every stretch in result { stretch.blade == blade and stretch.is_between(smoothed) }

@@ -42,9 +42,10 @@ These are the ones that neither SPEC.md nor README.md gives.
 - It's cut open in the widest gap between the longitudes of the lanes' corners, away from the
   centerlines and the truck's own fixes. An edge or a step that spans the cut goes the other way
   round, but a lane's distance is always the shorter way round the world.
-- A stray lane that's only far to the east or west is accepted, wherever it is in the file, as is one
-  at 0, 0 beside a city within 2 degrees of the equator. The shares and the counts are still right,
-  but the map shrinks to two dots. A centerline that strays as far matches no fix in the town.
+- A stray lane that's only far to the east or west is accepted, wherever it is in the file, as is
+  one at 0, 0 beside a city within 2 degrees of the equator. The shares and the counts are still
+  right, but the map shrinks to two dots. A centerline that strays as far matches no fix in the
+  town.
 
 ### Tracks
 - Two fixes of one truck at the same time are a jump, unless they're at the same place. The rows'
@@ -52,8 +53,8 @@ These are the ones that neither SPEC.md nor README.md gives.
 - A stretch is plowed only if the blade is down in every fix from the time of its start to the time
   of its end, dropped or not. So if two fixes at one time disagree, neither side of them is plowed.
 - A gap isn't part of the track. Dropped fixes, those at 0, 0 among them, don't shorten one.
-- Each run with the blade down is smoothed by itself, and isn't carried on past its first or last fix.
-  A smoothed point stays on the ground that's surrounded by its own fix and three on each side.
+- Each run with the blade down is smoothed by itself, and isn't carried on past its first or last
+  fix. A smoothed point stays on the ground that's surrounded by its own fix and three on each side.
 - The blade is centered on the track and square to it. A smoothed move of under half a meter is
   merged into the next. A way keeps its line's bends, however close together they are.
 - A run that the window cuts is smoothed and matched as if it began and ended with its fixes inside,
